@@ -1,0 +1,16 @@
+import keys
+import server/scenarios
+import ./helpers { add_person, admin, named, test_keys, with_server }
+
+with scenarios
+with keys.Keys, keys.KeyChecks = test_keys()
+
+test "only staff hand out tokens, and a new token ends the last one" {
+  with_server(() => {
+    (ann, sam) = (add_person("ann"), add_person("sam", "staff"))
+    expect ann.client.post("/accounts/{ann.id}/token", "").status() == 403
+    expect sam.client.post("/beamlines", named("ID1")).status() == 201
+    expect admin().post("/accounts/{sam.id}/token", "").status() == 201
+    expect sam.client.post("/beamlines", named("ID2")).status() == 401
+  })
+}

@@ -1,0 +1,42 @@
+// For tests that run the real server beside an empty database, on a simulated network and clock.
+// The clock starts on 2027-03-01.
+import json
+import keys { FakeKeys }
+import server/db { Schema }
+import server/scenarios { Reply, TestClient, as_user }
+import server/test_db
+import ./database
+import ./main
+
+const admin_token: Str = "the admin's token for tests"
+
+// The test database accepts any client, so its password is empty.
+pub fn test_keys() -> FakeKeys {
+  FakeKeys.with_keys([("DATABASE_URL", "".bytes), ("ADMIN_TOKEN", admin_token.bytes)])
+}
+
+pub fn with_server(scene: fn()) { test_db.run(main.main, database.Migrations.steps, scene) }
+
+pub fn with_token(name: Str, token: Str) -> TestClient {
+  as_user(name).with_header("authorization", "Bearer {token}")
+}
+
+pub fn admin() -> TestClient { with_token("admin", admin_token) }
+
+pub fn created_id(reply: Reply) -> Int {
+  expect reply.status() == 201
+  reply.int_at("id")
+}
+
+pub data Person { id: Int, client: TestClient }
+
+pub fn add_person(name: Str, role: Str = "scientist") -> Person {
+  body = json.object().put("name", name).put("role", role).finish()
+  id = created_id(admin().post("/accounts", body))
+  token = admin().post("/accounts/{id}/token", "").text_at("token")
+  Person { id, client: with_token(name, token) }
+}
+
+pub fn named(name: Str) -> Text { json.object().put("name", name).finish() }
+
+pub fn add_beamline(name: Str) -> Int { created_id(admin().post("/beamlines", named(name))) }
