@@ -1,0 +1,12 @@
+// The plain values that credits and reports are worked out from.
+import json { Json }
+import sql { Row }
+import time { Date }
+
+// Credits and citation impacts are exact to nine places, so that sums never drift.
+pub type Amount = Decimal(9)
+
+pub type Shifts = Int where 1 <= it <= 10_000
+
+// One proposal's visit to one beamline.
+pub data Experiment is Json, Row { id: Int, beamline_id: Int, ended_on: Date, shifts: Shifts }
