@@ -59,6 +59,20 @@ pub Beamlines is row_ids.Table {
   fn column() -> row_ids.Column { Beamlines.whole().ids_in("id") }
 }
 
+pub fn beamlines() -> sql.Rows<Beamlines> { Beamlines.rows().read_only() }
+
 pub fn beamlines_for_staff(_: Staff<Text>) -> sql.Writable<Beamlines, sql.Everyone> {
   Beamlines.rows()
 }
+
+pub type Fields {}
+Fields is tables.Shared { name = "field" }
+
+pub Fields is row_ids.Table {
+  Key = Int
+  fn column() -> row_ids.Column { Fields.whole().ids_in("id") }
+}
+
+pub fn fields() -> sql.Rows<Fields> { Fields.rows().read_only() }
+
+pub fn fields_for_staff(_: Staff<Text>) -> sql.Writable<Fields, sql.Everyone> { Fields.rows() }

@@ -1,20 +1,30 @@
-// The laboratory's beamlines, which staff keep.
+// The laboratory's beamlines and the fields of research. Staff keep both lists, so that a scientist
+// can't put a paper in a field of its own, with nothing to be compared with.
 import error
 import json { Json }
 import sql { Row }
-import server/db { Tx }
-import server/http { Created, Staff }
+import server/db { Page, Tx }
+import server/http { Created, SignedIn, Staff }
 import server/row_ids { Id }
 import server/verbs { Verbs }
-import ./access { Beamlines }
-import ./inputs { Name }
+import ./access { Beamlines, Fields }
+import ./inputs { Name, Paging }
 
 pub fn add_routes(edit router: http.Router<Text>) {
+  router.read("GET /beamlines", list_beamlines)
   router.change("POST /beamlines", create_beamline)
+  router.change("PATCH /beamlines/:id", rename_beamline)
+  router.read("GET /fields", list_fields)
+  router.change("POST /fields", create_field)
+  router.change("PATCH /fields/:id", rename_field)
 }
 
 data Named is Json { name: Name }
 data Beamline is Json, Row { id: Id<Beamlines>, name: Text }
+
+fn list_beamlines(_: SignedIn<Text>, paging: Paging) -> Page<Beamline> {
+  db.page<Beamline>(access.beamlines(), "id", paging.page())
+}
 
 fn create_beamline(staff: Staff<Text>, edit tx: Tx, new: Named) -> Created<Beamline> {
   added = tx.execute_one<Beamline>("""
@@ -22,4 +32,34 @@ fn create_beamline(staff: Staff<Text>, edit tx: Tx, new: Named) -> Created<Beaml
     on conflict do nothing returning *
     """)
   Created(added else fail error.conflict("a beamline has that name", code: "name_taken"))
+}
+
+fn rename_beamline(staff: Staff<Text>, edit tx: Tx, id: Int, new: Named) -> Beamline {
+  error.found(
+    tx.execute_one<Beamline>(
+      "update {access.beamlines_for_staff(staff)} set name = {new.name} where id = {id} returning *"
+    )
+  )
+}
+
+data Field is Json, Row { id: Id<Fields>, name: Text }
+
+fn list_fields(_: SignedIn<Text>, paging: Paging) -> Page<Field> {
+  db.page<Field>(access.fields(), "id", paging.page())
+}
+
+fn create_field(staff: Staff<Text>, edit tx: Tx, new: Named) -> Created<Field> {
+  added = tx.execute_one<Field>("""
+    insert into {access.fields_for_staff(staff)} (name) values ({new.name})
+    on conflict do nothing returning *
+    """)
+  Created(added else fail error.conflict("a field has that name", code: "name_taken"))
+}
+
+fn rename_field(staff: Staff<Text>, edit tx: Tx, id: Int, new: Named) -> Field {
+  error.found(
+    tx.execute_one<Field>(
+      "update {access.fields_for_staff(staff)} set name = {new.name} where id = {id} returning *"
+    )
+  )
 }

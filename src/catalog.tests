@@ -1,25 +1,33 @@
 import keys
 import server/scenarios { anonymous }
-import ./helpers { add_beamline, add_person, admin, named, test_keys, with_server }
+import ./helpers { add_person, admin, created_id, named, test_keys, with_server }
 
 with scenarios
 with keys.Keys, keys.KeyChecks = test_keys()
 
-test "only staff add beamlines" {
+test "only staff add beamlines and fields, and everyone can list them" {
+  path = each("/beamlines", "/fields")
   with_server(() => {
-    expect anonymous().post("/beamlines", named("ID1")).status() == 401
+    expect anonymous().post(path, named("One")).status() == 401
+    expect add_person("sam", "staff").client.post(path, named("One")).status() == 201
     for role in ["scientist", "director"] {
-      expect add_person(role, role).client.post("/beamlines", named("ID1")).status() == 403
+      client = add_person(role, role).client
+      expect client.post(path, named("Two")).status() == 403
+      expect client.get(path).json_at("items") == `[{"id":1,"name":"One"}]`
     }
-
-    expect add_person("sam", "staff").client.post("/beamlines", named("ID1")).status() == 201
   })
 }
 
-test "a beamline can't be added twice under different spellings" {
+test "a name can't be used twice under different spellings" {
+  path = each("/beamlines", "/fields")
   with_server(() => {
-    _ = add_beamline("ID1")
-    expect admin().post("/beamlines", named("id1")).text_at("code") == "name_taken"
-    expect admin().post("/beamlines", named("ID1 ")).status() == 400
+    _ = created_id(admin().post(path, named("One")))
+    expect admin().post(path, named("ONE")).text_at("code") == "name_taken"
+    expect admin().post(path, named("One ")).status() == 400
+
+    id = created_id(admin().post(path, named("Tow")))
+    expect admin().patch("{path}/{id}", named("one")).status() == 409
+    expect admin().patch("{path}/{id}", named("Two")).text_at("name") == "Two"
+    expect admin().patch("{path}/99", named("Three")).status() == 404
   })
 }

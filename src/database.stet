@@ -31,5 +31,12 @@ pub Migrations is db.Schema {
         create unique index beamline_name on beamline (lower(name))
         """,
     ),
+    db.step(
+      "create_field",
+      """
+        create table field (id bigserial primary key, name text not null);
+        create unique index field_name on field (lower(name))
+        """,
+    ),
   ]
 }

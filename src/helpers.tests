@@ -40,3 +40,5 @@ pub fn add_person(name: Str, role: Str = "scientist") -> Person {
 pub fn named(name: Str) -> Text { json.object().put("name", name).finish() }
 
 pub fn add_beamline(name: Str) -> Int { created_id(admin().post("/beamlines", named(name))) }
+
+pub fn add_field(name: Str) -> Int { created_id(admin().post("/fields", named(name))) }

@@ -1,5 +1,9 @@
 // What several routes accept from a request.
 import unicode
+import server/owned
+
+// A list's `after` and `limit`, from the query string.
+pub type Paging = owned.Wanted<100>
 
 // With no space around it, so that "Physics " can't become a second "Physics".
 pub type Name = Text
