@@ -14,3 +14,13 @@ test "only staff hand out tokens, and a new token ends the last one" {
     expect sam.client.post("/beamlines", named("ID2")).status() == 401
   })
 }
+
+test "a revoked token stops working, and its account stays" {
+  with_server(() => {
+    ann = add_person("ann")
+    expect ann.client.get("/beamlines").status() == 200
+    expect admin().delete("/accounts/{ann.id}/token").status() == 204
+    expect ann.client.get("/beamlines").status() == 401
+    expect admin().get("/accounts").json_at("items.1") == `{"id":2,"name":"ann","role":"scientist"}`
+  })
+}
