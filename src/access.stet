@@ -38,6 +38,12 @@ pub fn sign_in(request: http.SignInRequest, admin_token: keys.Key) -> auth.SignI
   })
 }
 
+fn account_id(user: SignedIn<Text>) -> Int {
+  user.id.to_int() else panic("sign_in names a caller by their account's number")
+}
+
+fn reads_everything(user: SignedIn<Text>) -> Bool { user.role >= Int(Role.director) }
+
 // ## Tables
 
 pub type Accounts {}
@@ -76,3 +82,34 @@ pub Fields is row_ids.Table {
 pub fn fields() -> sql.Rows<Fields> { Fields.rows().read_only() }
 
 pub fn fields_for_staff(_: Staff<Text>) -> sql.Writable<Fields, sql.Everyone> { Fields.rows() }
+
+pub type Proposals {}
+Proposals is tables.Shared { name = "proposal" }
+
+pub Proposals is row_ids.Table {
+  Key = Int
+  fn column() -> row_ids.Column { Proposals.whole().ids_in("id") }
+}
+
+pub fn proposals_seen_by(user: SignedIn<Text>) -> sql.Rows<Proposals> {
+  all = Proposals.rows().read_only()
+  if reads_everything(user) { return all }
+  all.where("id in (select proposal_id from {places_of(user)})")
+}
+
+pub fn proposals_for_staff(_: Staff<Text>) -> sql.Writable<Proposals, sql.Everyone> {
+  Proposals.rows()
+}
+
+pub type TeamMembers {}
+TeamMembers is tables.Shared { name = "team_member" }
+
+pub fn team_members() -> sql.Rows<TeamMembers> { TeamMembers.rows().read_only() }
+
+pub fn team_members_for_staff(_: Staff<Text>) -> sql.Writable<TeamMembers, sql.Everyone> {
+  TeamMembers.rows()
+}
+
+fn places_of(user: SignedIn<Text>) -> sql.Rows<TeamMembers> {
+  team_members().where("account_id = {account_id(user)}")
+}

@@ -38,5 +38,17 @@ pub Migrations is db.Schema {
         create unique index field_name on field (lower(name))
         """,
     ),
+    db.step(
+      "create_proposal",
+      """
+        create table proposal (id bigserial primary key, code text not null, title text not null);
+        create unique index proposal_code on proposal (lower(code));
+        create table team_member (
+          proposal_id bigint not null references proposal,
+          account_id bigint not null references account,
+          primary key (proposal_id, account_id));
+        create index team_member_by_account on team_member (account_id, proposal_id)
+        """,
+    ),
   ]
 }

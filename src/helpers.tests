@@ -42,3 +42,8 @@ pub fn named(name: Str) -> Text { json.object().put("name", name).finish() }
 pub fn add_beamline(name: Str) -> Int { created_id(admin().post("/beamlines", named(name))) }
 
 pub fn add_field(name: Str) -> Int { created_id(admin().post("/fields", named(name))) }
+
+pub fn add_proposal(code: Str, team: [Int]) -> Int {
+  body = json.object().put("code", code).put("title", "About {code}").put("team", team).finish()
+  created_id(admin().post("/proposals", body))
+}

@@ -1,4 +1,5 @@
 // What several routes accept from a request.
+import error
 import unicode
 import server/owned
 
@@ -9,3 +10,11 @@ pub type Paging = owned.Wanted<100>
 pub type Name = Text
   where 1 <= it.char_count() <= 100 and unicode.trim(it) == it,
     "must be 1 to 100 characters, with no space around them"
+
+pub type Title = Text
+  where it.char_count() <= 500 and not it.is_blank(), "must be 1 to 500 characters"
+
+// A 400 for a field that has the right type, but a value that can't be accepted.
+pub fn invalid(field: Str, reason: Literal) -> error.Error {
+  error.with_field(error.bad_request("{reason}"), field)
+}

@@ -1,0 +1,77 @@
+// Proposals, and the team of scientists on each. Staff record them.
+import error
+import json { Json }
+import sql { Row }
+import server/db { Page, Tx }
+import server/http { Created, SignedIn, Staff }
+import server/row_ids { Id }
+import server/verbs { Verbs }
+import ./access { Proposals }
+import ./inputs { Name, Paging, Title }
+
+pub fn add_routes(edit router: http.Router<Text>) {
+  router.read("GET /proposals", list_proposals)
+  router.query("GET /proposals/:id", show_proposal)
+  router.change("POST /proposals", create_proposal)
+  router.change("PATCH /proposals/:id", change_proposal)
+}
+
+type Team = List<Int> where it.size <= 500
+
+data Details is Json { code: Name, title: Title, team: Team }
+data Proposal is Json, Row { id: Id<Proposals>, code: Name, title: Title, team: Team }
+
+fn seen_by(user: SignedIn<Text>) -> sql.Rows<Proposal> {
+  """
+    select id, code, title, array(
+      select account_id from {access.team_members()}
+      where team_member.proposal_id = proposal.id order by account_id) as team
+    from {access.proposals_seen_by(user)}
+    """
+}
+
+fn list_proposals(user: SignedIn<Text>, paging: Paging) -> Page<Proposal> {
+  db.page<Proposal>(seen_by(user), "id", paging.page())
+}
+
+fn show_proposal(user: SignedIn<Text>, edit tx: Tx, id: Int) -> Proposal {
+  error.found(tx.find<Proposal>(seen_by(user), id))
+}
+
+fn create_proposal(staff: Staff<Text>, edit tx: Tx, new: Details) -> Created<Proposal> {
+  added = tx.execute_one<Int>("""
+    insert into {access.proposals_for_staff(staff)} (code, title) values ({new.code}, {new.title})
+    on conflict do nothing returning id
+    """)
+  id = added else fail error.conflict("a proposal has that code", code: "code_taken")
+  set_team(staff, edit tx, id, new.team)
+  Created(show_proposal(http.caller_of_staff(staff), edit tx, id))
+}
+
+fn change_proposal(
+  staff: Staff<Text>,
+  edit tx: Tx,
+  id: Int,
+  patch: http.Patch<Details>,
+) -> Proposal {
+  user = http.caller_of_staff(staff)
+  Proposal { code, title, team, .. } = show_proposal(user, edit tx, id)
+  changed = patch.applied_to(Details { code, title, team })
+  tx.must_change("""
+    update {access.proposals_for_staff(staff)}
+    set code = {changed.code}, title = {changed.title} where id = {id}
+    """)
+  set_team(staff, edit tx, id, changed.team)
+  show_proposal(user, edit tx, id)
+}
+
+data Member is Row { proposal_id: Int, account_id: Int }
+
+fn set_team(staff: Staff<Text>, edit tx: Tx, proposal_id: Int, team: [Int]) {
+  known = tx.all<Int>("select id from {access.accounts_for_staff(staff)} where id = any({team})")
+  if not team.all(id => known.has(id)) { fail inputs.invalid("team", "names an unknown account") }
+
+  members = access.team_members_for_staff(staff)
+  tx.execute("delete from {members} where proposal_id = {proposal_id}")
+  _ = tx.insert_all(members, known.map(account_id => Member { proposal_id, account_id }))
+}

@@ -1,0 +1,40 @@
+import keys
+import server/scenarios
+import ./helpers { add_person, add_proposal, admin, test_keys, with_server }
+
+with scenarios
+with keys.Keys, keys.KeyChecks = test_keys()
+
+test "a scientist sees only their own proposals, and a director all of them" {
+  with_server(() => {
+    (ann, bo, dee) = (add_person("ann"), add_person("bo"), add_person("dee", "director"))
+    id = add_proposal("P-1", [ann.id])
+    expect ann.client.get("/proposals/{id}").json_at("team") == "[{ann.id}]"
+    expect bo.client.get("/proposals/{id}").status() == 404
+    expect bo.client.get("/proposals").int_at("items.size") == 0
+    expect dee.client.get("/proposals").text_at("items.0.code") == "P-1"
+  })
+}
+
+test "only staff change a team, and whoever leaves it loses the proposal" {
+  with_server(() => {
+    (ann, bo) = (add_person("ann"), add_person("bo"))
+    path = "/proposals/{add_proposal("P-1", [ann.id])}"
+    body = "\{\"team\":[{bo.id},{bo.id}]}"
+    expect ann.client.patch(path, body).status() == 403
+    expect admin().patch(path, body).json_at("team") == "[{bo.id}]"
+    expect ann.client.get(path).status() == 404
+    expect bo.client.get(path).text_at("code") == "P-1"
+  })
+}
+
+test "a proposal needs a code of its own, and a team that exists" {
+  with_server(() => {
+    _ = add_proposal("P-1", [])
+    expect admin().post("/proposals", `{"code":"p-1","title":"Ice","team":[]}`).status() == 409
+
+    refused = admin().post("/proposals", `{"code":"P-2","title":"Ice","team":[99]}`)
+    expect refused.status() == 400 and refused.text_at("field") == "team"
+    expect admin().get("/proposals").int_at("items.size") == 1
+  })
+}
