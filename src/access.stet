@@ -113,3 +113,21 @@ pub fn team_members_for_staff(_: Staff<Text>) -> sql.Writable<TeamMembers, sql.E
 fn places_of(user: SignedIn<Text>) -> sql.Rows<TeamMembers> {
   team_members().where("account_id = {account_id(user)}")
 }
+
+pub type Experiments {}
+Experiments is tables.Shared { name = "experiment" }
+
+pub Experiments is row_ids.Table {
+  Key = Int
+  fn column() -> row_ids.Column { Experiments.whole().ids_in("id") }
+}
+
+pub fn experiments_seen_by(user: SignedIn<Text>) -> sql.Rows<Experiments> {
+  all = Experiments.rows().read_only()
+  if reads_everything(user) { return all }
+  all.where("proposal_id in (select proposal_id from {places_of(user)})")
+}
+
+pub fn experiments_for_staff(_: Staff<Text>) -> sql.Writable<Experiments, sql.Everyone> {
+  Experiments.rows()
+}

@@ -50,5 +50,18 @@ pub Migrations is db.Schema {
         create index team_member_by_account on team_member (account_id, proposal_id)
         """,
     ),
+    db.step(
+      "create_experiment",
+      """
+        create table experiment (
+          id bigserial primary key,
+          proposal_id bigint not null references proposal,
+          beamline_id bigint not null references beamline,
+          ended_on date not null,
+          shifts bigint not null check (shifts between 1 and 10000),
+          constraint recorded_once unique (proposal_id, beamline_id, ended_on));
+        create index experiment_by_beamline on experiment (beamline_id, id)
+        """,
+    ),
   ]
 }

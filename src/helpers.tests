@@ -47,3 +47,16 @@ pub fn add_proposal(code: Str, team: [Int]) -> Int {
   body = json.object().put("code", code).put("title", "About {code}").put("team", team).finish()
   created_id(admin().post("/proposals", body))
 }
+
+pub fn experiment_body(proposal: Int, beamline: Int, ended_on: Str, shifts: Int) -> Text {
+  json.object()
+    .put("proposal_id", proposal)
+    .put("beamline_id", beamline)
+    .put("ended_on", ended_on)
+    .put("shifts", shifts)
+    .finish()
+}
+
+pub fn add_experiment(proposal: Int, beamline: Int, ended_on: Str, shifts: Int = 1) -> Int {
+  created_id(admin().post("/experiments", experiment_body(proposal, beamline, ended_on, shifts)))
+}

@@ -1,5 +1,6 @@
 // What several routes accept from a request.
 import error
+import time { Date }
 import unicode
 import server/owned
 
@@ -17,4 +18,11 @@ pub type Title = Text
 // A 400 for a field that has the right type, but a value that can't be accepted.
 pub fn invalid(field: Str, reason: Literal) -> error.Error {
   error.with_field(error.bad_request("{reason}"), field)
+}
+
+pub fn today() -> Date { time.date(Clock.now()) }
+
+// Only what has happened is recorded. The lower limit catches a mistyped year.
+pub fn check_has_come(field: Str, date: Date) {
+  if date.year < 1900 or date > today() { fail invalid(field, "must be from 1900 to today") }
 }

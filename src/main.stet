@@ -12,12 +12,14 @@ import ./access { Role }
 import ./accounts
 import ./catalog
 import ./database
+import ./experiments
 import ./proposals
 
 fn add_routes(edit router: http.Router<Text>) {
   accounts.add_routes(edit router)
   catalog.add_routes(edit router)
   proposals.add_routes(edit router)
+  experiments.add_routes(edit router)
   router.health("/healthz", () => true)
 }
 
