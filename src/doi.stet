@@ -1,0 +1,45 @@
+// A DOI identifies a paper. Each has one spelling here, so that no paper is recorded twice.
+
+const max_size = 300
+
+const prefixes: List<Text> = [
+  "https://doi.org/", "http://doi.org/", "https://dx.doi.org/", "http://dx.doi.org/", "doi.org/",
+]
+
+// Returns the DOI in lower case, without a "doi:" or a link around it, or none if it isn't one.
+pub fn normalize(written: Str) -> Text? {
+  doi = (try unwrap(written.trim().lower_ascii())).lower_ascii()
+  (registrant, suffix) = (try doi.strip_prefix("10.")).cut('/')
+  if registrant.is_empty() or not registrant.bytes.all(b => b.is_digit() or b == '.') {
+    return none
+  }
+
+  if (try suffix).is_empty() or doi.size > max_size { return none }
+  if doi.bytes.all(b => b is '!'..='~') { doi } else { none }
+}
+
+fn unwrap(written: Str) -> Text? {
+  for prefix in prefixes {
+    if written.strip_prefix(prefix) is some(path) { return path.percent_decode() }
+  }
+
+  written.trim_prefix("doi:").trim_start()
+}
+
+test "the usual ways to write a DOI are the same paper" {
+  written = each(
+    "10.5555/ice(1)",
+    " 10.5555/ICE(1)\n",
+    "DOI: 10.5555/Ice(1)",
+    "https://doi.org/10.5555/ICE(1)",
+    "http://dx.doi.org/10.5555%2F%49ce%281%29",
+  )
+  expect normalize(written) == "10.5555/ice(1)"
+}
+
+expect normalize(each("", "ice", "10.5555", "10.5555/", "10./a", "10.x/a", "10.1/a b", "10.1/é"))
+  is none
+
+test "a stored DOI finds itself" (suffix: Text) {
+  if normalize("https://doi.org/10.5555/{suffix}") is some(doi) { expect normalize(doi) == doi }
+}
