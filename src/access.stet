@@ -43,6 +43,7 @@ fn account_id(user: SignedIn<Text>) -> Int {
 }
 
 fn reads_everything(user: SignedIn<Text>) -> Bool { user.role >= Int(Role.director) }
+fn changes_everything(user: SignedIn<Text>) -> Bool { user.role >= Int(Role.staff) }
 
 // ## Tables
 
@@ -122,12 +123,46 @@ pub Experiments is row_ids.Table {
   fn column() -> row_ids.Column { Experiments.whole().ids_in("id") }
 }
 
+// Everyone's, for credits and reports. Those mustn't show a scientist another team's proposal.
+pub fn experiments() -> sql.Rows<Experiments> { Experiments.rows().read_only() }
+
 pub fn experiments_seen_by(user: SignedIn<Text>) -> sql.Rows<Experiments> {
-  all = Experiments.rows().read_only()
-  if reads_everything(user) { return all }
-  all.where("proposal_id in (select proposal_id from {places_of(user)})")
+  if reads_everything(user) { experiments() } else { own_experiments(user) }
+}
+
+fn own_experiments(user: SignedIn<Text>) -> sql.Rows<Experiments> {
+  experiments().where("proposal_id in (select proposal_id from {places_of(user)})")
 }
 
 pub fn experiments_for_staff(_: Staff<Text>) -> sql.Writable<Experiments, sql.Everyone> {
   Experiments.rows()
+}
+
+pub type Papers {}
+Papers is tables.Shared { name = "paper" }
+
+pub Papers is row_ids.Table {
+  Key = Int
+  fn column() -> row_ids.Column { Papers.whole().ids_in("id") }
+}
+
+// A paper has been published, so everyone may read it.
+pub fn papers() -> sql.Rows<Papers> { Papers.rows().read_only() }
+
+// Those that have one of the user's experiments. Anyone can add a paper through these, but the
+// database only keeps it if they also link it.
+pub fn papers_changed_by(user: SignedIn<Text>) -> sql.Writable<Papers, sql.Everyone> {
+  if changes_everything(user) { return Papers.rows() }
+  Papers.rows().where("id in (select paper_id from {links_changed_by(user)})")
+}
+
+pub type Links {}
+Links is tables.Shared { name = "link" }
+
+pub fn links() -> sql.Rows<Links> { Links.rows().read_only() }
+
+// Adding a link to another team's experiment fails with 403.
+pub fn links_changed_by(user: SignedIn<Text>) -> sql.Writable<Links, sql.Everyone> {
+  if changes_everything(user) { return Links.rows() }
+  Links.rows().restrict_to("experiment_id in (select id from {own_experiments(user)})")
 }

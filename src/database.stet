@@ -1,5 +1,6 @@
 // The tables. `stet test` checks every statement in the program against them.
 import server/db
+import server/db_rules
 import server/idempotency_sql
 
 pub type Migrations {}
@@ -62,6 +63,45 @@ pub Migrations is db.Schema {
           constraint recorded_once unique (proposal_id, beamline_id, ended_on));
         create index experiment_by_beamline on experiment (beamline_id, id)
         """,
+    ),
+    db.step(
+      "create_paper",
+      """
+        create table paper (
+          id bigserial primary key,
+          doi text not null unique check (doi = lower(doi collate "C")),
+          title text not null,
+          field_id bigint not null references field,
+          published_on date not null,
+          citations bigint not null check (citations between 0 and 10000000));
+        create table link (
+          paper_id bigint not null references paper on delete cascade,
+          experiment_id bigint not null references experiment,
+          primary key (paper_id, experiment_id));
+        create index link_by_experiment on link (experiment_id, paper_id)
+        """,
+    ),
+    db_rules.always(
+      "paper_has_experiments",
+      "paper",
+      "(select count(*) from link where link.paper_id = paper.id) between 1 and 500",
+      message: "a paper must have 1 to 500 experiments",
+    ),
+    db_rules.always(
+      "paper_follows_experiment",
+      "link",
+      """
+        (select published_on from paper where paper.id = link.paper_id)
+          >= (select ended_on from experiment where experiment.id = link.experiment_id)
+        """,
+      message: "a paper can't be published before one of its experiments ended",
+    ),
+    // Only staff add experiments, so this limits how much a scientist can store.
+    db_rules.always(
+      "experiment_paper_quota",
+      "experiment",
+      "(select count(*) from link where link.experiment_id = experiment.id) <= 1000",
+      message: "an experiment can have at most 1,000 papers",
     ),
   ]
 }

@@ -60,3 +60,20 @@ pub fn experiment_body(proposal: Int, beamline: Int, ended_on: Str, shifts: Int)
 pub fn add_experiment(proposal: Int, beamline: Int, ended_on: Str, shifts: Int = 1) -> Int {
   created_id(admin().post("/experiments", experiment_body(proposal, beamline, ended_on, shifts)))
 }
+
+pub fn paper_body(
+  doi: Str,
+  field: Int,
+  published_on: Str,
+  citations: Int,
+  experiments: [Int],
+) -> Text {
+  json.object()
+    .put("doi", doi)
+    .put("title", "On {doi}")
+    .put("field_id", field)
+    .put("published_on", published_on)
+    .put("citations", citations)
+    .put("experiment_ids", experiments)
+    .finish()
+}

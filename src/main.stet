@@ -12,6 +12,7 @@ import ./access { Role }
 import ./accounts
 import ./catalog
 import ./database
+import ./papers
 import ./experiments
 import ./proposals
 
@@ -20,6 +21,7 @@ fn add_routes(edit router: http.Router<Text>) {
   catalog.add_routes(edit router)
   proposals.add_routes(edit router)
   experiments.add_routes(edit router)
+  papers.add_routes(edit router)
   router.health("/healthz", () => true)
 }
 

@@ -7,6 +7,7 @@ import time { Date }
 pub type Amount = Decimal(9)
 
 pub type Shifts = Int where 1 <= it <= 10_000
+pub type Citations = Int where 0 <= it <= 10_000_000
 
 // One proposal's visit to one beamline.
 pub data Experiment is Json, Row { id: Int, beamline_id: Int, ended_on: Date, shifts: Shifts }

@@ -1,0 +1,81 @@
+import keys
+import tasks
+import server/scenarios
+import ./helpers {
+  Person, add_beamline, add_experiment, add_field, add_person, add_proposal, admin, created_id,
+  paper_body, test_keys, with_server,
+}
+
+with scenarios
+with keys.Keys, keys.KeyChecks = test_keys()
+
+// Ann has experiment 1 on beamline 1, and Bo has experiment 2 on beamline 2. There is one field.
+fn with_teams(scene: fn(Person, Person)) {
+  with_server(() => {
+    (ann, bo) = (add_person("ann"), add_person("bo"))
+    _ = add_field("Physics")
+    _ = add_experiment(add_proposal("P-1", [ann.id]), add_beamline("ID1"), "2020-05-04")
+    _ = add_experiment(add_proposal("P-2", [bo.id]), add_beamline("ID2"), "2021-05-04")
+    scene(ann, bo)
+  })
+}
+
+fn ice(experiments: [Int], published_on: Str = "2022-01-01") -> Text {
+  paper_body("10.5555/ICE", 1, published_on, 4, experiments)
+}
+
+test "a scientist records a paper, and anyone can find it" {
+  with_teams((ann, bo) => {
+    id = created_id(ann.client.post("/papers", ice([1, 1])))
+    shown = bo.client.get("/papers/{id}")
+    expect shown.text_at("doi") == "10.5555/ice" and shown.json_at("experiment_ids") == "[1]"
+    expect bo.client.get("/papers?doi=doi:10.5555/Ice").int_at("items.0.id") == id
+    expect bo.client.get("/papers?experiment_id=1").int_at("items.0.citations") == 4
+    expect bo.client.get("/papers?experiment_id=2").int_at("items.size") == 0
+  })
+}
+
+test "only staff can record a paper with another team's experiment" {
+  with_teams((ann, _) => {
+    expect ann.client.post("/papers", ice([1, 2])).status() == 403
+    expect add_person("dee", "director").client.post("/papers", ice([1])).status() == 403
+    expect admin().post("/papers", ice([1, 2])).json_at("experiment_ids") == "[1,2]"
+  })
+}
+
+test "when two teams record the same paper at once, it's kept once" {
+  with_teams((ann, bo) => {
+    tries = [
+      (ann, ice([1])),
+      (bo, paper_body("https://doi.org/10.5555/ice", 1, "2022-01-01", 4, [2])),
+    ]
+    statuses = tasks.map_index(2, i => tries[i].0.client.post("/papers", tries[i].1).status())
+    expect statuses.sorted() == [201, 409]
+    expect admin().get("/papers").int_at("items.size") == 1
+  })
+}
+
+test "a paper is refused if it can't be credited" {
+  with_teams((ann, _) => {
+    for (field, body) in [
+      ("experiment_ids", ice([])),
+      ("experiment_ids", ice([1, 99])),
+      ("published_on", ice([1], "2027-03-02")),
+      ("doi", paper_body("ice", 1, "2022-01-01", 4, [1])),
+      ("field_id", paper_body("10.5555/ice", 99, "2022-01-01", 4, [1])),
+      ("citations", paper_body("10.5555/ice", 1, "2022-01-01", -1, [1])),
+    ] {
+      reply = ann.client.post("/papers", body)
+      expect reply.status() == 400 and reply.text_at("field") == field
+    }
+  })
+}
+
+test "no paper comes before its experiment, and a linked experiment can't be deleted" {
+  with_teams((ann, _) => {
+    expect ann.client.post("/papers", ice([1], "2020-05-03")).status() == 409
+    expect ann.client.post("/papers", ice([1], "2020-05-04")).status() == 201
+    expect admin().patch("/experiments/1", `{"ended_on":"2020-05-05"}`).status() == 409
+    expect admin().delete("/experiments/1").status() == 409
+  })
+}
