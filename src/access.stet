@@ -156,6 +156,17 @@ pub fn papers_changed_by(user: SignedIn<Text>) -> sql.Writable<Papers, sql.Every
   Papers.rows().where("id in (select paper_id from {links_changed_by(user)})")
 }
 
+// Those that have no other team's experiment, so that nobody can take away another's output.
+pub fn papers_deleted_by(user: SignedIn<Text>) -> sql.Writable<Papers, sql.Everyone> {
+  if changes_everything(user) { return Papers.rows() }
+  Papers.rows().where("""
+    not exists (
+      select 1 from {links()}
+      where link.paper_id = paper.id
+        and link.experiment_id not in (select id from {own_experiments(user)}))
+    """)
+}
+
 pub type Links {}
 Links is tables.Shared { name = "link" }
 

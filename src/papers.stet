@@ -17,6 +17,10 @@ pub fn add_routes(edit router: http.Router<Text>) {
   router.read("GET /papers", list_papers)
   router.query("GET /papers/:id", show_paper)
   router.change("POST /papers", create_paper)
+  router.change("PATCH /papers/:id", change_paper)
+  router.change("DELETE /papers/:id", delete_paper)
+  router.change("PUT /papers/:id/experiments/:experiment_id", link_experiment)
+  router.change("DELETE /papers/:id/experiments/:experiment_id", unlink_experiment)
 }
 
 data Paper is Json, Row {
@@ -54,7 +58,7 @@ fn show_paper(_: SignedIn<Text>, edit tx: Tx, id: Int) -> Paper {
   error.found(tx.find<Paper>(with_links(access.papers()), id))
 }
 
-data Details is Json {
+data Details is Json, Row {
   doi: Text,
   title: Title,
   field_id: Int,
@@ -88,7 +92,51 @@ fn create_paper(user: SignedIn<Text>, edit tx: Tx, body: NewPaper) -> Created<Pa
   Created(show_paper(user, edit tx, paper_id))
 }
 
+fn change_paper(user: SignedIn<Text>, edit tx: Tx, id: Int, patch: http.Patch<Details>) -> Paper {
+  before = error.found(tx.one<Details>("select * from {access.papers()} where id = {id}"))
+  new = checked(edit tx, patch.applied_to(before))
+  changed = tx.execute_and_count("""
+    update {access.papers_changed_by(user)}
+    set doi = {new.doi}, title = {new.title}, field_id = {new.field_id},
+      published_on = {new.published_on}, citations = {new.citations}
+    where id = {id}
+    """)
+  if changed == 0 {
+    fail error.forbidden("none of that paper's experiments is yours")
+  }
+
+  show_paper(user, edit tx, id)
+}
+
+fn delete_paper(user: SignedIn<Text>, edit tx: Tx, id: Int) {
+  _ = show_paper(user, edit tx, id)
+  deleted = tx.execute_and_count("delete from {access.papers_deleted_by(user)} where id = {id}")
+  if deleted == 0 {
+    fail error.forbidden("that paper has another team's experiment")
+  }
+}
+
 data Link is Row { paper_id: Int, experiment_id: Int }
+
+fn link_experiment(user: SignedIn<Text>, edit tx: Tx, id: Int, experiment_id: Int) -> Paper {
+  _ = show_paper(user, edit tx, id)
+  _ = error.found(
+    tx.one<Int>("select id from {access.experiments_seen_by(user)} where id = {experiment_id}")
+  )
+  tx.execute("""
+    insert into {access.links_changed_by(user)} (paper_id, experiment_id)
+    values ({id}, {experiment_id}) on conflict do nothing
+    """)
+  show_paper(user, edit tx, id)
+}
+
+// The database refuses to remove a paper's last link, since its credit would have nowhere to go.
+fn unlink_experiment(user: SignedIn<Text>, edit tx: Tx, id: Int, experiment_id: Int) {
+  tx.must_change("""
+    delete from {access.links_changed_by(user)}
+    where paper_id = {id} and experiment_id = {experiment_id}
+    """)
+}
 
 // Returns the details as they're stored.
 fn checked(edit tx: Tx, details: Details) -> Details {

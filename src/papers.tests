@@ -79,3 +79,61 @@ test "no paper comes before its experiment, and a linked experiment can't be del
     expect admin().delete("/experiments/1").status() == 409
   })
 }
+
+test "a second team links its own experiment, and can then update the citations" {
+  with_teams((ann, bo) => {
+    path = "/papers/{created_id(ann.client.post("/papers", ice([1])))}"
+    expect ann.client.put("{path}/experiments/2", "").status() == 404
+    expect bo.client.patch(path, `{"citations":9}`).status() == 403
+
+    for _ in 0..2 {
+      expect bo.client.put("{path}/experiments/2", "").json_at("experiment_ids") == "[1,2]"
+    }
+
+    expect bo.client.patch(path, `{"citations":9}`).int_at("citations") == 9
+    expect bo.client.patch(path, `{"title":"Ice"}`).int_at("citations") == 9
+  })
+}
+
+test "a correction is held to the same rules as a new paper" {
+  with_teams((ann, _) => {
+    _ = created_id(ann.client.post("/papers", ice([1])))
+    id = created_id(ann.client.post("/papers", paper_body("10.5555/snow", 1, "2020-06-01", 0, [1])))
+    expect ann.client.patch("/papers/{id}", `{"doi":"DOI:10.5555/Ice"}`).status() == 409
+    expect ann.client.patch("/papers/{id}", `{"published_on":"2020-05-03"}`).status() == 409
+    expect ann.client.patch("/papers/{id}", `{"published_on":"2028-01-01"}`).status() == 400
+    expect admin().put("/papers/{id}/experiments/2", "").status() == 409
+  })
+}
+
+test "one team can't take a paper away from another" {
+  with_teams((ann, bo) => {
+    path = "/papers/{created_id(admin().post("/papers", ice([1, 2])))}"
+    expect ann.client.delete("{path}/experiments/2").status() == 404
+    expect ann.client.delete(path).status() == 403
+    expect bo.client.delete("{path}/experiments/2").status() == 204
+    expect bo.client.delete(path).status() == 403
+    expect ann.client.delete(path).status() == 204
+    expect ann.client.get(path).status() == 404
+  })
+}
+
+test "when both teams unlink at once, the paper keeps one experiment" {
+  with_teams((ann, bo) => {
+    path = "/papers/{created_id(admin().post("/papers", ice([1, 2])))}"
+    teams = [ann, bo]
+    statuses =
+      tasks.map_index(2, i => teams[i].client.delete("{path}/experiments/{i + 1}").status())
+    expect statuses.sorted() == [204, 409]
+    expect admin().get(path).int_at("experiment_ids.size") == 1
+  })
+}
+
+test "leaving a team ends the right to change its papers" {
+  with_teams((ann, _) => {
+    path = "/papers/{created_id(ann.client.post("/papers", ice([1])))}"
+    expect admin().patch("/proposals/1", `{"team":[]}`).status() == 200
+    expect ann.client.patch(path, `{"citations":9}`).status() == 403
+    expect ann.client.delete(path).status() == 403
+  })
+}
