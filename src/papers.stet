@@ -9,13 +9,15 @@ import server/http { Created, SignedIn }
 import server/row_ids { Id }
 import server/verbs { Verbs }
 import ./access { Papers }
+import ./credit
 import ./doi
 import ./inputs { Paging, Title }
-import ./records { Citations }
+import ./records { Amount, Citations, Experiment }
 
 pub fn add_routes(edit router: http.Router<Text>) {
   router.read("GET /papers", list_papers)
   router.query("GET /papers/:id", show_paper)
+  router.query("GET /papers/:id/credits", show_credits)
   router.change("POST /papers", create_paper)
   router.change("PATCH /papers/:id", change_paper)
   router.change("DELETE /papers/:id", delete_paper)
@@ -56,6 +58,23 @@ fn list_papers(_: SignedIn<Text>, filter: Filter, paging: Paging) -> Page<Paper>
 
 fn show_paper(_: SignedIn<Text>, edit tx: Tx, id: Int) -> Paper {
   error.found(tx.find<Paper>(with_links(access.papers()), id))
+}
+
+data Credit is Json { experiment_id: Int, beamline_id: Int, year: Int, credit: Amount }
+data Credits is Json { credits: List<Credit> }
+
+fn show_credits(user: SignedIn<Text>, edit tx: Tx, id: Int) -> Credits {
+  ids = show_paper(user, edit tx, id).experiment_ids
+  used =
+    tx.all<Experiment>("select * from {access.experiments()} where id = any({ids}) order by id")
+  Credits {
+    credits: credit.divide(used).map(share => Credit {
+      experiment_id: share.experiment.id,
+      beamline_id: share.experiment.beamline_id,
+      year: share.experiment.ended_on.year,
+      credit: share.credit,
+    }),
+  }
 }
 
 data Details is Json, Row {

@@ -137,3 +137,17 @@ test "leaving a team ends the right to change its papers" {
     expect ann.client.delete(path).status() == 403
   })
 }
+
+test "a paper's credits follow its links" {
+  with_teams((ann, bo) => {
+    path = "/papers/{created_id(ann.client.post("/papers", ice([1])))}"
+    expect ann.client.get("{path}/credits").json_at("credits")
+      == `[{"experiment_id":1,"beamline_id":1,"year":2020,"credit":1.000000000}]`
+
+    expect bo.client.put("{path}/experiments/2", "").status() == 200
+    reply = ann.client.get("{path}/credits")
+    expect reply.json_at("credits.0.credit") == "0.500000000"
+    expect reply.json_at("credits.1")
+      == `{"experiment_id":2,"beamline_id":2,"year":2021,"credit":0.500000000}`
+  })
+}

@@ -1,5 +1,4 @@
 // The plain values that credits and reports are worked out from.
-import json { Json }
 import sql { Row }
 import time { Date }
 
@@ -10,4 +9,4 @@ pub type Shifts = Int where 1 <= it <= 10_000
 pub type Citations = Int where 0 <= it <= 10_000_000
 
 // One proposal's visit to one beamline.
-pub data Experiment is Json, Row { id: Int, beamline_id: Int, ended_on: Date, shifts: Shifts }
+pub data Experiment is Row { id: Int, beamline_id: Int, ended_on: Date, shifts: Shifts }
