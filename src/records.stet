@@ -10,3 +10,11 @@ pub type Citations = Int where 0 <= it <= 10_000_000
 
 // One proposal's visit to one beamline.
 pub data Experiment is Row { id: Int, beamline_id: Int, ended_on: Date, shifts: Shifts }
+
+// Its experiments are in order of id, so that its credits come out the same wherever they're shown.
+pub data Paper {
+  field_id: Int,
+  published_on: Date,
+  citations: Citations,
+  experiments: List<Experiment>,
+} where not experiments.is_empty()

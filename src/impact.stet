@@ -1,0 +1,70 @@
+// A paper's impact is its citations divided by the average of its peers, which are the papers of
+// the same field and year, itself included. So 1 is average in any field, and at any age.
+import ./records { Amount, Citations, Paper }
+
+// Returns each paper's impact, in the same order.
+pub fn of_each(papers: [Paper]) -> List<Amount> {
+  claim result.size == papers.size
+  claim every at, paper in papers {
+    is_impact(result[at], paper.citations, peer_count(paper, papers), peer_citations(paper, papers))
+  }
+
+  peers = count_peers(papers)
+  papers.map(paper => relative(paper.citations, peers[peer_key(paper)]))
+}
+
+data Peers { papers: Size, citations: Size }
+
+fn peer_key(paper: Paper) -> (Int, Int) { (paper.field_id, paper.published_on.year) }
+
+fn count_peers(papers: [Paper]) -> Map<(Int, Int), Peers> {
+  claim every paper in papers {
+    result.get(peer_key(paper)) is some(peers)
+      and peers.papers == peer_count(paper, papers)
+      and peers.citations == peer_citations(paper, papers)
+  }
+
+  var peers = Map<(Int, Int), Peers>()
+  for at, paper in papers {
+    invariant every other in papers {
+      so_far = peers.get(peer_key(other)) else Peers { papers: 0, citations: 0 }
+      so_far.papers == peer_count(other, papers[..at])
+        and so_far.citations == peer_citations(other, papers[..at])
+    }
+
+    invariant every other in papers[..at] { peers.has(peer_key(other)) }
+
+    edit group = peers.get_or_insert(peer_key(paper), Peers { papers: 0, citations: 0 })
+    group.papers += 1
+    group.citations += paper.citations
+  }
+
+  peers
+}
+
+fn relative(citations: Citations, peers: Peers) -> Amount {
+  claim is_impact(result, citations, peers.papers, peers.citations)
+
+  if peers.citations == 0 { return 1 }
+  Amount.from_ratio(citations * peers.papers, peers.citations, :half_up)
+    else panic("an impact is at most the number of peers")
+}
+
+// It's citations / (total / count), to the nearest billionth. If nobody has been cited yet, as is
+// usual for new papers, each is as good as the average.
+spec fn is_impact(impact: Amount, citations: Int, count: Int, total: Int) -> Bool {
+  if total == 0 { return impact == 1 }
+  -total <= 2 * (impact.units * total - citations * count * 1_000_000_000) <= total
+}
+
+spec fn peer_count(paper: Paper, papers: [Paper]) -> Int {
+  papers.count(other => are_peers(paper, other))
+}
+
+spec fn peer_citations(paper: Paper, papers: [Paper]) -> Int {
+  papers.sum(other => if are_peers(paper, other) { Int(other.citations) } else { 0 })
+}
+
+spec fn are_peers(a: Paper, b: Paper) -> Bool {
+  a.field_id == b.field_id and a.published_on.year == b.published_on.year
+}
