@@ -18,3 +18,8 @@ pub data Paper {
   citations: Citations,
   experiments: List<Experiment>,
 } where not experiments.is_empty()
+
+pub data Beamline is Row { id: Int, name: Text }
+
+// Everything that a report needs, as it was at one moment.
+pub data Records { beamlines: List<Beamline>, experiments: List<Experiment>, papers: List<Paper> }

@@ -1,0 +1,65 @@
+// Books shifts and credits to the beamline and the year of their experiment. Reports add these up.
+import json { Json }
+import ./credit
+import ./impact
+import ./records { Amount, Experiment, Paper }
+
+// `weighted_credit` is each credit multiplied by its paper's impact.
+pub data Totals is Json {
+  experiments: Int = 0,
+  shifts: Int = 0,
+  credit: Amount = 0,
+  weighted_credit: Amount = 0,
+}
+
+pub data Entry { beamline_id: Int, year: Int, totals: Totals }
+
+pub fn entries(experiments: [Experiment], papers: [Paper]) -> List<Entry> {
+  // Each paper counts once, and so does each shift.
+  claim result.sum(entry => entry.totals.credit).units == papers.size * 1_000_000_000
+  claim result.sum(entry => entry.totals.shifts) == experiments.sum(used => used.shifts)
+
+  // Credit only goes to the beamline and the year of an experiment that's behind a paper.
+  claim every entry in result {
+    entry.totals.credit == 0
+      or any paper in papers { is_booked_to_one_of(entry, paper.experiments) }
+  }
+
+  var booked = experiments.map(used => book(used, Totals { experiments: 1, shifts: used.shifts }))
+  impacts = impact.of_each(papers)
+  for at, paper in papers { booked.append(paper_entries(paper, impacts[at])) }
+
+  booked
+}
+
+fn paper_entries(paper: Paper, paper_impact: Amount) -> List<Entry> {
+  claim result.sum(entry => entry.totals.credit) == 1
+  claim every entry in result {
+    entry.totals.shifts == 0 and is_booked_to_one_of(entry, paper.experiments)
+  }
+
+  credit.divide(paper.experiments).map(share => {
+    weighted_credit = share.credit.mul(paper_impact, :half_even)
+      else panic("a share is at most one, so this is at most the impact")
+    book(share.experiment, Totals { credit: share.credit, weighted_credit })
+  })
+}
+
+fn book(experiment: Experiment, totals: Totals) -> Entry {
+  Entry { beamline_id: experiment.beamline_id, year: experiment.ended_on.year, totals }
+}
+
+spec fn is_booked_to_one_of(entry: Entry, experiments: [Experiment]) -> Bool {
+  any used in experiments {
+    entry.beamline_id == used.beamline_id and entry.year == used.ended_on.year
+  }
+}
+
+pub fn add_up(entries: [Entry]) -> Totals {
+  Totals {
+    experiments: entries.sum(entry => entry.totals.experiments),
+    shifts: entries.sum(entry => entry.totals.shifts),
+    credit: entries.sum(entry => entry.totals.credit),
+    weighted_credit: entries.sum(entry => entry.totals.weighted_credit),
+  }
+}
