@@ -8,6 +8,7 @@ import server/auth
 import server/http { MaybeStaff, SignedIn, Staff }
 import server/row_ids { Id }
 import server/tables
+import server/verbs
 
 // ## Callers
 
@@ -16,6 +17,9 @@ import server/tables
 pub type Role = scientist | director | staff
 pub Role is Json
 pub Role is Row
+
+// A director, or staff.
+pub type Director = verbs.HasRole<Text, 1>
 
 // The first migration adds this account, which is staff.
 const admin_id: Str = "1"

@@ -12,6 +12,7 @@ import ./access { Role }
 import ./accounts
 import ./catalog
 import ./database
+import ./reports
 import ./papers
 import ./experiments
 import ./proposals
@@ -22,6 +23,7 @@ fn add_routes(edit router: http.Router<Text>) {
   proposals.add_routes(edit router)
   experiments.add_routes(edit router)
   papers.add_routes(edit router)
+  reports.add_routes(edit router)
   router.health("/healthz", () => true)
 }
 

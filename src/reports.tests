@@ -1,0 +1,71 @@
+import keys
+import server/scenarios { Reply, TestClient, anonymous }
+import ./helpers {
+  add_beamline, add_experiment, add_field, add_person, add_proposal, admin, created_id, paper_body,
+  test_keys, with_server,
+}
+
+with scenarios
+with keys.Keys, keys.KeyChecks = test_keys()
+
+fn add_paper(name: Str, field: Int, published_on: Str, citations: Int, experiments: [Int]) {
+  body = paper_body("10.5555/{name}", field, published_on, citations, experiments)
+  _ = created_id(admin().post("/papers", body))
+}
+
+// ID1 has two papers and half of a third. ID2 has the other half, and one in a field that cites
+// little. ID3 has run nothing. The scene gets a director.
+fn with_laboratory(scene: fn(TestClient)) {
+  with_server(() => {
+    (biology, geology) = (add_field("Biology"), add_field("Geology"))
+    (id1, id2, _) = (add_beamline("ID1"), add_beamline("ID2"), add_beamline("ID3"))
+    proposal = add_proposal("P-1", [])
+    first = add_experiment(proposal, id1, "2020-03-01", 4)
+    second = add_experiment(proposal, id1, "2021-03-01", 6)
+    third = add_experiment(proposal, id2, "2021-09-01", 8)
+    add_paper("a", biology, "2022-02-01", 25, [first])
+    add_paper("b", biology, "2022-04-01", 25, [first])
+    add_paper("c", biology, "2022-06-01", 250, [second, third])
+    add_paper("d", geology, "2022-08-01", 2, [third])
+    scene(add_person("dee", "director").client)
+  })
+}
+
+test "reports are for directors and staff, and work with nothing recorded" {
+  path = "/reports/output"
+  with_server(() => {
+    expect anonymous().get(path).status() == 401
+    expect add_person("ann").client.get(path).status() == 403
+    expect add_person("dee", "director").client.get(path).status() == 200
+    expect admin().get(path).status() == 200
+  })
+}
+
+test "a shared paper counts once, in the years of its experiments" {
+  with_laboratory(director => {
+    reply = director.get("/reports/output")
+    expect reply.int_at("papers") == 4
+    expect reply.json_at("totals")
+      == `{"experiments":3,"shifts":18,"credit":4.000000000,"weighted_credit":4.000000000}`
+
+    expect reply.int_at("years.size") == 2
+    expect reply.int_at("years.0.year") == 2020 and reply.int_at("years.1.year") == 2021
+    expect reply.json_at("years.0.totals")
+      == `{"experiments":1,"shifts":4,"credit":2.000000000,"weighted_credit":0.500000000}`
+
+    expect reply.int_at("beamlines.size") == 2 and reply.text_at("beamlines.1.name") == "ID2"
+    expect reply.json_at("beamlines.0.years.1.totals.credit") == "0.500000000"
+    expect reply.json_at("beamlines.1.totals")
+      == `{"experiments":1,"shifts":8,"credit":1.500000000,"weighted_credit":2.250000000}`
+  })
+}
+
+test "a correction shows in the next report" {
+  with_laboratory(director => {
+    expect admin().patch("/experiments/1", `{"ended_on":"2019-12-31"}`).status() == 200
+    expect admin().delete("/papers/1").status() == 204
+    reply = director.get("/reports/output")
+    expect reply.int_at("papers") == 3 and reply.int_at("years.0.year") == 2019
+    expect reply.json_at("years.0.totals.credit") == "1.000000000"
+  })
+}
