@@ -1,0 +1,39 @@
+// An experiment is mature once it has had the allowed time to publish. Until then it's recent.
+import time { Date }
+import ./records { Experiment, Paper, Records }
+
+pub type AllowedYears = Int where 1 <= it <= 100
+
+pub data Cutoff { today: Date, allowed_years: AllowedYears }
+
+pub fn Cutoff.is_mature(self, experiment: Experiment) -> Bool {
+  claim result == not is_recent(experiment, self)
+
+  ended = experiment.ended_on
+  (@today.year - ended.year, @today.month, @today.day) >= (@allowed_years, ended.month, ended.day)
+}
+
+// The anniversary on which its time runs out is still to come. February 29's is March 1, unless
+// it's in a leap year.
+pub spec fn is_recent(experiment: Experiment, cutoff: Cutoff) -> Bool {
+  (ended, today) = (experiment.ended_on, cutoff.today)
+  due_year = ended.year + cutoff.allowed_years
+  if today.year != due_year { return today.year < due_year }
+  if today.month != ended.month { today.month < ended.month } else { today.day < ended.day }
+}
+
+// The records as they would be if no recent experiment had been run. It isn't enough to leave out
+// their shifts: they would still take a part of any paper that they share with a mature experiment,
+// and their own papers would move the average that others are compared with.
+pub fn mature_part(lab: Records, cutoff: Cutoff) -> Records {
+  Records {
+    beamlines: lab.beamlines,
+    experiments: lab.experiments.filter(experiment => cutoff.is_mature(experiment)),
+    papers: lab.papers.filter_map(paper => mature_paper(paper, cutoff)),
+  }
+}
+
+fn mature_paper(paper: Paper, cutoff: Cutoff) -> Paper? {
+  experiments = paper.experiments.filter(experiment => cutoff.is_mature(experiment))
+  if experiments.is_empty() { none } else { Paper { ..paper, experiments } }
+}

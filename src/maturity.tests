@@ -1,0 +1,24 @@
+import ./samples { date, experiment, paper }
+
+fn is_mature_on(today: Str, ended_on: Str) -> Bool {
+  Cutoff { today: date(today), allowed_years: 3 }.is_mature(experiment(1, 1, ended_on))
+}
+
+test "an experiment is mature on its anniversary, and not a day sooner" {
+  expect is_mature_on("2027-03-01", "2024-03-01") and not is_mature_on("2027-02-28", "2024-03-01")
+  expect is_mature_on("2027-03-01", "2024-02-29") and not is_mature_on("2027-02-28", "2024-02-29")
+  expect is_mature_on("2028-01-01", "2024-12-31") and not is_mature_on("2027-01-01", "2024-12-31")
+  expect not is_mature_on("2027-03-01", "9999-01-01")
+}
+
+test "a paper keeps only its mature experiments, and is left out if it has none" {
+  (mature, recent) = (experiment(1, 1, "2020-01-01"), experiment(2, 2, "2026-01-01"))
+  lab = Records {
+    beamlines: [],
+    experiments: [mature, recent],
+    papers: [paper(1, "2027-01-01", 5, [recent]), paper(1, "2027-01-01", 9, [mature, recent])],
+  }
+
+  part = mature_part(lab, Cutoff { today: date("2027-03-01"), allowed_years: 3 })
+  expect part.experiments == [mature] and part.papers == [paper(1, "2027-01-01", 9, [mature])]
+}
