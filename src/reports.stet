@@ -1,20 +1,60 @@
 // The routes for directors. Each works its report out afresh, so none can be out of date.
+import json { Json }
 import sql { Row }
 import time { Date }
 import server/db { Tx }
 import server/http
 import server/verbs { Verbs }
 import ./access { Director }
+import ./inputs
+import ./maturity { AllowedYears, Cutoff }
 import ./output
+import ./ranking { Measure, Standing, Terms }
 import ./records { Beamline, Citations, Experiment, Paper, Records }
 
 pub fn add_routes(edit router: http.Router<Text>) {
   router.read("GET /reports/output", show_output)
+  router.read("GET /reports/ranking", show_ranking)
 }
 
 fn show_output(_: Director, request: http.Request) -> output.Report {
   lab = db.snapshot(tx => load(edit tx))
   request.compute(() => output.report(lab))
+}
+
+data RankingQuery is http.Query {
+  measure: Measure = :weighted_credit,
+  allowed_years: AllowedYears = 3,
+  from_year: Int? = none,
+  to_year: Int? = none,
+}
+
+data Ranking is Json {
+  as_of: Date,
+  allowed_years: Int,
+  measure: Measure,
+  recent_experiments: Int,  // Those in the range of years that were left out.
+  beamlines: List<Standing>,
+}
+
+fn show_ranking(_: Director, request: http.Request, query: RankingQuery) -> Ranking {
+  RankingQuery { measure, allowed_years, from_year, to_year } = query
+  if from_year is some(first) and to_year is some(last) and first > last {
+    fail inputs.invalid("to_year", "can't be before from_year")
+  }
+
+  cutoff = Cutoff { today: inputs.today(), allowed_years }
+  terms = Terms { cutoff, measure, from_year, to_year }
+  lab = db.snapshot(tx => load(edit tx))
+  request.compute(() => Ranking {
+    as_of: cutoff.today,
+    allowed_years,
+    measure,
+    recent_experiments: lab.experiments.count(used => {
+      terms.covers(used.ended_on.year) and not cutoff.is_mature(used)
+    }),
+    beamlines: ranking.standings(lab, terms),
+  })
 }
 
 data PaperRow is Row {

@@ -1,5 +1,5 @@
 import keys
-import server/scenarios { Reply, TestClient, anonymous }
+import server/scenarios { Reply, TestClient, anonymous, kill, start, wait }
 import ./helpers {
   add_beamline, add_experiment, add_field, add_person, add_proposal, admin, created_id, paper_body,
   test_keys, with_server,
@@ -32,7 +32,7 @@ fn with_laboratory(scene: fn(TestClient)) {
 }
 
 test "reports are for directors and staff, and work with nothing recorded" {
-  path = "/reports/output"
+  path = each("/reports/output", "/reports/ranking")
   with_server(() => {
     expect anonymous().get(path).status() == 401
     expect add_person("ann").client.get(path).status() == 403
@@ -67,5 +67,45 @@ test "a correction shows in the next report" {
     reply = director.get("/reports/output")
     expect reply.int_at("papers") == 3 and reply.int_at("years.0.year") == 2019
     expect reply.json_at("years.0.totals.credit") == "1.000000000"
+  })
+}
+
+fn order(reply: Reply) -> Text {
+  List
+    .filled_by(reply.int_at("beamlines.size"), at => {
+      "{reply.text_at("beamlines.{at}.name")}:{reply.json_at("beamlines.{at}.rank")}"
+    })
+    .join(" ")
+}
+
+test "a director chooses the measure, the years and the allowed time" {
+  with_laboratory(director => {
+    reply = director.get("/reports/ranking")
+    expect order(reply) == "ID2:1 ID1:2 ID3:null"
+    expect reply.json_at("beamlines.0.per_shift") == "0.281250"
+    expect reply.json_at("beamlines.1.per_shift") == "0.175000"
+
+    expect order(director.get("/reports/ranking?measure=credit")) == "ID1:1 ID2:2 ID3:null"
+    expect order(director.get("/reports/ranking?to_year=2020")) == "ID1:1 ID2:null ID3:null"
+    expect director.get("/reports/ranking?allowed_years=6").int_at("recent_experiments") == 1
+    for query in ["allowed_years=0", "measure=fame", "from_year=2021&to_year=2020"] {
+      expect director.get("/reports/ranking?{query}").status() == 400
+    }
+  })
+}
+
+test "a recent experiment changes nothing in a ranking until its time is up" {
+  with_laboratory(director => {
+    before = director.get("/reports/ranking").json_at("beamlines")
+    recent = add_experiment(1, 2, "2024-03-02", 500)
+    expect admin().patch("/papers/4", `{"published_on":"2025-01-01"}`).status() == 200
+    expect admin().put("/papers/4/experiments/{recent}", "").status() == 200
+    add_paper("e", 2, "2025-01-01", 900, [recent])
+    expect director.get("/reports/ranking").json_at("beamlines") == before
+
+    kill()
+    wait(24h)
+    start([])
+    expect order(director.get("/reports/ranking")) == "ID1:1 ID2:2 ID3:null"
   })
 }
