@@ -33,7 +33,7 @@ pub fn mature_part(lab: Records, cutoff: Cutoff) -> Records {
   }
 }
 
-fn mature_paper(paper: Paper, cutoff: Cutoff) -> Paper? {
+pub fn mature_paper(paper: Paper, cutoff: Cutoff) -> Paper? {
   experiments = paper.experiments.filter(experiment => cutoff.is_mature(experiment))
   if experiments.is_empty() { none } else { Paper { ..paper, experiments } }
 }

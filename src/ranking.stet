@@ -37,6 +37,8 @@ pub fn Terms.covers(self, year: Int) -> Bool {
 }
 
 fn score(totals: Totals, measure: Measure) -> PerShift? {
+  claim (result is none) == (totals.shifts == 0)
+
   if totals.shifts == 0 { return none }
   output = match measure {
     :weighted_credit => totals.weighted_credit
@@ -49,11 +51,75 @@ fn score(totals: Totals, measure: Measure) -> PerShift? {
 
 // Equal scores share a rank, and the next is skipped, as in 1, 1, 3.
 fn in_order(scored: [Standing]) -> List<Standing> {
-  scores = scored.filter_map(standing => standing.per_shift)
+  claim result.size == scored.size
+  claim every line in result {
+    match line.per_shift {
+      none => line.rank is none
+      some(own) => line.rank is some(rank) and rank == 1 + scored.count(other => beats(other, own))
+    }
+  }
+
   ranked = scored.map(standing => Standing {
     ..standing,
-    rank: standing.per_shift.map(own => 1 + scores.count(other => other > own)),
+    rank: standing.per_shift.map(
+      own => 1 + scored.count(other => other.per_shift is some(theirs) and theirs > own)
+    ),
   })
 
   ranked.sorted_by(standing => (standing.rank is none, standing.rank else 0))
+}
+
+spec fn beats(standing: Standing, per_shift: PerShift) -> Bool {
+  standing.per_shift is some(own) and own > per_shift
+}
+
+// ## A recent experiment never lowers a rank
+// It can enter the records in three ways, and none changes the standings at all.
+
+pub proof fn recording_a_recent_experiment(
+  before: Records,
+  after: Records,
+  at: Size,
+  terms: Terms,
+) {
+  require after.beamlines == before.beamlines and after.papers == before.papers
+  require at < after.experiments.size and after.experiments.without(at) == before.experiments
+  require is_recent(after.experiments[at], terms.cutoff)
+
+  claim standings(after, terms) == standings(before, terms)
+}
+
+pub proof fn adding_its_paper(before: Records, after: Records, at: Size, terms: Terms) {
+  require after.beamlines == before.beamlines and after.experiments == before.experiments
+  require at < after.papers.size and after.papers.without(at) == before.papers
+  require every used in after.papers[at].experiments { is_recent(used, terms.cutoff) }
+
+  claim standings(after, terms) == standings(before, terms)
+}
+
+pub proof fn linking_it_to_a_paper(
+  before: Records,
+  after: Records,
+  at: Size,
+  link: Size,
+  terms: Terms,
+) {
+  require after.beamlines == before.beamlines and after.experiments == before.experiments
+  require at < after.papers.size and after.papers.size == before.papers.size
+  require after.papers.without(at) == before.papers.without(at)
+  require has_one_more_link(after.papers[at], before.papers[at], link)
+  require is_recent(after.papers[at].experiments[link], terms.cutoff)
+
+  claim standings(after, terms) == standings(before, terms)
+
+  cutoff = terms.cutoff
+  prove maturity.mature_paper(after.papers[at], cutoff)
+    == maturity.mature_paper(before.papers[at], cutoff)
+  prove maturity.mature_part(after, cutoff).papers == maturity.mature_part(before, cutoff).papers
+}
+
+spec fn has_one_more_link(after: Paper, before: Paper, link: Size) -> Bool {
+  after == Paper { ..before, experiments: after.experiments }
+    and link < after.experiments.size
+    and after.experiments.without(link) == before.experiments
 }
