@@ -9,12 +9,14 @@ import ./access { Director }
 import ./inputs
 import ./maturity { AllowedYears, Cutoff }
 import ./output
+import ./progress
 import ./ranking { Measure, Standing, Terms }
 import ./records { Beamline, Citations, Experiment, Paper, Records }
 
 pub fn add_routes(edit router: http.Router<Text>) {
   router.read("GET /reports/output", show_output)
   router.read("GET /reports/ranking", show_ranking)
+  router.read("GET /reports/progress", show_progress)
 }
 
 fn show_output(_: Director, request: http.Request) -> output.Report {
@@ -54,6 +56,23 @@ fn show_ranking(_: Director, request: http.Request, query: RankingQuery) -> Rank
       terms.covers(used.ended_on.year) and not cutoff.is_mature(used)
     }),
     beamlines: ranking.standings(lab, terms),
+  })
+}
+
+data ProgressQuery is http.Query { beamline_id: Int? = none }
+
+fn show_progress(_: Director, request: http.Request, query: ProgressQuery) -> progress.Table {
+  lab = db.snapshot(tx => load(edit tx))
+  if query.beamline_id is some(id) and not lab.beamlines.any(beamline => beamline.id == id) {
+    fail inputs.invalid("beamline_id", "names an unknown beamline")
+  }
+
+  today = inputs.today()
+  request.compute(() => {
+    wanted = lab.experiments.filter(
+      used => query.beamline_id is none or query.beamline_id == used.beamline_id
+    )
+    progress.tabulate(wanted, lab.papers, today)
   })
 }
 

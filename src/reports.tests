@@ -32,7 +32,7 @@ fn with_laboratory(scene: fn(TestClient)) {
 }
 
 test "reports are for directors and staff, and work with nothing recorded" {
-  path = each("/reports/output", "/reports/ranking")
+  path = each("/reports/output", "/reports/ranking", "/reports/progress")
   with_server(() => {
     expect anonymous().get(path).status() == 401
     expect add_person("ann").client.get(path).status() == 403
@@ -107,5 +107,19 @@ test "a recent experiment changes nothing in a ranking until its time is up" {
     wait(24h)
     start([])
     expect order(director.get("/reports/ranking")) == "ID1:1 ID2:2 ID3:null"
+  })
+}
+
+test "a director sees how many experiments had published, for the laboratory or one beamline" {
+  with_laboratory(director => {
+    all = director.get("/reports/progress")
+    expect all.int_at("cohorts.1.year") == 2021 and all.int_at("cohorts.1.after.size") == 5
+    expect all.json_at("overall.0") == `{"years":1,"experiments":3,"published":1}`
+    expect all.json_at("overall.1") == `{"years":2,"experiments":3,"published":3}`
+    expect all.json_at("overall.5") == `{"years":6,"experiments":1,"published":1}`
+
+    one = director.get("/reports/progress?beamline_id=2")
+    expect one.json_at("overall.0") == `{"years":1,"experiments":1,"published":1}`
+    expect director.get("/reports/progress?beamline_id=99").status() == 400
   })
 }
