@@ -153,11 +153,12 @@ pub Papers is row_ids.Table {
 // A paper has been published, so everyone may read it.
 pub fn papers() -> sql.Rows<Papers> { Papers.rows().read_only() }
 
-// Those that have one of the user's experiments. Anyone can add a paper through these, but the
-// database only keeps it if they also link it.
+// Those with a link that lets the user's team edit them. Not every link does, or anyone could link
+// to a rival's paper and then lower its citations. Anyone can add a paper through these rows, but
+// the database only keeps it if they also link it.
 pub fn papers_changed_by(user: SignedIn<Text>) -> sql.Writable<Papers, sql.Everyone> {
   if changes_everything(user) { return Papers.rows() }
-  Papers.rows().where("id in (select paper_id from {links_changed_by(user)})")
+  Papers.rows().where("id in (select paper_id from {links_changed_by(user)} where may_edit)")
 }
 
 // Those that have no other team's experiment, so that nobody can take away another's output.

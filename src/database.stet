@@ -103,5 +103,9 @@ pub Migrations is db.Schema {
       "(select count(*) from link where link.experiment_id = experiment.id) <= 1000",
       message: "an experiment can have at most 1,000 papers",
     ),
+    db.step(
+      "add_link_may_edit",
+      "alter table link add column may_edit boolean not null default false",
+    ),
   ]
 }

@@ -106,7 +106,7 @@ fn create_paper(user: SignedIn<Text>, edit tx: Tx, body: NewPaper) -> Created<Pa
     code: "doi_taken",
   )
 
-  links = known.map(experiment_id => Link { paper_id, experiment_id })
+  links = known.map(experiment_id => Link { paper_id, experiment_id, may_edit: true })
   _ = tx.insert_all(access.links_changed_by(user), links)
   Created(show_paper(user, edit tx, paper_id))
 }
@@ -120,9 +120,7 @@ fn change_paper(user: SignedIn<Text>, edit tx: Tx, id: Int, patch: http.Patch<De
       published_on = {new.published_on}, citations = {new.citations}
     where id = {id}
     """)
-  if changed == 0 {
-    fail error.forbidden("none of that paper's experiments is yours")
-  }
+  if changed == 0 { fail error.forbidden("another team keeps that paper") }
 
   show_paper(user, edit tx, id)
 }
@@ -135,17 +133,25 @@ fn delete_paper(user: SignedIn<Text>, edit tx: Tx, id: Int) {
   }
 }
 
-data Link is Row { paper_id: Int, experiment_id: Int }
+data Link is Row { paper_id: Int, experiment_id: Int, may_edit: Bool }
 
+// The experiment's team may then edit the paper only if whoever links it may.
 fn link_experiment(user: SignedIn<Text>, edit tx: Tx, id: Int, experiment_id: Int) -> Paper {
   _ = show_paper(user, edit tx, id)
   _ = error.found(
     tx.one<Int>("select id from {access.experiments_seen_by(user)} where id = {experiment_id}")
   )
+  links = access.links_changed_by(user)
   tx.execute("""
-    insert into {access.links_changed_by(user)} (paper_id, experiment_id)
-    values ({id}, {experiment_id}) on conflict do nothing
+    insert into {links} (paper_id, experiment_id) values ({id}, {experiment_id})
+    on conflict do nothing
     """)
+  if tx.one<Int>("select id from {access.papers_changed_by(user)} where id = {id}") is not none {
+    tx.execute(
+      "update {links} set may_edit = true where paper_id = {id} and experiment_id = {experiment_id}"
+    )
+  }
+
   show_paper(user, edit tx, id)
 }
 

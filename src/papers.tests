@@ -80,7 +80,7 @@ test "no paper comes before its experiment, and a linked experiment can't be del
   })
 }
 
-test "a second team links its own experiment, and can then update the citations" {
+test "a second team links its own experiment, but can only edit the paper once staff link it too" {
   with_teams((ann, bo) => {
     path = "/papers/{created_id(ann.client.post("/papers", ice([1])))}"
     expect ann.client.put("{path}/experiments/2", "").status() == 404
@@ -90,6 +90,10 @@ test "a second team links its own experiment, and can then update the citations"
       expect bo.client.put("{path}/experiments/2", "").json_at("experiment_ids") == "[1,2]"
     }
 
+    expect bo.client.patch(path, `{"citations":0}`).status() == 403
+    expect ann.client.patch(path, `{"citations":5}`).int_at("citations") == 5
+
+    expect admin().put("{path}/experiments/2", "").status() == 200
     expect bo.client.patch(path, `{"citations":9}`).int_at("citations") == 9
     expect bo.client.patch(path, `{"title":"Ice"}`).int_at("citations") == 9
   })
