@@ -14,14 +14,17 @@ import ./ranking { Measure, Standing, Terms }
 import ./records { Beamline, Citations, Experiment, Paper, Records }
 
 pub fn add_routes(edit router: http.Router<Text>) {
-  router.read("GET /reports/output", show_output)
-  router.read("GET /reports/ranking", show_ranking)
-  router.read("GET /reports/progress", show_progress)
+  // A report reads every experiment and paper, which takes about a second for 100,000 of them.
+  router.with(http.Options { cpu: 10s, memory: 1 << 30 }, group => {
+    group.read("GET /reports/output", show_output)
+    group.read("GET /reports/ranking", show_ranking)
+    group.read("GET /reports/progress", show_progress)
+  })
 }
 
 fn show_output(_: Director, request: http.Request) -> output.Report {
-  lab = db.snapshot(tx => load(edit tx))
-  request.compute(() => output.report(lab))
+  rows = load()
+  request.compute(() => output.report(rows.records()))
 }
 
 data RankingQuery is http.Query {
@@ -47,28 +50,29 @@ fn show_ranking(_: Director, request: http.Request, query: RankingQuery) -> Rank
 
   cutoff = Cutoff { today: inputs.today(), allowed_years }
   terms = Terms { cutoff, measure, from_year, to_year }
-  lab = db.snapshot(tx => load(edit tx))
+  rows = load()
   request.compute(() => Ranking {
     as_of: cutoff.today,
     allowed_years,
     measure,
-    recent_experiments: lab.experiments.count(used => {
+    recent_experiments: rows.experiments.count(used => {
       terms.covers(used.ended_on.year) and not cutoff.is_mature(used)
     }),
-    beamlines: ranking.standings(lab, terms),
+    beamlines: ranking.standings(rows.records(), terms),
   })
 }
 
 data ProgressQuery is http.Query { beamline_id: Int? = none }
 
 fn show_progress(_: Director, request: http.Request, query: ProgressQuery) -> progress.Table {
-  lab = db.snapshot(tx => load(edit tx))
-  if query.beamline_id is some(id) and not lab.beamlines.any(beamline => beamline.id == id) {
+  rows = load()
+  if query.beamline_id is some(id) and not rows.beamlines.any(beamline => beamline.id == id) {
     fail inputs.invalid("beamline_id", "names an unknown beamline")
   }
 
   today = inputs.today()
   request.compute(() => {
+    lab = rows.records()
     wanted = lab.experiments.filter(
       used => query.beamline_id is none or query.beamline_id == used.beamline_id
     )
@@ -83,25 +87,32 @@ data PaperRow is Row {
   experiment_ids: List<Int>,
 }
 
-fn load(edit tx: Tx) -> Records {
-  beamlines = tx.all<Beamline>("select id, name from {access.beamlines()} order by id")
-  experiments = tx.all<Experiment>(
-    "select id, beamline_id, ended_on, shifts from {access.experiments()} order by id"
-  )
-  rows = tx.all<PaperRow>("""
-    select field_id, published_on, citations, array(
-      select experiment_id from {access.links()}
-      where link.paper_id = paper.id order by experiment_id) as experiment_ids
-    from {access.papers()} order by id
-    """)
+data Rows { beamlines: List<Beamline>, experiments: List<Experiment>, papers: List<PaperRow> }
 
-  by_id = Map.of(experiments, experiment => (experiment.id, experiment))
-  papers = rows.map(row => Paper {
+fn load() -> Rows {
+  db.snapshot(tx => Rows {
+    beamlines: tx.all<Beamline>("select id, name from {access.beamlines()} order by id"),
+    experiments: tx.all<Experiment>(
+      "select id, beamline_id, ended_on, shifts from {access.experiments()} order by id"
+    ),
+    papers: tx.all<PaperRow>("""
+      select field_id, published_on, citations, array(
+        select experiment_id from {access.links()}
+        where link.paper_id = paper.id order by experiment_id) as experiment_ids
+      from {access.papers()} order by id
+      """),
+  })
+}
+
+// This is apart from `load`, so that it doesn't hold a connection or keep other requests waiting.
+fn Rows.records(self) -> Records {
+  by_id = Map.of(@experiments, experiment => (experiment.id, experiment))
+  papers = @papers.map(row => Paper {
     field_id: row.field_id,
     published_on: row.published_on,
     citations: row.citations,
     experiments: row.experiment_ids.map(id => by_id.get(id) else panic("a link is a foreign key")),
   })
 
-  Records { beamlines, experiments, papers }
+  Records { beamlines: @beamlines, experiments: @experiments, papers }
 }

@@ -1,0 +1,112 @@
+#!/usr/bin/env python3
+"""Runs the built server on a large laboratory, and sends each route its largest request."""
+import json
+import os
+import subprocess
+import time
+import urllib.error
+import urllib.request
+from concurrent.futures import ThreadPoolExecutor
+from decimal import Decimal
+
+TOKEN = "the-admin-token-for-this-script"
+BEAMLINES, EXPERIMENTS, PAPERS = 100, 100_000, 60_000
+
+# Thirty years of experiments, and papers that each use three.
+ROWS = f"""
+insert into beamline (name) select 'ID' || n from generate_series(1, {BEAMLINES}) n;
+insert into field (name) select 'Field ' || n from generate_series(1, 20) n;
+insert into proposal (code, title) select 'P-' || n, 'Ice' from generate_series(1, {EXPERIMENTS}) n;
+insert into experiment (proposal_id, beamline_id, ended_on, shifts)
+  select n, 1 + n % {BEAMLINES}, current_date - 11000 + n / 10, 1 + n % 23
+  from generate_series(1, {EXPERIMENTS}) n;
+insert into paper (doi, title, field_id, published_on, citations)
+  select '10.5555/' || n, 'Ice', 1 + n % 20, current_date - 10900 + n / 6 + n % 800, n % 97
+  from generate_series(1, {PAPERS}) n;
+insert into link (paper_id, experiment_id)
+  select n, n * 5 / 3 + step from generate_series(1, {PAPERS}) n, generate_series(-1, 1) step
+  where n * 5 / 3 + step between 1 and {EXPERIMENTS};
+analyze
+"""
+
+
+def call(method, path, body=None):
+    request = urllib.request.Request(
+        os.environ["URL"] + path,
+        method=method,
+        data=None if body is None else json.dumps(body).encode(),
+        headers={"authorization": f"Bearer {TOKEN}", "content-type": "application/json"},
+    )
+    started = time.monotonic()
+    try:
+        reply = urllib.request.urlopen(request)
+    except urllib.error.HTTPError as refusal:
+        reply = refusal
+    text = reply.read()
+    print(f"{method} {path}: {reply.status} in {time.monotonic() - started:.2f} s")
+    return reply.status, json.loads(text, parse_float=Decimal) if text else None
+
+
+def ok(method, path, body=None):
+    status, reply = call(method, path, body)
+    assert status < 300, reply
+    return reply
+
+
+def wait_until_serving():
+    for _ in range(600):
+        try:
+            return urllib.request.urlopen(os.environ["URL"] + "/healthz")
+        except OSError:
+            time.sleep(0.1)
+    raise SystemExit("the server didn't start")
+
+
+def check_largest_requests():
+    team = [ok("POST", "/accounts", {"name": "ann", "role": "scientist"})["id"]] * 500
+    ok("POST", "/proposals", {"code": "🔬" * 100, "title": "🔬" * 500, "team": team})
+    paper = ok("POST", "/papers", {
+        "doi": "10.5555/" + "x" * 292,
+        "title": "🔬" * 500,
+        "field_id": 1,
+        "published_on": time.strftime("%Y-%m-%d", time.gmtime(time.time() - 86400)),
+        "citations": 10_000_000,
+        "experiment_ids": list(range(1, 501)),
+    })
+    path = f"/papers/{paper['id']}"
+    assert sum(line["credit"] for line in ok("GET", path + "/credits")["credits"]) == 1
+    assert call("PUT", path + "/experiments/501")[0] == 409
+    ok("PATCH", path, {"title": "Ice"})
+    ok("PATCH", "/experiments/1", {"shifts": 10_000})
+    for listed in ["/papers", "/experiments", "/proposals", "/beamlines"]:
+        assert len(ok("GET", listed)["items"]) == 100
+
+
+def check_reports():
+    output = ok("GET", "/reports/output")
+    assert output["papers"] == output["totals"]["credit"] == PAPERS + 1
+    for lines in [output["years"], output["beamlines"]]:
+        assert sum(line["totals"]["credit"] for line in lines) == PAPERS + 1
+    assert abs(output["totals"]["weighted_credit"] - (PAPERS + 1)) < Decimal("0.001")
+
+    cohorts = ok("GET", "/reports/progress")["cohorts"]
+    assert sum(cohort["experiments"] for cohort in cohorts) == EXPERIMENTS
+
+    with ThreadPoolExecutor(8) as directors:
+        rankings = list(directors.map(lambda _: ok("GET", "/reports/ranking"), range(8)))
+    for ranking in rankings:
+        lines = ranking["beamlines"]
+        assert len(lines) == BEAMLINES and lines[0]["rank"] == 1
+        mature = sum(line["totals"]["experiments"] for line in lines)
+        assert mature + ranking["recent_experiments"] == EXPERIMENTS
+
+
+server = subprocess.Popen([os.environ["PROGRAM"]], env={**os.environ, "ADMIN_TOKEN": TOKEN})
+try:
+    wait_until_serving()
+    subprocess.run(["psql", os.environ["DATABASE_URL"], "-q", "-c", ROWS], check=True)
+    check_largest_requests()
+    check_reports()
+finally:
+    server.terminate()
+    server.wait()
