@@ -18,3 +18,19 @@ Each has the answer that the service gives today.
 5. A paper's citations are only compared with papers of the same field and year.
 6. An experiment isn't reported as unpublished after a number of years that haven't passed yet.
 7. Only staff record proposals and shifts, and a scientist links only their own experiments.
+
+## Other rules
+- An experiment is one proposal's visit to one beamline, and its year is the year in which it ended. A proposal has at most one on a beamline that ends on a given day.
+- Shifts are whole, from 1 to 10,000 for an experiment. A visit that got no beam isn't recorded.
+- Dates run from 1900 to today, and today is in UTC. February 29's anniversary in other years is March 1 for the allowed time, and in the progress table a paper has to be out by February 28.
+- A paper needs a DOI, of up to 300 ASCII characters. Case is ignored, and so is a `doi:` or a doi.org link around it. A second team gets 409 for the same DOI, and links to the paper instead.
+- A paper has one field, from the list that staff keep, and up to 10,000,000 citations. Its count is 0 if it's left out.
+- A paper has at most 500 experiments, an experiment 1,000 papers, and a team 500 members. Any account can be on a team, whatever its role.
+- A paper's last link can't be removed, nor an experiment that has a paper. A scientist can delete a paper only if all of its experiments are theirs.
+- Names of beamlines and fields, and codes of proposals, are unique whatever their case. None of those can be deleted.
+- Credits have nine places. If a part can't be divided evenly, the spare billionths go to the experiments that were recorded first.
+- A paper's impact is 1 if it's alone in its field and year, or if no paper there has been cited.
+- A ranking goes by the score as it's shown, to six places, and equal scores share a rank, as in 1, 1, 3. A beamline with no shifts that count is listed last, with a null rank.
+- A ranking's range of years chooses which experiments' shifts and credits count. It doesn't change how a paper is divided, or which papers it's compared with.
+- The output report leaves out beamlines and years that have no experiments.
+- In the progress table, the experiments of 2024 get their one-year step on 2026-01-01, once all of them have had a year. `published_so_far` counts every one with a paper, however recent.
