@@ -38,7 +38,19 @@ pub fn mature_part(lab: Records, cutoff: Cutoff) -> Records {
   }
 }
 
-pub fn mature_paper(paper: Paper, cutoff: Cutoff) -> Paper? {
+fn mature_paper(paper: Paper, cutoff: Cutoff) -> Paper? {
   experiments = paper.experiments.filter(experiment => cutoff.is_mature(experiment))
   if experiments.is_empty() { none } else { Paper { ..paper, experiments } }
+}
+
+// A change to one paper makes no difference, if it leaves that paper's mature part alone.
+pub proof fn same_mature_papers(before: [Paper], after: [Paper], at: Size, cutoff: Cutoff) {
+  require at < after.size and after.size == before.size and after.without(at) == before.without(at)
+  require mature_paper(after[at], cutoff) == mature_paper(before[at], cutoff)
+
+  claim after.filter_map(paper => mature_paper(paper, cutoff))
+    == before.filter_map(paper => mature_paper(paper, cutoff))
+
+  (earlier, later) = (before[..at], before[at + 1..])
+  prove after == earlier + [after[at]] + later
 }

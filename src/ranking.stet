@@ -112,10 +112,7 @@ pub proof fn linking_it_to_a_paper(
 
   claim standings(after, terms) == standings(before, terms)
 
-  cutoff = terms.cutoff
-  prove maturity.mature_paper(after.papers[at], cutoff)
-    == maturity.mature_paper(before.papers[at], cutoff)
-  prove maturity.mature_part(after, cutoff).papers == maturity.mature_part(before, cutoff).papers
+  maturity.same_mature_papers(before.papers, after.papers, at, terms.cutoff)
 }
 
 spec fn has_one_more_link(after: Paper, before: Paper, link: Size) -> Bool {
