@@ -94,6 +94,67 @@ test "a director chooses the measure, the years and the allowed time" {
   })
 }
 
+test "a range of years includes both of its ends, and nothing outside them" {
+  with_laboratory(director => {
+    _ = add_experiment(1, 2, "2022-01-01", 100)
+    reply = director.get("/reports/ranking?from_year=2021&to_year=2021&measure=credit")
+    expect reply.text_at("as_of") == "2027-03-01" and reply.text_at("measure") == "credit"
+    expect reply.int_at("allowed_years") == 3
+    expect order(reply) == "ID2:1 ID1:2 ID3:null"
+    expect reply.json_at("beamlines.0.per_shift") == "0.187500"
+    expect reply.json_at("beamlines.0.totals")
+      == `{"experiments":1,"shifts":8,"credit":1.500000000,"weighted_credit":2.250000000}`
+    expect reply.json_at("beamlines.1.totals")
+      == `{"experiments":1,"shifts":6,"credit":0.500000000,"weighted_credit":1.250000000}`
+
+    expect order(director.get("/reports/ranking?from_year=2022")) == "ID2:1 ID1:null ID3:null"
+  })
+}
+
+test "a ranking counts the recent experiments in its range of years alone" {
+  with_laboratory(director => {
+    for ended_on in ["2024-03-01", "2024-03-02", "2025-01-01", "2025-12-31", "2026-01-01"] {
+      _ = add_experiment(1, 3, ended_on)
+    }
+
+    for (query, recent) in [
+      ("", 4),
+      ("to_year=2023", 0),
+      ("to_year=2024", 1),
+      ("from_year=2025", 3),
+      ("from_year=2025&to_year=2025", 2),
+      ("from_year=2025&allowed_years=2", 2),
+    ] {
+      expect director.get("/reports/ranking?{query}").int_at("recent_experiments") == recent
+    }
+  })
+}
+
+test "the reports put a paper's spare billionths where its own credits show them" {
+  with_server(() => {
+    (field, proposal) = (add_field("Biology"), add_proposal("P-1", []))
+    for name in ["ID1", "ID2", "ID3"] { _ = add_beamline(name) }
+
+    // Experiment 1 isn't the earliest, isn't on the first beamline and isn't linked first.
+    for (beamline, ended_on) in [(2, "2021-01-01"), (3, "2022-01-01"), (1, "2020-01-01")] {
+      _ = add_experiment(proposal, beamline, ended_on)
+    }
+
+    add_paper("a", field, "2023-01-01", 0, [3])
+    for id in [2, 1] {
+      expect admin().put("/papers/1/experiments/{id}", "").status() == 200
+    }
+
+    expect admin().get("/papers/1/credits").json_at("credits.0")
+      == `{"experiment_id":1,"beamline_id":2,"year":2021,"credit":0.333333334}`
+    for path in ["/reports/output", "/reports/ranking"] {
+      reply = admin().get(path)
+      expect List.filled_by(3, at => reply.json_at("beamlines.{at}.totals.credit"))
+        == ["0.333333333", "0.333333334", "0.333333333"]
+    }
+  })
+}
+
 test "a recent experiment changes nothing in a ranking until its time is up" {
   with_laboratory(director => {
     before = director.get("/reports/ranking").json_at("beamlines")
