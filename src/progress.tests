@@ -17,6 +17,26 @@ test "an experiment counts once, from the anniversary on or after its first pape
   expect published(only.after) == "1/4 2/4 2/4 2/4"
 }
 
+test "an experiment of February 29 has until February 28, or the 29th in a leap year" {
+  used = [experiment(1, 1, "2020-02-29")]
+  for (published_on, steps) in [
+    ("2020-02-29", "1/1 1/1 1/1 1/1 1/1"),
+    ("2021-02-28", "1/1 1/1 1/1 1/1 1/1"),
+    ("2021-03-01", "0/1 1/1 1/1 1/1 1/1"),
+    ("2024-02-29", "0/1 0/1 0/1 1/1 1/1"),
+    ("2024-03-01", "0/1 0/1 0/1 0/1 1/1"),
+  ] {
+    found = tabulate(used, [paper(1, published_on, 0, used)], date("2026-01-01"))
+    expect published(found.overall) == steps
+  }
+}
+
+test "a paper of February 29 is a day late for an experiment of February 28" {
+  used = [experiment(1, 1, "2023-02-28"), experiment(2, 1, "2023-03-01")]
+  found = tabulate(used, [paper(1, "2024-02-29", 0, used)], date("2026-01-01"))
+  expect published(found.overall) == "1/2 2/2"
+}
+
 test "years that haven't passed are left out, and aren't counted as unpublished" {
   used = [
     experiment(1, 1, "2026-01-01"),
