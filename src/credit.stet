@@ -98,6 +98,7 @@ spec fn first_parts(amount: Amount, count: Int, taken: Int) -> Int {
 
 // The beamlines take their parts in the order of their first experiments.
 pub spec fn due_shares(experiments: [Experiment]) -> [Share] {
+  opaque
   range_list(0, beamlines_of(experiments).size)
     .flat_map(place => due_to_beamline(experiments, place))
 }

@@ -9,6 +9,8 @@ pub fn of_each(papers: [Paper]) -> List<Amount> {
     is_impact(result[at], paper.citations, peer_count(paper, papers), peer_citations(paper, papers))
   }
 
+  claim every at, paper in papers { result[at].units == billionths(paper, papers) }
+
   peers = count_peers(papers)
   papers.map(paper => relative(paper.citations, peers[peer_key(paper)]))
 }
@@ -44,6 +46,7 @@ fn count_peers(papers: [Paper]) -> Map<(Int, Int), Peers> {
 
 fn relative(citations: Citations, peers: Peers) -> Amount {
   claim is_impact(result, citations, peers.papers, peers.citations)
+  claim result.units == rounded(citations, peers.papers, peers.citations)
 
   if peers.citations == 0 { return 1 }
   Amount.from_ratio(citations * peers.papers, peers.citations, :half_up)
@@ -55,6 +58,16 @@ fn relative(citations: Citations, peers: Peers) -> Amount {
 spec fn is_impact(impact: Amount, citations: Int, count: Int, total: Int) -> Bool {
   if total == 0 { return impact == 1 }
   -total <= 2 * (impact.units * total - citations * count * 1_000_000_000) <= total
+}
+
+// The paper's impact as one number, for other claims to use. A half rounds up.
+pub spec fn billionths(paper: Paper, papers: [Paper]) -> Int {
+  rounded(paper.citations, peer_count(paper, papers), peer_citations(paper, papers))
+}
+
+spec fn rounded(citations: Int, count: Int, total: Int) -> Int {
+  if total <= 0 { return 1_000_000_000 }
+  (2 * citations * count * 1_000_000_000 + total) / (2 * total)
 }
 
 spec fn peer_count(paper: Paper, papers: [Paper]) -> Int {

@@ -1,6 +1,7 @@
 // Books shifts and credits to the beamline and the year of their experiment. Reports add these up.
 import json { Json }
 import ./credit
+import ./due { Scope }
 import ./impact
 import ./records { Amount, Experiment, Paper }
 
@@ -25,9 +26,20 @@ pub fn entries(experiments: [Experiment], papers: [Paper]) -> List<Entry> {
       or any paper in papers { is_booked_to_one_of(entry, paper.experiments) }
   }
 
+  // Any beamline, in any range of years, has exactly the output of its own experiments.
+  claim every scope: Scope {
+    sum_in(result, scope) == due.output(scope, experiments, papers)
+  }
+
   var booked = experiments.map(used => book(used, Totals { experiments: 1, shifts: used.shifts }))
   impacts = impact.of_each(papers)
-  for at, paper in papers { booked.append(paper_entries(paper, impacts[at])) }
+  for at, paper in papers {
+    invariant every scope: Scope {
+      sum_in(booked, scope) == due.output_of_some(scope, experiments, papers[..at], papers)
+    }
+
+    booked.append(paper_entries(paper, impacts[at]))
+  }
 
   booked
 }
@@ -38,11 +50,26 @@ fn paper_entries(paper: Paper, paper_impact: Amount) -> List<Entry> {
     entry.totals.shifts == 0 and is_booked_to_one_of(entry, paper.experiments)
   }
 
+  claim every scope: Scope {
+    sum_in(result, scope) == due.Sums {
+      experiments: 0,
+      shifts: 0,
+      credit: due.credit_from(paper, scope),
+      weighted_credit: due.weighted_from(paper, paper_impact.units, scope),
+    }
+  }
+
   credit.divide(paper.experiments).map(share => {
-    weighted_credit = share.credit.mul(paper_impact, :half_even)
-      else panic("a share is at most one, so this is at most the impact")
+    weighted_credit = weigh(share.credit, paper_impact)
     book(share.experiment, Totals { credit: share.credit, weighted_credit })
   })
+}
+
+fn weigh(share: Amount, paper_impact: Amount) -> Amount {
+  claim result.units == due.product(share.units, paper_impact.units)
+
+  share.mul(paper_impact, :half_even)
+    else panic("a share is at most one, so this is at most the impact")
 }
 
 fn book(experiment: Experiment, totals: Totals) -> Entry {
@@ -61,5 +88,15 @@ pub fn add_up(entries: [Entry]) -> Totals {
     shifts: entries.sum(entry => entry.totals.shifts),
     credit: entries.sum(entry => entry.totals.credit),
     weighted_credit: entries.sum(entry => entry.totals.weighted_credit),
+  }
+}
+
+pub spec fn sum_in(booked: [Entry], scope: Scope) -> due.Sums {
+  own = booked.filter(entry => due.is_in(scope, entry.beamline_id, entry.year))
+  due.Sums {
+    experiments: own.sum(entry => entry.totals.experiments),
+    shifts: own.sum(entry => entry.totals.shifts),
+    credit: own.sum(entry => entry.totals.credit.units),
+    weighted_credit: own.sum(entry => entry.totals.weighted_credit.units),
   }
 }

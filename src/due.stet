@@ -1,0 +1,71 @@
+// What a line of a report should hold, worked out straight from the records. Only claims use this.
+import ./credit
+import ./impact
+import ./ledger { Totals }
+import ./records { Experiment, Paper }
+
+// The experiments that a line is about. None means any, and the range includes both of its ends.
+pub data Scope { beamline_id: Int? = none, from_year: Int? = none, to_year: Int? = none }
+
+pub spec fn is_in(scope: Scope, beamline_id: Int, year: Int) -> Bool {
+  (scope.beamline_id is none or scope.beamline_id == beamline_id)
+    and not (scope.from_year is some(first) and year < first)
+    and not (scope.to_year is some(last) and year > last)
+}
+
+// It goes by the year of the experiment, and never by the year of a paper.
+pub spec fn is_about(scope: Scope, used: Experiment) -> Bool {
+  is_in(scope, used.beamline_id, used.ended_on.year)
+}
+
+// These are Totals with no limit on their size, and with the credits in billionths.
+pub spec data Sums { experiments: Int, shifts: Int, credit: Int, weighted_credit: Int }
+
+pub spec fn sums_of(totals: Totals) -> Sums {
+  Sums {
+    experiments: totals.experiments,
+    shifts: totals.shifts,
+    credit: totals.credit.units,
+    weighted_credit: totals.weighted_credit.units,
+  }
+}
+
+pub spec fn output(scope: Scope, experiments: [Experiment], papers: [Paper]) -> Sums {
+  output_of_some(scope, experiments, papers, papers)
+}
+
+// Only the `counted` papers give credit, but each is compared with its peers among all of them.
+pub spec fn output_of_some(
+  scope: Scope,
+  experiments: [Experiment],
+  counted: [Paper],
+  all_papers: [Paper],
+) -> Sums {
+  own = experiments.filter(used => is_about(scope, used))
+  Sums {
+    experiments: own.size,
+    shifts: own.sum(used => used.shifts),
+    credit: counted.sum(paper => credit_from(paper, scope)),
+    weighted_credit: counted.sum(
+      paper => weighted_from(paper, impact.billionths(paper, all_papers), scope)
+    ),
+  }
+}
+
+pub spec fn credit_from(paper: Paper, scope: Scope) -> Int {
+  shares_in(paper, scope).sum(share => share.credit.units)
+}
+
+pub spec fn weighted_from(paper: Paper, paper_impact: Int, scope: Scope) -> Int {
+  shares_in(paper, scope).sum(share => product(share.credit.units, paper_impact))
+}
+
+spec fn shares_in(paper: Paper, scope: Scope) -> [credit.Share] {
+  credit.due_shares(paper.experiments).filter(share => is_about(scope, share.experiment))
+}
+
+// Of two numbers in billionths, to the nearest billionth. A half goes to the even one.
+pub spec fn product(a: Int, b: Int) -> Int {
+  (whole, rest) = ((a * b).floor_div(1_000_000_000), (a * b).floor_mod(1_000_000_000))
+  if rest > 500_000_000 or (rest == 500_000_000 and whole % 2 != 0) { whole + 1 } else { whole }
+}
