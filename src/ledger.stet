@@ -31,6 +31,12 @@ pub fn entries(experiments: [Experiment], papers: [Paper]) -> List<Entry> {
     sum_in(result, scope) == due.output(scope, experiments, papers)
   }
 
+  claim every used in experiments {
+    any entry in result {
+      entry.beamline_id == used.beamline_id and entry.year == used.ended_on.year
+    }
+  }
+
   var booked = experiments.map(used => book(used, Totals { experiments: 1, shifts: used.shifts }))
   impacts = impact.of_each(papers)
   for at, paper in papers {
@@ -83,6 +89,8 @@ spec fn is_booked_to_one_of(entry: Entry, experiments: [Experiment]) -> Bool {
 }
 
 pub fn add_up(entries: [Entry]) -> Totals {
+  claim due.sums_of(result) == sum_in(entries, Scope {})
+
   Totals {
     experiments: entries.sum(entry => entry.totals.experiments),
     shifts: entries.sum(entry => entry.totals.shifts),
@@ -99,4 +107,17 @@ pub spec fn sum_in(booked: [Entry], scope: Scope) -> due.Sums {
     credit: own.sum(entry => entry.totals.credit.units),
     weighted_credit: own.sum(entry => entry.totals.weighted_credit.units),
   }
+}
+
+// Leaving out the entries that are outside a scope makes no difference to it.
+pub proof fn only_its_own(booked: [Entry], keep: fn(Entry) -> Bool, inner: Scope, scope: Scope) {
+  require every entry in booked {
+    (keep(entry) and due.is_in(inner, entry.beamline_id, entry.year))
+      == due.is_in(scope, entry.beamline_id, entry.year)
+  }
+
+  claim sum_in(booked.filter(keep), inner) == sum_in(booked, scope)
+
+  prove booked.filter(keep).filter(entry => due.is_in(inner, entry.beamline_id, entry.year))
+    == booked.filter(entry => due.is_in(scope, entry.beamline_id, entry.year))
 }

@@ -1,6 +1,7 @@
 // The report for funders: what has come from the laboratory and each beamline, year by year.
 import json { Json }
-import ./ledger { Entry, Totals }
+import ./due { Scope, sums_of }
+import ./ledger { Entry, Totals, sum_in }
 import ./records { Records }
 
 pub data Year is Json { year: Int, totals: Totals }
@@ -23,6 +24,29 @@ pub fn report(lab: Records) -> Report {
     beamline.years.sum(line => line.totals.credit) == beamline.totals.credit
   }
 
+  // Every line holds the output of its own experiments, and of no others.
+  claim holds(result.totals, Scope {}, lab)
+  claim every line in result.years { holds(line.totals, in_year(none, line.year), lab) }
+  claim every beamline in result.beamlines {
+    holds(beamline.totals, Scope { beamline_id: beamline.id }, lab)
+      and every line in beamline.years { holds(line.totals, in_year(beamline.id, line.year), lab) }
+  }
+
+  // A beamline's line has its name, and no experiment is without its lines.
+  claim every line in result.beamlines {
+    any beamline in lab.beamlines { beamline.id == line.id and beamline.name == line.name }
+  }
+
+  claim every used in lab.experiments {
+    has_year(result.years, used.ended_on.year)
+      and has_line(result.beamlines, used.beamline_id, used.ended_on.year)
+  }
+
+  // No beamline or year has two lines.
+  claim result.beamlines.all_distinct(line => line.id)
+    and result.years.all_distinct(line => line.year)
+  claim every beamline in result.beamlines { beamline.years.all_distinct(line => line.year) }
+
   entries = ledger.entries(lab.experiments, lab.papers)
   Report {
     papers: lab.papers.size,
@@ -32,11 +56,39 @@ pub fn report(lab: Records) -> Report {
   }
 }
 
+spec fn holds(totals: Totals, scope: Scope, lab: Records) -> Bool {
+  sums_of(totals) == due.output(scope, lab.experiments, lab.papers)
+}
+
+spec fn in_year(beamline_id: Int?, year: Int) -> Scope {
+  Scope { beamline_id, from_year: year, to_year: year }
+}
+
+spec fn has_year(lines: [Year], year: Int) -> Bool {
+  any line in lines { line.year == year }
+}
+
+spec fn has_line(lines: [Beamline], id: Int, year: Int) -> Bool {
+  any line in lines { line.id == id and has_year(line.years, year) }
+}
+
 fn by_beamline(entries: [Entry], names: Map<Int, Text>) -> List<Beamline> {
   claim result.sum(line => line.totals.credit) == entries.sum(entry => entry.totals.credit)
   claim every beamline in result {
     beamline.years.sum(line => line.totals.credit) == beamline.totals.credit
   }
+
+  claim every beamline in result {
+    sums_of(beamline.totals) == sum_in(entries, Scope { beamline_id: beamline.id })
+      and every line in beamline.years {
+        sums_of(line.totals) == sum_in(entries, in_year(beamline.id, line.year))
+      }
+  }
+
+  claim result.all_distinct(line => line.id)
+  claim every beamline in result { beamline.years.all_distinct(line => line.year) }
+  claim every line in result { names.get(line.id) == line.name }
+  claim every entry in entries { has_line(result, entry.beamline_id, entry.year) }
 
   groups = entries.group_by(entry => entry.beamline_id)
   proof sum_by_groups(
@@ -54,23 +106,64 @@ fn by_beamline(entries: [Entry], names: Map<Int, Text>) -> List<Beamline> {
 
   prove lines.sum(line => line.totals.credit.units)
     == groups.entry_list().sum(group => group.value.sum(entry => entry.totals.credit.units))
+  prove every line in lines {
+    sums_of(line.totals) == sum_in(entries, Scope { beamline_id: line.id })
+  } by {
+    ledger.only_its_own(
+      entries,
+      entry => entry.beamline_id == line.id,
+      Scope {},
+      Scope { beamline_id: line.id },
+    )
+  }
+
+  prove every beamline in lines {
+    every line in beamline.years {
+      sums_of(line.totals) == sum_in(entries, in_year(beamline.id, line.year))
+    }
+  } by {
+    ledger.only_its_own(
+      entries,
+      entry => entry.beamline_id == beamline.id,
+      in_year(none, line.year),
+      in_year(beamline.id, line.year),
+    )
+  }
+
+  prove every at, line in lines { line.id == groups.entry_list()[at].key }
+  prove lines.all_distinct(line => line.id)
   lines.sorted_by(line => line.id)
 }
 
 fn by_year(entries: [Entry]) -> List<Year> {
   claim result.sum(line => line.totals.credit) == entries.sum(entry => entry.totals.credit)
 
-  // A line has the credit that was booked to its year, and no other.
+  // A line has all that was booked to its year, and nothing else.
   claim every line in result {
-    line.totals.credit
-      == entries.filter(entry => entry.year == line.year).sum(entry => entry.totals.credit)
+    sums_of(line.totals) == sum_in(entries, in_year(none, line.year))
   }
+
+  claim every entry in entries { has_year(result, entry.year) }
+  claim result.all_distinct(line => line.year)
 
   groups = entries.group_by(entry => entry.year)
   proof sum_by_groups(entries, entry => entry.year, groups, entry => entry.totals.credit.units)
   lines = groups.map((year, group) => Year { year, totals: ledger.add_up(group) })
   prove lines.sum(line => line.totals.credit.units)
     == groups.entry_list().sum(group => group.value.sum(entry => entry.totals.credit.units))
+  prove every line in lines {
+    sums_of(line.totals) == sum_in(entries, in_year(none, line.year))
+  } by {
+    ledger.only_its_own(
+      entries,
+      entry => entry.year == line.year,
+      Scope {},
+      in_year(none, line.year),
+    )
+  }
+
   prove lines.sum(line => line.totals.credit) == entries.sum(entry => entry.totals.credit)
+  prove every at, line in lines { line.year == groups.entry_list()[at].key }
+  prove lines.all_distinct(line => line.year)
   lines.sorted_by(line => line.year)
 }
