@@ -5,6 +5,7 @@ import ./records { Amount, Citations, Paper }
 // Returns each paper's impact, in the same order.
 pub fn of_each(papers: [Paper]) -> List<Amount> {
   claim result.size == papers.size
+  claim every impact in result { impact >= 0 }
   claim every at, paper in papers {
     is_impact(result[at], paper.citations, peer_count(paper, papers), peer_citations(paper, papers))
   }

@@ -26,6 +26,9 @@ pub fn entries(experiments: [Experiment], papers: [Paper]) -> List<Entry> {
       or any paper in papers { is_booked_to_one_of(entry, paper.experiments) }
   }
 
+  // No paper takes anything away from a beamline.
+  claim every entry in result { has_no_debt(entry.totals) }
+
   // Any beamline, in any range of years, has exactly the output of its own experiments.
   claim every scope: Scope {
     sum_in(result, scope) == due.output(scope, experiments, papers)
@@ -52,6 +55,10 @@ pub fn entries(experiments: [Experiment], papers: [Paper]) -> List<Entry> {
 
 fn paper_entries(paper: Paper, paper_impact: Amount) -> List<Entry> {
   claim result.sum(entry => entry.totals.credit) == 1
+  claim if paper_impact >= 0 {
+    every entry in result { has_no_debt(entry.totals) }
+  }
+
   claim every entry in result {
     entry.totals.shifts == 0 and is_booked_to_one_of(entry, paper.experiments)
   }
@@ -82,6 +89,10 @@ fn book(experiment: Experiment, totals: Totals) -> Entry {
   Entry { beamline_id: experiment.beamline_id, year: experiment.ended_on.year, totals }
 }
 
+pub spec fn has_no_debt(totals: Totals) -> Bool {
+  totals.shifts >= 0 and totals.credit >= 0 and totals.weighted_credit >= 0
+}
+
 spec fn is_booked_to_one_of(entry: Entry, experiments: [Experiment]) -> Bool {
   any used in experiments {
     entry.beamline_id == used.beamline_id and entry.year == used.ended_on.year
@@ -90,6 +101,7 @@ spec fn is_booked_to_one_of(entry: Entry, experiments: [Experiment]) -> Bool {
 
 pub fn add_up(entries: [Entry]) -> Totals {
   claim due.sums_of(result) == sum_in(entries, Scope {})
+  claim if every entry in entries { has_no_debt(entry.totals) } { has_no_debt(result) }
 
   Totals {
     experiments: entries.sum(entry => entry.totals.experiments),

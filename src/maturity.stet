@@ -31,6 +31,11 @@ pub fn mature_part(lab: Records, cutoff: Cutoff) -> Records {
   claim result.papers.size
     == lab.papers.count(paper => paper.experiments.any(used => not is_recent(used, cutoff)))
 
+  // What's kept is unchanged, apart from the papers' links.
+  claim result.beamlines == lab.beamlines
+  claim result.experiments == without_recent(lab.experiments, cutoff)
+  claim result.papers == papers_without_recent(lab.papers, cutoff)
+
   Records {
     beamlines: lab.beamlines,
     experiments: lab.experiments.filter(experiment => cutoff.is_mature(experiment)),
@@ -38,7 +43,22 @@ pub fn mature_part(lab: Records, cutoff: Cutoff) -> Records {
   }
 }
 
+pub spec fn without_recent(experiments: [Experiment], cutoff: Cutoff) -> [Experiment] {
+  experiments.filter(used => not is_recent(used, cutoff))
+}
+
+pub spec fn papers_without_recent(papers: [Paper], cutoff: Cutoff) -> [Paper] {
+  papers.filter_map(paper => paper_without_recent(paper, cutoff))
+}
+
+spec fn paper_without_recent(paper: Paper, cutoff: Cutoff) -> Paper? {
+  if every used in paper.experiments { is_recent(used, cutoff) } { return none }
+  Paper { ..paper, experiments: without_recent(paper.experiments, cutoff) }
+}
+
 fn mature_paper(paper: Paper, cutoff: Cutoff) -> Paper? {
+  claim result == paper_without_recent(paper, cutoff)
+
   experiments = paper.experiments.filter(experiment => cutoff.is_mature(experiment))
   if experiments.is_empty() { none } else { Paper { ..paper, experiments } }
 }

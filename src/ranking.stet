@@ -1,5 +1,6 @@
 // Ranks the beamlines by output per shift, from their mature experiments alone.
 import json { Json }
+import ./due { Scope, sums_of }
 import ./ledger { Entry, Totals }
 import ./maturity { Cutoff, is_recent }
 import ./records { Amount, Beamline, Experiment, Paper, Records }
@@ -18,18 +19,128 @@ pub data Standing { rank: Int?, id: Int, name: Text, per_shift: PerShift?, total
 pub Standing is Json { writes_null = true }
 
 pub fn standings(lab: Records, terms: Terms) -> List<Standing> {
+  // Each beamline has one line.
+  claim is_permutation(result.map(line => beamline_of(line)), lab.beamlines)
+
+  // It holds the output of that beamline's mature experiments in the range of years.
+  spec experiments = maturity.without_recent(lab.experiments, terms.cutoff)
+  spec papers = maturity.papers_without_recent(lab.papers, terms.cutoff)
+  claim every line in result {
+    sums_of(line.totals) == due.output(scope_of(line.id, terms), experiments, papers)
+  }
+
+  // Its score is that output over those shifts, and its rank and its place follow from the scores.
+  claim every line in result {
+    has_its_score(line, terms.measure) and has_its_rank(line, result)
+  }
+
+  claim is_best_first(result)
+
   rank_all(maturity.mature_part(lab, terms.cutoff), terms)
 }
 
+spec fn beamline_of(line: Standing) -> Beamline { Beamline { id: line.id, name: line.name } }
+
+spec fn scope_of(beamline_id: Int, terms: Terms) -> Scope {
+  Scope { beamline_id, from_year: terms.from_year, to_year: terms.to_year }
+}
+
+spec fn has_its_score(line: Standing, measure: Measure) -> Bool {
+  is_score(line.per_shift, line.totals, measure)
+}
+
+// It's output / shifts, to the nearest millionth. The output is in billionths.
+spec fn is_score(per_shift: PerShift?, totals: Totals, measure: Measure) -> Bool {
+  millionths = per_shift?.units else return totals.shifts == 0
+  output = if measure is :credit { totals.credit.units } else { totals.weighted_credit.units }
+  totals.shifts > 0 and (millionths * 1_000 * totals.shifts - output).abs() <= 500 * totals.shifts
+}
+
+spec fn has_its_rank(line: Standing, lines: [Standing]) -> Bool {
+  own = line.per_shift else return line.rank is none
+  line.rank is some(rank) and rank == 1 + lines.count(other => beats(other, own))
+}
+
+// Those with no rank come last.
+spec fn is_best_first(lines: [Standing]) -> Bool {
+  every at in 1..lines.size {
+    lines[at].rank is none
+      or (lines[at - 1].rank is some(above) and lines[at].rank is some(own) and above <= own)
+  }
+}
+
 fn rank_all(lab: Records, terms: Terms) -> List<Standing> {
-  groups = ledger.entries(lab.experiments, lab.papers)
-    .filter(entry => terms.covers(entry.year))
-    .group_by(entry => entry.beamline_id)
-  in_order(lab.beamlines.map(beamline => {
-    totals = if groups.get(beamline.id) is some(group) { ledger.add_up(group) } else { Totals {} }
-    per_shift = score(totals, terms.measure)
-    Standing { rank: none, id: beamline.id, name: beamline.name, per_shift, totals }
-  }))
+  claim is_permutation(result.map(line => beamline_of(line)), lab.beamlines)
+  claim every line in result {
+    sums_of(line.totals) == due.output(scope_of(line.id, terms), lab.experiments, lab.papers)
+  }
+
+  claim every line in result {
+    has_its_score(line, terms.measure) and has_its_rank(line, result)
+  }
+
+  claim is_best_first(result)
+
+  entries = ledger.entries(lab.experiments, lab.papers)
+  spec booked = entries
+  groups = by_beamline(entries, terms)
+  scored = lab.beamlines.map(beamline => unranked(beamline, groups, terms.measure))
+  prove every line in scored {
+    sums_of(line.totals) == ledger.sum_in(booked, scope_of(line.id, terms))
+  }
+
+  prove every line in scored { has_its_score(line, terms.measure) }
+  prove every at, line in scored { beamline_of(line) == lab.beamlines[at] }
+  prove scored.map(line => beamline_of(line)) == lab.beamlines
+  in_order(scored)
+}
+
+fn by_beamline(take entries: List<Entry>, terms: Terms) -> Map<Int, List<Entry>> {
+  claim every id: Int {
+    ledger.sum_in(result.get(id) else [], Scope {})
+      == ledger.sum_in(old entries, scope_of(id, terms))
+  }
+
+  claim every _, group in result {
+    every entry in group { (old entries).has(entry) }
+  }
+
+  spec booked = entries
+  covered = entries.filter(entry => terms.covers(entry.year))
+  spec in_range = covered
+  groups = covered.group_by(entry => entry.beamline_id)
+  prove every id: Int {
+    ledger.sum_in(groups.get(id) else [], Scope {}) == ledger.sum_in(booked, scope_of(id, terms))
+  } by {
+    if not groups.has(id) { filter_none(in_range, entry => entry.beamline_id == id) }
+    prove (groups.get(id) else []) == in_range.filter(entry => entry.beamline_id == id)
+    ledger.only_its_own(
+      in_range,
+      entry => entry.beamline_id == id,
+      Scope {},
+      Scope { beamline_id: id },
+    )
+    ledger.only_its_own(
+      booked,
+      entry => terms.covers(entry.year),
+      Scope { beamline_id: id },
+      scope_of(id, terms),
+    )
+  }
+
+  groups
+}
+
+fn unranked(beamline: Beamline, groups: Map<Int, List<Entry>>, measure: Measure) -> Standing {
+  spec own = groups.get(beamline.id) else []
+  claim beamline_of(result) == beamline and sums_of(result.totals) == ledger.sum_in(own, Scope {})
+  claim if every entry in own { ledger.has_no_debt(entry.totals) } {
+    has_its_score(result, measure)
+  }
+
+  totals = if groups.get(beamline.id) is some(group) { ledger.add_up(group) } else { Totals {} }
+  per_shift = score(totals, measure)
+  Standing { rank: none, id: beamline.id, name: beamline.name, per_shift, totals }
 }
 
 pub fn Terms.covers(self, year: Int) -> Bool {
@@ -38,6 +149,7 @@ pub fn Terms.covers(self, year: Int) -> Bool {
 
 fn score(totals: Totals, measure: Measure) -> PerShift? {
   claim (result is none) == (totals.shifts == 0)
+  claim if ledger.has_no_debt(totals) { is_score(result, totals, measure) }
 
   if totals.shifts == 0 { return none }
   output = match measure {
@@ -52,11 +164,13 @@ fn score(totals: Totals, measure: Measure) -> PerShift? {
 // Equal scores share a rank, and the next is skipped, as in 1, 1, 3.
 fn in_order(scored: [Standing]) -> List<Standing> {
   claim result.size == scored.size
+  claim every line in result { has_its_rank(line, scored) and has_its_rank(line, result) }
+  claim is_best_first(result)
+
+  // Nothing else about a line changes.
+  claim is_permutation(result.map(line => beamline_of(line)), scored.map(line => beamline_of(line)))
   claim every line in result {
-    match line.per_shift {
-      none => line.rank is none
-      some(own) => line.rank is some(rank) and rank == 1 + scored.count(other => beats(other, own))
-    }
+    any given in scored { line == Standing { ..given, rank: line.rank } }
   }
 
   ranked = scored.map(standing => Standing {
