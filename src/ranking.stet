@@ -4,6 +4,7 @@ import ./due { Scope, sums_of }
 import ./ledger { Entry, Totals }
 import ./maturity { Cutoff, is_recent }
 import ./records { Amount, Beamline, Experiment, Paper, Records }
+import ./sums
 
 pub type Measure = weighted_credit | credit
 pub Measure is Json
@@ -36,7 +37,26 @@ pub fn standings(lab: Records, terms: Terms) -> List<Standing> {
 
   claim is_best_first(result)
 
+  // Over all years, each paper that has a mature experiment counts once across the lines.
+  claim if is_for_all_years(terms) and lists_each_beamline_once(lab) {
+    result.sum(line => line.totals.credit.units)
+      == 1_000_000_000 * lab.papers.count(
+        paper => paper.experiments.any(used => not is_recent(used, terms.cutoff))
+      )
+  }
+
   rank_all(maturity.mature_part(lab, terms.cutoff), terms)
+}
+
+spec fn is_for_all_years(terms: Terms) -> Bool { terms.from_year is none and terms.to_year is none }
+
+// The database's keys see to this.
+spec fn lists_each_beamline_once(lab: Records) -> Bool {
+  lab.beamlines.all_distinct(beamline => beamline.id) and every paper in lab.papers {
+    every used in paper.experiments {
+      any beamline in lab.beamlines { beamline.id == used.beamline_id }
+    }
+  }
 }
 
 spec fn beamline_of(line: Standing) -> Beamline { Beamline { id: line.id, name: line.name } }
@@ -80,6 +100,9 @@ fn rank_all(lab: Records, terms: Terms) -> List<Standing> {
   }
 
   claim is_best_first(result)
+  claim if is_for_all_years(terms) and lists_each_beamline_once(lab) {
+    result.sum(line => line.totals.credit.units) == 1_000_000_000 * lab.papers.size
+  }
 
   entries = ledger.entries(lab.experiments, lab.papers)
   spec booked = entries
@@ -92,6 +115,20 @@ fn rank_all(lab: Records, terms: Terms) -> List<Standing> {
   prove every line in scored { has_its_score(line, terms.measure) }
   prove every at, line in scored { beamline_of(line) == lab.beamlines[at] }
   prove scored.map(line => beamline_of(line)) == lab.beamlines
+  prove if is_for_all_years(terms) and lists_each_beamline_once(lab) {
+    scored.sum(line => line.totals.credit.units) == booked.sum(entry => entry.totals.credit.units)
+  } by {
+    prove every at, line in scored { line.id == lab.beamlines[at].id }
+    sums.by_keys(
+      booked,
+      entry => entry.beamline_id,
+      entry => entry.totals.credit.units,
+      scored,
+      line => line.id,
+      line => line.totals.credit.units,
+    )
+  }
+
   in_order(scored)
 }
 
@@ -168,6 +205,7 @@ fn in_order(scored: [Standing]) -> List<Standing> {
   claim is_best_first(result)
 
   // Nothing else about a line changes.
+  claim result.sum(line => line.totals.credit.units) == scored.sum(line => line.totals.credit.units)
   claim is_permutation(result.map(line => beamline_of(line)), scored.map(line => beamline_of(line)))
   claim every line in result {
     any given in scored { line == Standing { ..given, rank: line.rank } }

@@ -11,7 +11,7 @@ pub proof fn by_keys<T: Exact, R: Exact>(
 ) {
   require rows.all_distinct(row_key)
   require every item in items {
-    any row in rows { row_key(row) == key(item) }
+    amount(item) == 0 or any row in rows { row_key(row) == key(item) }
   }
 
   require every row in rows {
