@@ -82,3 +82,64 @@ spec fn peer_citations(paper: Paper, papers: [Paper]) -> Int {
 spec fn are_peers(a: Paper, b: Paper) -> Bool {
   a.field_id == b.field_id and a.published_on.year == b.published_on.year
 }
+
+// ## Citing more is no advantage
+// If the papers of one field and year all get so many times their citations, no impact changes, in
+// that field or any other. So the same goes for every weighted credit.
+pub proof fn citing_more_changes_nothing(
+  before: [Paper],
+  after: [Paper],
+  sample: Paper,
+  times: Int,
+) {
+  require times >= 1 and after.size == before.size
+  require every at, paper in before { is_cited_more(after[at], paper, sample, times) }
+
+  claim every at, paper in before { billionths(after[at], after) == billionths(paper, before) }
+
+  prove every at, paper in before { billionths(after[at], after) == billionths(paper, before) } by {
+    peers_cite_more(before, after, paper, after[at], sample, times)
+    scaling_keeps_ratio(
+      paper.citations,
+      peer_count(paper, before),
+      peer_citations(paper, before),
+      times,
+    )
+  }
+}
+
+spec fn is_cited_more(after: Paper, before: Paper, sample: Paper, times: Int) -> Bool {
+  are_peers(after, before)
+    and after.citations
+      == if are_peers(before, sample) { times * before.citations } else { before.citations }
+}
+
+proof fn peers_cite_more(
+  before: [Paper],
+  after: [Paper],
+  was: Paper,
+  now: Paper,
+  sample: Paper,
+  times: Int,
+) {
+  require after.size == before.size and are_peers(was, now)
+  require every at, paper in before { is_cited_more(after[at], paper, sample, times) }
+
+  claim peer_count(now, after) == peer_count(was, before)
+  claim peer_citations(now, after)
+    == if are_peers(was, sample) {
+      times * peer_citations(was, before)
+    } else {
+      peer_citations(was, before)
+    }
+
+  if before.size > 0 {
+    peers_cite_more(before[..before.size - 1], after[..after.size - 1], was, now, sample, times)
+  }
+}
+
+proof fn scaling_keeps_ratio(citations: Int, count: Int, total: Int, times: Int) {
+  require times >= 1 and citations >= 0 and count >= 0
+
+  claim rounded(times * citations, count, times * total) == rounded(citations, count, total)
+}
