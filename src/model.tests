@@ -1,0 +1,255 @@
+// Runs drawn changes on the server and on plain lists, and then compares their reports. The
+// calculations are proved, so this is about all that's around them: who may change what, what's
+// stored, how it's read back, and what a route does with its query.
+import json
+import keys
+import server/scenarios { Reply, TestClient }
+import ./credit
+import ./helpers {
+  add_beamline, add_experiment, add_field, add_person, add_proposal, admin, experiment_body,
+  paper_body, test_keys, with_server,
+}
+import ./maturity { Cutoff }
+import ./output
+import ./progress
+import ./ranking { Measure, Terms }
+import ./records { Beamline, Experiment, Paper, Records, Shifts }
+import ./samples { date, experiment }
+
+with scenarios
+with keys.Keys, keys.KeyChecks = test_keys()
+
+type Caller = ann | bo | director | staff
+type OneToThree = Int where 1 <= it <= 3
+type ExperimentId = Int where 1 <= it <= 6
+
+// Today is 2027-03-01, so these fall on both sides of each allowed time.
+table Day   | text: Str {
+  late      | "2027-01-01"
+  two_years | "2025-03-01"
+  day_short | "2024-03-02"
+  leap_day  | "2024-02-29"
+  year_end  | "2023-12-31"
+}
+
+data Details { field_id: OneToThree, day: Day, citations: OneToThree }
+
+// A change names a paper by its place among those that are left.
+type Change =
+  | record(Details, [ExperimentId; 2])
+  | correct(OneToThree, Details)
+  | delete(OneToThree)
+  | link(OneToThree, ExperimentId)
+  | unlink(OneToThree, ExperimentId)
+  | move(ExperimentId, OneToThree, Day)
+
+type Changes = List<(Caller, Change)> where it.size <= 24
+
+data Link { experiment_id: Int, may_edit: Bool }
+data Kept { id: Int, details: Details, links: List<Link> }
+data Model { experiments: List<Experiment>, papers: List<Kept> = [], sent: Int = 0 }
+
+// Ann's proposal has the odd experiments, and Bo's the even ones.
+fn proposal_of(experiment_id: Int) -> Int { 2 - experiment_id % 2 }
+
+fn Caller.may_link(self, experiment_id: Int) -> Bool {
+  self is :staff or Int(self) + 1 == proposal_of(experiment_id)
+}
+
+fn Caller.may_edit(self, kept: Kept) -> Bool {
+  self is :staff or kept.links.any(link => link.may_edit and @may_link(link.experiment_id))
+}
+
+fn Model.is_possible(self) -> Bool {
+  @papers.all(kept => {
+    published_on = date(kept.details.day.text)
+    not kept.links.is_empty()
+      and kept.links.all(link => @experiments[link.experiment_id - 1].ended_on <= published_on)
+  })
+}
+
+// Sends the change. Returns the reply and the status that it should have if no rule is broken, and
+// makes the same change here if the caller may.
+fn Model.send(edit self, who: Caller, client: TestClient, change: Change) -> (Reply, Int)? {
+  match change {
+    :record(details, ids) => {
+      wanted = Set.of(ids.map(id => Int(id))).keys()
+      Details { field_id, day, citations } = details
+      reply =
+        client.post("/papers", paper_body("10.5555/{@sent}", field_id, day.text, citations, wanted))
+      if not wanted.all(id => who.may_link(id)) { return (reply, 403) }
+
+      id = if reply.status() == 201 { reply.int_at("id") } else { 0 }
+      links = wanted.map(experiment_id => Link { experiment_id, may_edit: true })
+      @papers.push(Kept { id, details, links })
+      (reply, 201)
+    }
+    :correct(place, details) => {
+      edit kept = @papers.get(place - 1) else return none
+      body = json.object()
+        .put("field_id", details.field_id)
+        .put("published_on", details.day.text)
+        .put("citations", details.citations)
+      reply = client.patch("/papers/{kept.id}", body.finish())
+      if not who.may_edit(kept) { return (reply, 403) }
+
+      kept.details = details
+      (reply, 200)
+    }
+    :delete(place) => {
+      kept = try @papers.get(place - 1)
+      reply = client.delete("/papers/{kept.id}")
+      if not kept.links.all(link => who.may_link(link.experiment_id)) { return (reply, 403) }
+
+      _ = @papers.remove(place - 1)
+      (reply, 204)
+    }
+    :link(place, id) => {
+      edit kept = @papers.get(place - 1) else return none
+      reply = client.put("/papers/{kept.id}/experiments/{id}", "")
+      if not who.may_link(id) {
+        // A director can see the experiment, and changes nothing by asking for a link that's there.
+        if who is not :director { return (reply, 404) }
+        return (reply, if kept.links.any(link => link.experiment_id == id) { 200 } else { 403 })
+      }
+
+      may_edit = who.may_edit(kept)
+      kept.links.retain(link => link.experiment_id != id)
+      kept.links.push(Link { experiment_id: id, may_edit })
+      (reply, 200)
+    }
+    :unlink(place, id) => {
+      edit kept = @papers.get(place - 1) else return none
+      reply = client.delete("/papers/{kept.id}/experiments/{id}")
+      if not who.may_link(id) or not kept.links.any(link => link.experiment_id == id) {
+        return (reply, 404)
+      }
+
+      kept.links.retain(link => link.experiment_id != id)
+      (reply, 204)
+    }
+    :move(id, beamline, day) => {
+      reply =
+        client.patch("/experiments/{id}", experiment_body(proposal_of(id), beamline, day.text, 7))
+      if who is not :staff { return (reply, 403) }
+
+      @experiments[id - 1] = experiment(id, beamline, day.text, 7)
+      (reply, 200)
+    }
+  }
+}
+
+fn Model.has_a_visit_twice(self) -> Bool {
+  visits = @experiments.map(used => (proposal_of(used.id), used.beamline_id, used.ended_on))
+  Set.of(visits).size < visits.size
+}
+
+// A change that would break a rule gets 409, and leaves nothing behind.
+fn Model.apply(edit self, who: Caller, client: TestClient, change: Change) {
+  @sent += 1
+  var changed = copy self
+  (reply, status) = changed.send(who, client, change) else return
+  if changed.is_possible() and not changed.has_a_visit_twice() {
+    expect reply.status() == status
+    self = changed
+  } else {
+    expect reply.status() == 409
+  }
+}
+
+fn Model.records(self) -> Records {
+  papers = @papers.map(kept => Paper {
+    field_id: kept.details.field_id,
+    published_on: date(kept.details.day.text),
+    citations: kept.details.citations,
+    experiments: @experiments.filter(used => kept.links.any(link => link.experiment_id == used.id)),
+  })
+
+  beamlines = List.filled_by(3, at => Beamline { id: at + 1, name: "ID{at + 1}" })
+  Records { beamlines, experiments: @experiments, papers }
+}
+
+// There are three papers to begin with, so that most changes find one.
+fn set_up() -> (Model, List<TestClient>) {
+  (ann, bo, dee) = (add_person("ann"), add_person("bo"), add_person("dee", "director"))
+  _ = (add_proposal("P-1", [ann.id]), add_proposal("P-2", [bo.id]))
+  for n in 1..=3 { _ = (add_beamline("ID{n}"), add_field("Field {n}")) }
+
+  days: List<Day> = [:year_end, :leap_day, :day_short, :year_end, :leap_day, :two_years]
+  var model = Model {
+    experiments: List.filled_by(
+      6,
+      at => experiment(at + 1, 3 - at % 3, days[at].text, Shifts(at + 1)),
+    ),
+  }
+
+  for used in model.experiments {
+    _ = add_experiment(proposal_of(used.id), used.beamline_id, "{used.ended_on}", used.shifts)
+  }
+
+  clients: List<TestClient> = [ann.client, bo.client, dee.client, admin()]
+  for (who, change) in [
+    (Caller.staff, Change.record(Details { field_id: 1, day: :late, citations: 1 }, [3, 2])),
+    (:ann, :link(1, 1)),
+    (:ann, :record(Details { field_id: 1, day: :late, citations: 2 }, [5, 1])),
+    (:bo, :link(2, 6)),
+    (:bo, :record(Details { field_id: 1, day: :two_years, citations: 3 }, [4, 4])),
+  ] {
+    model.apply(who, clients[Int(who)], change)
+  }
+
+  (model, clients)
+}
+
+data Asked { measure: Measure, allowed_years: OneToThree, first: OneToThree?, more: OneToThree? }
+
+fn expect_ranking(director: TestClient, lab: Records, asked: Asked) {
+  Asked { measure, allowed_years, .. } = asked
+  from_year = asked.first.map(first => 2022 + first)
+  to_year = asked.more.map(more => (from_year else 2023) + more - 1)
+  var path = "/reports/ranking?measure={measure.name}&allowed_years={allowed_years}"
+  if from_year is some(year) { path += "&from_year={year}" }
+  if to_year is some(year) { path += "&to_year={year}" }
+
+  reply = director.get(path)
+  cutoff = Cutoff { today: date("2027-03-01"), allowed_years }
+  lines = ranking.standings(lab, Terms { cutoff, measure, from_year, to_year })
+  expect reply.json_at("beamlines") == json.encode(lines)
+
+  // Each experiment in the range is either in a line or counted as recent.
+  in_range =
+    lab.experiments.count(used => (from_year else 0) <= used.ended_on.year <= (to_year else 9999))
+  expect reply.int_at("recent_experiments") + lines.sum(line => line.totals.experiments) == in_range
+}
+
+test "the server agrees with plain lists, whoever changes what" (
+  changes: Changes,
+  asked: Asked,
+  beamline: OneToThree,
+) {
+  set_time_limit(3m)
+  with_server(() => {
+    (start, clients) = set_up()
+    var model = start
+    for (who, change) in changes { model.apply(who, clients[Int(who)], change) }
+
+    (lab, director, today) = (model.records(), clients[Int(Caller.director)], date("2027-03-01"))
+    expect director.get("/reports/output").body == json.encode(output.report(lab))
+    expect_ranking(director, lab, asked)
+    expect director.get("/reports/progress").body
+      == json.encode(progress.tabulate(lab.experiments, lab.papers, today))
+    own = lab.experiments.filter(used => used.beamline_id == beamline)
+    expect director.get("/reports/progress?beamline_id={beamline}").body
+      == json.encode(progress.tabulate(own, lab.papers, today))
+
+    for at, kept in model.papers {
+      shown = director.get("/papers/{kept.id}/credits")
+      shares = credit.divide(lab.papers[at].experiments)
+      expect shown.int_at("credits.size") == shares.size
+      for place, share in shares {
+        expect shown.int_at("credits.{place}.experiment_id") == share.experiment.id
+        expect shown.json_at("credits.{place}.credit") == json.encode(share.credit)
+      }
+    }
+  })
+}
