@@ -1,0 +1,90 @@
+// These send plain SQL, since a bad write has to be refused from any route, even a new one.
+import keys
+import sql
+import server/scenarios
+import server/test_db
+import ./helpers {
+  add_beamline, add_experiment, add_field, add_proposal, admin, created_id, paper_body, test_keys,
+  with_server,
+}
+
+with scenarios
+with keys.Keys, keys.KeyChecks = test_keys()
+
+// Paper 1 is of 2021, and has experiment 1, of 2020. Experiment 2 is of 2022, and has no paper.
+fn with_paper(scene: fn()) {
+  with_server(() => {
+    (proposal, beamline) = (add_proposal("P-1", []), add_beamline("ID1"))
+    for ended_on in ["2020-01-01", "2022-01-01"] {
+      _ = add_experiment(proposal, beamline, ended_on)
+    }
+
+    body = paper_body("10.5555/ice", add_field("Physics"), "2021-01-01", 4, [1])
+    _ = created_id(admin().post("/papers", body))
+    scene()
+  })
+}
+
+// Returns why it was refused, or none if it was saved.
+fn refusal(statement: Sql) -> Text? {
+  with db.Pool = db.new_pool(), db.Db = test_db.of_scene() {
+    _ = db.execute(db.unchecked(statement)) catch e { return "{e}" }
+  }
+
+  none
+}
+
+const needs_experiments: Str = "a paper must have 1 to 500 experiments"
+const still_linked: Str = "a link to another record doesn't allow this change"
+const too_early: Str = "a paper can't be published before one of its experiments ended"
+
+test "no write leaves a paper without an experiment" {
+  with_paper(() => {
+    expect refusal("delete from link") == needs_experiments
+    expect refusal("""
+      insert into paper (doi, title, field_id, published_on, citations)
+      values ('10.5555/snow', 'Snow', 1, '2023-01-01', 0)
+      """)
+      == needs_experiments
+    expect refusal("delete from experiment where id = 1") == still_linked
+    expect refusal("delete from beamline") == still_linked
+    expect refusal("delete from paper") is none
+  })
+}
+
+test "no write puts a paper before one of its experiments" {
+  with_paper(() => {
+    expect refusal("insert into link (paper_id, experiment_id) values (1, 2)") == too_early
+    expect refusal("update link set experiment_id = 2") == too_early
+    expect refusal("update paper set published_on = '2019-12-31'") == too_early
+    expect refusal("update experiment set ended_on = '2021-01-02' where id = 1") == too_early
+    expect refusal("update experiment set ended_on = '2021-01-01' where id = 1") is none
+  })
+}
+
+// Adds papers to experiment 2, whose DOIs are the prefix and a number from 1.
+fn numbered_papers(count: Int, prefix: Str) -> Sql {
+  """
+    with added as (
+      insert into paper (doi, title, field_id, published_on, citations)
+      select {prefix} || n, 'Ice', 1, '2023-01-01', 0 from generate_series(1, {count}::int) n
+      returning id)
+    insert into link (paper_id, experiment_id) select id, 2 from added
+    """
+}
+
+test "no write records a DOI twice, in either case" {
+  with_paper(() => {
+    expect refusal(numbered_papers(1, "10.5555/snow")) is none
+    expect refusal(numbered_papers(1, "10.5555/snow")) == "it already exists"
+    expect refusal(numbered_papers(1, "10.5555/SNOW")) == "a value is invalid"
+  })
+}
+
+test "an experiment can have its thousandth paper, and no more" {
+  with_paper(() => {
+    expect refusal(numbered_papers(1000, "10.5555/snow")) is none
+    reply = admin().post("/papers", paper_body("10.5555/hail", 1, "2023-01-01", 0, [2]))
+    expect reply.status() == 409 and reply.contains("at most 1,000 papers")
+  })
+}
