@@ -20,10 +20,18 @@ pub fn normalize(written: Str) -> Text? {
 
 fn unwrap(written: Str) -> Text? {
   for prefix in prefixes {
-    if written.strip_prefix(prefix) is some(path) { return path.percent_decode() }
+    if written.strip_prefix(prefix) is some(path) { return without_extras(path).percent_decode() }
   }
 
   written.trim_prefix("doi:").trim_start()
+}
+
+// A link's query and fragment aren't part of its DOI. But some old DOIs end with "#", which people
+// paste as it is, and an empty fragment would have no other use.
+fn without_extras(path: Str) -> Str {
+  (before_query, _) = path.cut('?')
+  (doi, fragment) = before_query.cut('#')
+  if fragment == "" { before_query } else { doi }
 }
 
 test "the usual ways to write a DOI are the same paper" {
@@ -33,8 +41,16 @@ test "the usual ways to write a DOI are the same paper" {
     "DOI: 10.5555/Ice(1)",
     "https://doi.org/10.5555/ICE(1)",
     "http://dx.doi.org/10.5555%2F%49ce%281%29",
+    "https://doi.org/10.5555/ice(1)?via=ihub",
+    "https://doi.org/10.5555/ice(1)#methods",
+    "doi.org/10.5555/ice(1)#methods?page=2",
   )
   expect normalize(written) == "10.5555/ice(1)"
+}
+
+test "a DOI keeps its own question mark or hash" {
+  expect normalize(each("10.5555/a?b#c", "https://doi.org/10.5555/a%3Fb%23c")) == "10.5555/a?b#c"
+  expect normalize(each("10.5555/a;2-#", "https://doi.org/10.5555/a;2-#")) == "10.5555/a;2-#"
 }
 
 expect normalize(each("", "ice", "10.5555", "10.5555/", "10./a", "10.x/a", "10.1/a b", "10.1/é"))
