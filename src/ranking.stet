@@ -239,6 +239,9 @@ pub proof fn recording_a_recent_experiment(
   require is_recent(after.experiments[at], terms.cutoff)
 
   claim standings(after, terms) == standings(before, terms)
+
+  // The ranking is given the very same records.
+  prove maturity.mature_part(after, terms.cutoff) == maturity.mature_part(before, terms.cutoff)
 }
 
 pub proof fn adding_its_paper(before: Records, after: Records, at: Size, terms: Terms) {
@@ -247,6 +250,9 @@ pub proof fn adding_its_paper(before: Records, after: Records, at: Size, terms: 
   require every used in after.papers[at].experiments { is_recent(used, terms.cutoff) }
 
   claim standings(after, terms) == standings(before, terms)
+
+  // The ranking is given the very same records.
+  prove maturity.mature_part(after, terms.cutoff) == maturity.mature_part(before, terms.cutoff)
 }
 
 pub proof fn linking_it_to_a_paper(
