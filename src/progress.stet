@@ -40,12 +40,9 @@ pub fn tabulate(experiments: [Experiment], papers: [Paper], today: Date) -> Tabl
 
   prove every row in rows { is_row_of(row, experiments, papers, today) }
   prove every at, row in rows { row.year == groups.entry_list()[at].key }
-  prove rows.all_distinct(row => row.year)
-  prove every used in experiments { rows.any(row => row.year == used.ended_on.year) }
   cohorts = rows.sorted_by(each => each.year)
   prove cohorts.all_distinct(row => row.year)
   prove every used in experiments { cohorts.any(row => row.year == used.ended_on.year) }
-  prove every row in cohorts { is_row_of(row, experiments, papers, today) }
   overall = pool(cohorts)
   prove every step in overall {
     step.experiments > 0 and is_step_of(step, old_enough(experiments, step.years, today), papers)
@@ -115,6 +112,7 @@ fn first_paper_dates(papers: [Paper]) -> Map<Int, Date> {
 
   var dates = Map<Int, Date>()
   for at, paper in papers {
+    // The dates are right for the papers so far, and this paper can only make its own earlier.
     invariant every id: Int { is_first_paper(dates.get(id), id, papers[..at]) }
 
     spec before = dates

@@ -16,11 +16,6 @@ proof fn first_papers_decide(
   claim row.published_so_far == own.count(used => papers.any(paper => uses(paper, used.id)))
   claim every step in row.after { is_step_of(step, own, papers) }
 
-  count_same(
-    own,
-    used => first_papers.get(used.id) is not none,
-    used => papers.any(paper => uses(paper, used.id)),
-  )
   prove every step in row.after { is_step_of(step, own, papers) } by {
     count_same(
       own,
