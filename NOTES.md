@@ -9,6 +9,7 @@ Each has the answer that the service gives today.
 - **Does a paper count if it comes after the allowed time?** Yes, so that slow fields lose nothing. Older experiments have then had longer to publish, so to compare an old beamline with a new one, rank a range of years in which both ran.
 - **Which papers are a paper's citations compared with?** Those recorded here with the same field and year of publication, itself included. The service has no worldwide figures. A ranking leaves out papers that have only recent experiments, since they could move the average and lower a rank.
 - **Who vouches for a link or a citation count?** Nobody. Anyone on a proposal's team can link its experiments to any paper, which takes a share of the credit, and staff can remove a false link. Only the teams that a paper was recorded with, or that staff have linked to it, can change its citations or its other details.
+- **How much of an experiment is private to its team?** Its proposal and its shifts. Once it has a paper, everyone sees its beamline and year. Whoever may edit that paper can also find the day on which its latest experiment ended, by trying dates of publication until one is refused. Any scientist can tell which ids of experiments exist.
 
 ## Rules that must always hold
 1. A paper's credits add up to exactly one.
@@ -26,6 +27,7 @@ Each has the answer that the service gives today.
 - A paper needs a DOI, of up to 300 ASCII characters. Case is ignored, and so is a `doi:` or a doi.org link around it, with that link's `?query` or `#fragment`. A second team gets 409 for the same DOI, and links to the paper instead.
 - A paper has one field, from the list that staff keep, and up to 10,000,000 citations. Its count is 0 if it's left out.
 - A paper has at most 500 experiments, an experiment 1,000 papers, and a team 500 members. Any account can be on a team, whatever its role.
+- A director who asks for another team's link gets 403, or 200 if the link is already there. Neither changes anything.
 - A paper's last link can't be removed, nor an experiment that has a paper. A scientist can delete a paper only if all of its experiments are theirs.
 - Names of beamlines and fields, and codes of proposals, are unique whatever their case. None of those can be deleted.
 - Credits have nine places. If a part can't be divided evenly, the spare billionths go to the experiments that were recorded first.

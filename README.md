@@ -54,19 +54,36 @@ A list returns `items`, up to 100, and a `next` to pass as `?after`. A failure i
 In the reports, `credit` is papers or fractions of them. `weighted_credit` multiplies each by the paper's *impact*: its citations over the average for its field and year. In the progress table, `{"years": 2, "experiments": 40, "published": 25}` means that 25 of 40 experiments had a paper within two years of their end.
 
 ## What's proved
-These hold of the calculations, for any records that they're given. Reading the records from the database and writing the replies are only tested.
+These hold of the calculations, for any records that they're given.
 
-- A paper's credits add up to exactly one, none is negative, and they go only to its own experiments. That the beamlines get equal parts is only tested.
-- The output report's total credit is the number of papers. Its years add up to that, and so do its beamlines, and each beamline's years add up to its total.
-- Credit is booked to the beamline and the year of one of the paper's experiments, and a year's line has just what was booked to that year.
-- A paper's impact is its citations over the average of the papers of its field and year, to the nearest billionth.
+**A paper**
+- Its credits add up to exactly one, none is negative, and they go only to its own experiments. Each of its beamlines gets an equal part, to within a billionth, which is divided equally among that beamline's experiments. The spare billionths go to those that come first in the paper's list.
+- Its impact is its citations over the average of the papers of its field and year, to the nearest billionth, or 1 if none of those is cited. Multiplying all the citations of a field and year changes no paper's impact.
+- Each of its weighted credits is the credit times that impact, to the nearest billionth.
+
+**The output report**
+- Its total credit is the number of papers. Its years add up to that, and so do its beamlines, and each beamline's years add up to its total.
+- Every experiment's beamline and year has one line. A line holds the count, shifts, credit and weighted credit of its own experiments and no others, by the year in which they ended.
+
+**A ranking**
+- Each beamline has one line, which holds those four totals for its mature experiments in the range of years. Papers are divided and compared as if no recent experiment had been run.
+- With no range of years, the lines' credits add up to the number of papers that have a mature experiment. This supposes that the records list each of the papers' beamlines, and none twice, as the database's keys ensure.
+- A score is the line's credit or weighted credit over its shifts, to the nearest millionth. A rank is one more than the number of lines with a higher score, and the lines are in order of rank. Those with no shifts have neither, and come last.
 - An experiment is recent until the anniversary on which its allowed time ends. Recording a recent experiment, linking it to a paper, or adding a paper that has only recent experiments changes no beamline's rank or score.
-- A beamline's rank is one more than the number with a higher score. The scores themselves are tested against a plain model.
-- A year's row in the progress table never has a step for years that haven't passed for all of its experiments, and its count never falls. Finding each experiment's first paper, and adding up the rows, are only tested.
 
-**The database checks on every write** that a DOI is recorded once, that a paper has at least one experiment, and that it wasn't published before any of them ended.
+**The progress table**
+- Each year that has an experiment has one row, with a step for each number of years that has passed for all of that year, and no others. A step counts the experiments that had a paper by that anniversary, which for February 29 is the last day of February. Along a row, the count never falls.
+- An overall step counts the experiments of just the years that have reached it.
 
-**Only tested:** who may see and change what, that the spellings of a DOI are one paper, and writes that race or are retried. test/large.py, which needs `psql`, runs the built server on 100,000 experiments and 60,000 papers, where a report takes about a second.
+**Where the proofs stop.** They begin with the records and end with the report as a value. They cover the calculations that finish, and don't rule out a panic, such as a total that overflows, which would fail that request.
+
+**The database checks on every write** that a DOI is recorded once, that a paper has 1 to 500 experiments and an experiment at most 1,000 papers, and that no paper was published before one of its experiments ended.
+
+**Only tested:**
+- Reading the records from the database, with each paper's experiments in the order that they were recorded, and writing the replies. So are today's date, what a route does with its query, a ranking's `recent_experiments`, and the order of the output report's lines and of a ranking's ties. src/model.tests compares the server with plain lists, after drawn changes from each kind of caller.
+- Who may see and change what. src/privacy.tests looks for any reply that tells a scientist about another team's proposal or shifts, or where and when its unpublished experiments ran.
+- That the spellings of a DOI are one paper, and writes that race or are retried.
+- Size. test/large.py, which needs `psql`, runs the built server on 100,000 experiments and 60,000 papers, where a report takes about a second.
 
 ## The code
-In src/, `credit`, `impact`, `ledger`, `maturity`, `output`, `ranking` and `progress` are the calculations, on the plain values in `records`. `accounts`, `catalog`, `proposals`, `experiments`, `papers` and `reports` have the routes. `access` says who reaches which rows, and `database` has the tables.
+In src/, `credit`, `impact`, `ledger`, `maturity`, `output`, `ranking` and `progress` are the calculations, on the plain values in `records`. `due` defines what a report's line should hold, for the claims, and `sums` and proofs/ have lemmas. `accounts`, `catalog`, `proposals`, `experiments`, `papers` and `reports` have the routes. `access` says who reaches which rows, and `database` has the tables.
