@@ -99,6 +99,19 @@ test "a second team links its own experiment, but can only edit the paper once s
   })
 }
 
+test "someone on two teams can't give one the right to edit the other's paper" {
+  with_teams((ann, bo) => {
+    expect admin().patch("/proposals/2", "\{\"team\":[{ann.id},{bo.id}]}").status() == 200
+    path = "/papers/{created_id(ann.client.post("/papers", ice([1])))}"
+    expect ann.client.put("{path}/experiments/2", "").status() == 200
+    expect bo.client.patch(path, `{"citations":0}`).status() == 403
+
+    // Nor does she keep it through the second team, once she has left the first.
+    expect admin().patch("/proposals/1", `{"team":[]}`).status() == 200
+    expect ann.client.patch(path, `{"citations":0}`).status() == 403
+  })
+}
+
 test "a correction is held to the same rules as a new paper" {
   with_teams((ann, _) => {
     _ = created_id(ann.client.post("/papers", ice([1])))
