@@ -19,7 +19,8 @@ import ./samples { date, experiment }
 with scenarios
 with keys.Keys, keys.KeyChecks = test_keys()
 
-type Caller = ann | bo | director | staff
+// Cy is on both Ann's team and Bo's.
+type Caller = ann | bo | cy | director | staff
 type OneToThree = Int where 1 <= it <= 3
 type ExperimentId = Int where 1 <= it <= 6
 
@@ -46,14 +47,18 @@ type Change =
 type Changes = List<(Caller, Change)> where it.size <= 24
 
 data Link { experiment_id: Int, may_edit: Bool }
-data Kept { id: Int, details: Details, links: List<Link> }
+
+// `entitled` has the proposals that the paper was recorded with, or that staff have ever linked.
+data Kept { id: Int, details: Details, links: List<Link>, entitled: Set<Int> }
 data Model { experiments: List<Experiment>, papers: List<Kept> = [], sent: Int = 0 }
 
 // Ann's proposal has the odd experiments, and Bo's the even ones.
 fn proposal_of(experiment_id: Int) -> Int { 2 - experiment_id % 2 }
 
+fn Caller.is_on(self, proposal: Int) -> Bool { self is :cy or Int(self) + 1 == proposal }
+
 fn Caller.may_link(self, experiment_id: Int) -> Bool {
-  self is :staff or Int(self) + 1 == proposal_of(experiment_id)
+  self is :staff or @is_on(proposal_of(experiment_id))
 }
 
 fn Caller.may_edit(self, kept: Kept) -> Bool {
@@ -81,7 +86,7 @@ fn Model.send(edit self, who: Caller, client: TestClient, change: Change) -> (Re
 
       id = if reply.status() == 201 { reply.int_at("id") } else { 0 }
       links = wanted.map(experiment_id => Link { experiment_id, may_edit: true })
-      @papers.push(Kept { id, details, links })
+      @papers.push(Kept { id, details, links, entitled: Set.of(wanted.map(proposal_of)) })
       (reply, 201)
     }
     :correct(place, details) => {
@@ -113,6 +118,7 @@ fn Model.send(edit self, who: Caller, client: TestClient, change: Change) -> (Re
         return (reply, if kept.links.any(link => link.experiment_id == id) { 200 } else { 403 })
       }
 
+      if who is :staff { kept.entitled.add(proposal_of(id)) }
       may_edit = who.may_edit(kept)
       kept.links.retain(link => link.experiment_id != id)
       kept.links.push(Link { experiment_id: id, may_edit })
@@ -171,8 +177,9 @@ fn Model.records(self) -> Records {
 
 // There are three papers to begin with, so that most changes find one.
 fn set_up() -> (Model, List<TestClient>) {
-  (ann, bo, dee) = (add_person("ann"), add_person("bo"), add_person("dee", "director"))
-  _ = (add_proposal("P-1", [ann.id]), add_proposal("P-2", [bo.id]))
+  (ann, bo, cy) = (add_person("ann"), add_person("bo"), add_person("cy"))
+  dee = add_person("dee", "director")
+  _ = (add_proposal("P-1", [ann.id, cy.id]), add_proposal("P-2", [bo.id, cy.id]))
   for n in 1..=3 { _ = (add_beamline("ID{n}"), add_field("Field {n}")) }
 
   days: List<Day> = [:year_end, :leap_day, :day_short, :year_end, :leap_day, :two_years]
@@ -187,7 +194,7 @@ fn set_up() -> (Model, List<TestClient>) {
     _ = add_experiment(proposal_of(used.id), used.beamline_id, "{used.ended_on}", used.shifts)
   }
 
-  clients: List<TestClient> = [ann.client, bo.client, dee.client, admin()]
+  clients: List<TestClient> = [ann.client, bo.client, cy.client, dee.client, admin()]
   for (who, change) in [
     (Caller.staff, Change.record(Details { field_id: 1, day: :late, citations: 1 }, [3, 2])),
     (:ann, :link(1, 1)),
@@ -199,6 +206,16 @@ fn set_up() -> (Model, List<TestClient>) {
   }
 
   (model, clients)
+}
+
+// This doesn't go by `may_edit`, so it holds however the server passes that from link to link.
+fn Model.expect_no_outsider_edits(self, clients: [TestClient]) {
+  for kept in @papers {
+    for who in Caller.all {
+      if who is :staff or kept.entitled.any(proposal => who.is_on(proposal)) { continue }
+      expect clients[Int(who)].patch("/papers/{kept.id}", `{"citations":0}`).status() == 403
+    }
+  }
 }
 
 data Asked { measure: Measure, allowed_years: OneToThree, first: OneToThree?, more: OneToThree? }
@@ -232,6 +249,7 @@ test "the server agrees with plain lists, whoever changes what" (
     (start, clients) = set_up()
     var model = start
     for (who, change) in changes { model.apply(who, clients[Int(who)], change) }
+    model.expect_no_outsider_edits(clients)
 
     (lab, director, today) = (model.records(), clients[Int(Caller.director)], date("2027-03-01"))
     expect director.get("/reports/output").body == json.encode(output.report(lab))
