@@ -8,7 +8,7 @@ Each has the answer that the service gives today.
 - **What if a paper uses both an old experiment and a recent one?** A ranking divides it among the old ones alone. Otherwise the recent one would take credit from them, and could lower a rank. So a beamline's credit in a ranking can differ from its credit in the output report, which uses every experiment. In both, the paper adds up to one.
 - **Does a paper count if it comes after the allowed time?** Yes, so that slow fields lose nothing. Older experiments have then had longer to publish, so to compare an old beamline with a new one, rank a range of years in which both ran.
 - **Which papers are a paper's citations compared with?** Those recorded here with the same field and year of publication, itself included. The service has no worldwide figures. A ranking leaves out papers that have only recent experiments, since they could move the average and lower a rank.
-- **Who vouches for a link or a citation count?** Nobody. Anyone on a proposal's team can link its experiments to any paper, which takes a share of the credit, and staff can remove a false link. Only the teams that a paper was recorded with, or that staff have linked to it, can change its citations or its other details.
+- **Who vouches for a link or a citation count?** Nobody. Anyone on a proposal's team can link its experiments to any paper, which takes a share of the credit, and staff can remove a false link. Only the teams that a paper was recorded with, or that staff have linked to it, can change its citations or its other details. A team is one proposal's, so someone who is on two can't pass that right between them, and a team that removes its links loses it until staff link it again.
 - **How much of an experiment is private to its team?** Its proposal and its shifts. Once it has a paper, everyone sees its beamline and year. Whoever may edit that paper can also find the day on which its latest experiment ended, by trying dates of publication until one is refused. Any scientist can tell which ids of experiments exist.
 
 ## Rules that must always hold

@@ -182,3 +182,16 @@ pub fn links_changed_by(user: SignedIn<Text>) -> sql.Writable<Links, sql.Everyon
   if changes_everything(user) { return Links.rows() }
   Links.rows().restrict_to("experiment_id in (select id from {own_experiments(user)})")
 }
+
+// Those that let their team edit the paper, once the user has asked for them. Only staff can give a
+// team that right. Anyone else just carries it to another experiment of the same proposal.
+pub fn links_vouched_for_by(user: SignedIn<Text>) -> sql.Writable<Links, sql.Everyone> {
+  if changes_everything(user) { return Links.rows() }
+  links_changed_by(user).where("""
+    exists (
+      select 1 from {links()} held
+      join {experiments()} earlier on earlier.id = held.experiment_id
+      join {experiments()} added on added.proposal_id = earlier.proposal_id
+      where held.paper_id = link.paper_id and held.may_edit and added.id = link.experiment_id)
+    """)
+}

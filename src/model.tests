@@ -119,7 +119,10 @@ fn Model.send(edit self, who: Caller, client: TestClient, change: Change) -> (Re
       }
 
       if who is :staff { kept.entitled.add(proposal_of(id)) }
-      may_edit = who.may_edit(kept)
+      may_edit = who is :staff
+        or kept.links.any(
+          link => link.may_edit and proposal_of(link.experiment_id) == proposal_of(id)
+        )
       kept.links.retain(link => link.experiment_id != id)
       kept.links.push(Link { experiment_id: id, may_edit })
       (reply, 200)

@@ -135,22 +135,19 @@ fn delete_paper(user: SignedIn<Text>, edit tx: Tx, id: Int) {
 
 data Link is Row { paper_id: Int, experiment_id: Int, may_edit: Bool }
 
-// The experiment's team may then edit the paper only if whoever links it may.
 fn link_experiment(user: SignedIn<Text>, edit tx: Tx, id: Int, experiment_id: Int) -> Paper {
   _ = show_paper(user, edit tx, id)
   _ = error.found(
     tx.one<Int>("select id from {access.experiments_seen_by(user)} where id = {experiment_id}")
   )
-  links = access.links_changed_by(user)
   tx.execute("""
-    insert into {links} (paper_id, experiment_id) values ({id}, {experiment_id})
-    on conflict do nothing
+    insert into {access.links_changed_by(user)} (paper_id, experiment_id)
+    values ({id}, {experiment_id}) on conflict do nothing
     """)
-  if tx.one<Int>("select id from {access.papers_changed_by(user)} where id = {id}") is not none {
-    tx.execute(
-      "update {links} set may_edit = true where paper_id = {id} and experiment_id = {experiment_id}"
-    )
-  }
+  tx.execute("""
+    update {access.links_vouched_for_by(user)} set may_edit = true
+    where paper_id = {id} and experiment_id = {experiment_id}
+    """)
 
   show_paper(user, edit tx, id)
 }

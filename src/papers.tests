@@ -112,6 +112,16 @@ test "someone on two teams can't give one the right to edit the other's paper" {
   })
 }
 
+test "a team still edits its paper after moving the link to another of its experiments" {
+  with_teams((ann, _) => {
+    path = "/papers/{created_id(ann.client.post("/papers", ice([1])))}"
+    other = add_experiment(1, 2, "2020-06-01")
+    expect ann.client.put("{path}/experiments/{other}", "").status() == 200
+    expect ann.client.delete("{path}/experiments/1").status() == 204
+    expect ann.client.patch(path, `{"citations":5}`).status() == 200
+  })
+}
+
 test "a correction is held to the same rules as a new paper" {
   with_teams((ann, _) => {
     _ = created_id(ann.client.post("/papers", ice([1])))
