@@ -55,6 +55,20 @@ test "when two teams record the same paper at once, it's kept once" {
   })
 }
 
+test "a paper isn't recorded again under a link to it" {
+  link = each(
+    "https://doi.org/10.5555/ice#",
+    "https://doi.org/10.5555/ice#?page=2",
+    "https://www.doi.org/10.5555/ice",
+    "dx.doi.org/10.5555/ice",
+    "DOI: https://doi.org/10.5555/ice",
+  )
+  with_teams((ann, bo) => {
+    _ = created_id(ann.client.post("/papers", ice([1])))
+    expect bo.client.post("/papers", paper_body(link, 1, "2022-01-01", 4, [2])).status() == 409
+  })
+}
+
 test "a paper is refused if it can't be credited" {
   with_teams((ann, _) => {
     for (field, body) in [
