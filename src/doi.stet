@@ -59,3 +59,17 @@ expect normalize(each("", "ice", "10.5555", "10.5555/", "10./a", "10.x/a", "10.1
 test "a stored DOI finds itself" (suffix: Text) {
   if normalize("https://doi.org/10.5555/{suffix}") is some(doi) { expect normalize(doi) == doi }
 }
+
+type Printable = u8 where '!' <= it <= '~'
+type Suffix = List<Printable> where 1 <= it.size <= 40
+
+test "any link to a DOI gives that DOI" (suffix: Suffix, query: Text?, fragment: Text?) {
+  doi = "10.5555/{suffix.map(b => u8(b)).utf8_lossy()}"
+  if doi.ends_with(";2-") { return }  // That's a SICI without its check character, so not a DOI.
+
+  var link = each("", "doi:", "DOI: ") + each("", "http://", "https://") + each("", "dx.", "www.")
+  link += "doi.org/{doi.percent_encode()}"
+  if query is some(text) { link += "?{text}" }
+  if fragment is some(text) { link += "#{text}" }
+  expect normalize(link) == doi.lower_ascii()
+}
