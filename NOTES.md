@@ -24,7 +24,7 @@ Each has the answer that the service gives today.
 - An experiment is one proposal's visit to one beamline, and its year is the year in which it ended. A proposal has at most one on a beamline that ends on a given day.
 - Shifts are whole, from 1 to 10,000 for an experiment. A visit that got no beam isn't recorded.
 - Dates run from 1900 to today, and today is in UTC. February 29's anniversary in other years is March 1 for the allowed time, and in the progress table a paper has to be out by February 28.
-- A paper needs a DOI, of up to 300 ASCII characters. Case is ignored, and so is a `doi:` or a doi.org link around it, with that link's `?query` or `#fragment`. A second team gets 409 for the same DOI, and links to the paper instead.
+- A paper needs a DOI, of up to 300 ASCII characters. Case is ignored, and so is a `doi:` or a doi.org link around it, with that link's `?query` or `#fragment`. But a `#` straight after `;2-` is kept, since some old DOIs end that way. A second team gets 409 for the same DOI, and links to the paper instead.
 - A paper has one field, from the list that staff keep, and up to 10,000,000 citations. Its count is 0 if it's left out.
 - A paper has at most 500 experiments, an experiment 1,000 papers, and a team 500 members. Any account can be on a team, whatever its role.
 - A director who asks for another team's link gets 403, or 200 if the link is already there. Neither changes anything.

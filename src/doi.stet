@@ -2,9 +2,7 @@
 
 const max_size = 300
 
-const prefixes: List<Text> = [
-  "https://doi.org/", "http://doi.org/", "https://dx.doi.org/", "http://dx.doi.org/", "doi.org/",
-]
+const resolvers: List<Text> = ["doi.org/", "dx.doi.org/", "www.doi.org/"]
 
 // Returns the DOI in lower case, without a "doi:" or a link around it, or none if it isn't one.
 pub fn normalize(written: Str) -> Text? {
@@ -19,19 +17,22 @@ pub fn normalize(written: Str) -> Text? {
 }
 
 fn unwrap(written: Str) -> Text? {
-  for prefix in prefixes {
-    if written.strip_prefix(prefix) is some(path) { return without_extras(path).percent_decode() }
+  unlabeled = written.trim_prefix("doi:").trim_start()
+  address = unlabeled.strip_prefix("https://") else unlabeled.trim_prefix("http://")
+  for resolver in resolvers {
+    if address.strip_prefix(resolver) is some(path) { return from_path(path) }
   }
 
-  written.trim_prefix("doi:").trim_start()
+  unlabeled
 }
 
-// A link's query and fragment aren't part of its DOI. But some old DOIs end with "#", which people
-// paste as it is, and an empty fragment would have no other use.
-fn without_extras(path: Str) -> Str {
+// A link's query and fragment aren't part of its DOI. But an old DOI in the SICI form ends with
+// ";2-" and a check character, which may be "#", and people paste that into a link as it is.
+fn from_path(path: Str) -> Text? {
   (before_query, _) = path.cut('?')
-  (doi, fragment) = before_query.cut('#')
-  if fragment == "" { before_query } else { doi }
+  (encoded, fragment) = before_query.cut('#')
+  doi = try encoded.percent_decode()
+  if fragment is not none and doi.ends_with(";2-") { "{doi}#" } else { doi }
 }
 
 test "the usual ways to write a DOI are the same paper" {
