@@ -24,3 +24,10 @@ test "a revoked token stops working, and its account stays" {
     expect admin().get("/accounts").json_at("items.1") == `{"id":2,"name":"ann","role":"scientist"}`
   })
 }
+
+test "the admin's token is a setting, so a request to end it is refused" {
+  with_server(() => {
+    expect admin().delete("/accounts/1/token").status() == 409
+    expect admin().post("/accounts/1/token", "").status() == 409
+  })
+}
