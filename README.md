@@ -33,7 +33,7 @@ Every route but `GET /healthz` needs a bearer token. A `scientist` sees their ow
 | Route | Who | Body or query |
 |-|-|-|
 | `GET`, `POST /accounts` | staff | `name`, `role` |
-| `POST`, `DELETE /accounts/:id/token` | staff | Replaces or revokes the token |
+| `POST`, `DELETE /accounts/:id/token` | staff | Replaces or revokes the token. The admin's gets 409: restart with another `ADMIN_TOKEN` |
 | `GET /beamlines`, `/fields` | anyone | |
 | `POST /beamlines`, `/fields`; `PATCH …/:id` | staff | `name` |
 | `GET /proposals`, `/proposals/:id` | team, directors | |

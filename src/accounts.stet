@@ -1,4 +1,5 @@
 // Staff add accounts, and hand out their tokens.
+import error
 import json { Json }
 import sql { Row }
 import server/auth
@@ -36,6 +37,7 @@ fn create_account(staff: Staff<Text>, edit tx: Tx, new: NewAccount) -> Created<A
 
 // The account's last token stops working. `must_change` fails with 404 if no row matches.
 fn replace_token(staff: Staff<Text>, edit tx: Tx, id: Int) -> http.Response {
+  check_token_is_stored(id)
   token = auth.new_token()
   tx.must_change(
     "update {access.accounts_for_staff(staff)} set token_hash = {token.hash} where id = {id}"
@@ -45,5 +47,12 @@ fn replace_token(staff: Staff<Text>, edit tx: Tx, id: Int) -> http.Response {
 
 // For someone who has left. Their account stays, since proposals name it.
 fn revoke_token(staff: Staff<Text>, edit tx: Tx, id: Int) {
+  check_token_is_stored(id)
   tx.must_change("update {access.accounts_for_staff(staff)} set token_hash = null where id = {id}")
+}
+
+fn check_token_is_stored(id: Int) {
+  if id == access.admin_id {
+    fail error.conflict("the admin's token only changes with ADMIN_TOKEN", code: "token_is_setting")
+  }
 }

@@ -107,5 +107,14 @@ pub Migrations is db.Schema {
       "add_link_may_edit",
       "alter table link add column may_edit boolean not null default false",
     ),
+    // The admin's token is a setting, and no route could revoke one that was stored.
+    db.step(
+      "admin_has_no_stored_token",
+      """
+        update account set token_hash = null where id = 1;
+        alter table account add constraint admin_has_no_stored_token
+          check (id <> 1 or token_hash is null)
+        """,
+    ),
   ]
 }

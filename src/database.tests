@@ -62,6 +62,13 @@ test "no write puts a paper before one of its experiments" {
   })
 }
 
+test "no write stores a token for the admin" {
+  with_server(() => {
+    expect refusal("update account set token_hash = sha256('a') where id = 1")
+      == "a value is invalid"
+  })
+}
+
 // Adds papers to experiment 2, whose DOIs are the prefix and a number from 1.
 fn numbered_papers(count: Int, prefix: Str) -> Sql {
   """
