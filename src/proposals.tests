@@ -1,6 +1,7 @@
+import json
 import keys
 import server/scenarios
-import ./helpers { add_person, add_proposal, admin, test_keys, with_server }
+import ./helpers { add_person, add_proposal, admin, same_names, test_keys, with_server }
 
 with scenarios
 with keys.Keys, keys.KeyChecks = test_keys()
@@ -36,5 +37,19 @@ test "a proposal needs a code of its own, and a team that exists" {
     refused = admin().post("/proposals", `{"code":"P-2","title":"Ice","team":[99]}`)
     expect refused.status() == 400 and refused.text_at("field") == "team"
     expect admin().get("/proposals").int_at("items.size") == 1
+  })
+}
+
+test "a code is taken in any case, and however its accents are typed" {
+  (first, second) = each(same_names)
+  with_server(() => {
+    (id, other) = (add_proposal(first, []), add_proposal("P-2", []))
+    body = json.object().put("code", second).put("title", "Ice").put("team", List<Int>()).finish()
+    expect admin().post("/proposals", body).status() == 409
+    expect admin().patch("/proposals/{other}", body).status() == 409
+
+    // A new code frees the old one.
+    expect admin().patch("/proposals/{id}", `{"code":"P-1"}`).status() == 200
+    expect admin().patch("/proposals/{other}", body).status() == 200
   })
 }
