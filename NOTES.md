@@ -29,7 +29,7 @@ Each has the answer that the service gives today.
 - A paper has at most 500 experiments, an experiment 1,000 papers, and a team 500 members. Any account can be on a team, whatever its role.
 - A director who asks for another team's link gets 403, or 200 if the link is already there. Neither changes anything.
 - A paper's last link can't be removed, nor an experiment that has a paper. A scientist can delete a paper only if all of its experiments are theirs.
-- Names of beamlines and fields, and codes of proposals, are unique whatever their case. None of those can be deleted.
+- Names of beamlines and fields, and codes of proposals, are unique whatever their case, and however an accent is typed. None of those can be deleted.
 - Credits have nine places. If a part can't be divided evenly, the spare billionths go to the experiments that were recorded first.
 - A paper's impact is 1 if it's alone in its field and year, or if no paper there has been cited.
 - A ranking goes by the score as it's shown, to six places, and equal scores share a rank, as in 1, 1, 3. A beamline with no shifts that count is listed last, with a null rank.

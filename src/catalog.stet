@@ -3,6 +3,7 @@
 import error
 import json { Json }
 import sql { Row }
+import unicode { name_key }
 import server/db { Page, Tx }
 import server/http { Created, SignedIn, Staff }
 import server/row_ids { Id }
@@ -28,18 +29,17 @@ fn list_beamlines(_: SignedIn<Text>, paging: Paging) -> Page<Beamline> {
 
 fn create_beamline(staff: Staff<Text>, edit tx: Tx, new: Named) -> Created<Beamline> {
   added = tx.execute_one<Beamline>("""
-    insert into {access.beamlines_for_staff(staff)} (name) values ({new.name})
-    on conflict do nothing returning *
+    insert into {access.beamlines_for_staff(staff)} (name, name_key)
+    values ({new.name}, {name_key(new.name)}) on conflict do nothing returning *
     """)
   Created(added else fail error.conflict("a beamline has that name", code: "name_taken"))
 }
 
 fn rename_beamline(staff: Staff<Text>, edit tx: Tx, id: Int, new: Named) -> Beamline {
-  error.found(
-    tx.execute_one<Beamline>(
-      "update {access.beamlines_for_staff(staff)} set name = {new.name} where id = {id} returning *"
-    )
-  )
+  error.found(tx.execute_one<Beamline>("""
+    update {access.beamlines_for_staff(staff)}
+    set name = {new.name}, name_key = {name_key(new.name)} where id = {id} returning *
+    """))
 }
 
 data Field is Json, Row { id: Id<Fields>, name: Text }
@@ -50,16 +50,15 @@ fn list_fields(_: SignedIn<Text>, paging: Paging) -> Page<Field> {
 
 fn create_field(staff: Staff<Text>, edit tx: Tx, new: Named) -> Created<Field> {
   added = tx.execute_one<Field>("""
-    insert into {access.fields_for_staff(staff)} (name) values ({new.name})
-    on conflict do nothing returning *
+    insert into {access.fields_for_staff(staff)} (name, name_key)
+    values ({new.name}, {name_key(new.name)}) on conflict do nothing returning *
     """)
   Created(added else fail error.conflict("a field has that name", code: "name_taken"))
 }
 
 fn rename_field(staff: Staff<Text>, edit tx: Tx, id: Int, new: Named) -> Field {
-  error.found(
-    tx.execute_one<Field>(
-      "update {access.fields_for_staff(staff)} set name = {new.name} where id = {id} returning *"
-    )
-  )
+  error.found(tx.execute_one<Field>("""
+    update {access.fields_for_staff(staff)}
+    set name = {new.name}, name_key = {name_key(new.name)} where id = {id} returning *
+    """))
 }

@@ -116,5 +116,29 @@ pub Migrations is db.Schema {
           check (id <> 1 or token_hash is null)
         """,
     ),
+    // A key is `unicode.name_key` of the name, since `lower` misses some spellings and depends on
+    // the database's locale. But it's the nearest that SQL has, for the rows that are already
+    // there.
+    db.step(
+      "add_beamline_name_key",
+      """
+        alter table beamline add column name_key text unique;
+        update beamline set name_key = lower(name)
+        """,
+    ),
+    db.step(
+      "add_field_name_key",
+      """
+        alter table field add column name_key text unique;
+        update field set name_key = lower(name)
+        """,
+    ),
+    db.step(
+      "add_proposal_code_key",
+      """
+        alter table proposal add column code_key text unique;
+        update proposal set code_key = lower(code)
+        """,
+    ),
   ]
 }

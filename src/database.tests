@@ -1,11 +1,14 @@
 // These send plain SQL, since a bad write has to be refused from any route, even a new one.
 import keys
 import sql
+import server/db { Schema }
 import server/scenarios
 import server/test_db
+import ./database
+import ./main
 import ./helpers {
-  add_beamline, add_experiment, add_field, add_proposal, admin, created_id, paper_body, test_keys,
-  with_server,
+  add_beamline, add_experiment, add_field, add_proposal, admin, created_id, named, paper_body,
+  test_keys, with_server, with_token,
 }
 
 with scenarios
@@ -93,5 +96,17 @@ test "an experiment can have its thousandth paper, and no more" {
     expect refusal(numbered_papers(1000, "10.5555/snow")) is none
     reply = admin().post("/papers", paper_body("10.5555/hail", 1, "2023-01-01", 0, [2]))
     expect reply.status() == 409 and reply.contains("at most 1,000 papers")
+  })
+}
+
+test "an upgrade keeps names that were recorded twice, and ends the admin's stored token" {
+  rows: Sql = """
+    insert into field (name) values ('Straße'), ('STRASSE'), ('Masse');
+    update account set token_hash = sha256('a second token') where id = 1
+    """
+  test_db.run(main.main, database.Migrations.steps[..12], inserts: [rows], () => {
+    expect admin().get("/fields").int_at("items.size") == 3
+    expect admin().post("/fields", named("Maße")).status() == 409
+    expect with_token("admin", "a second token").get("/fields").status() == 401
   })
 }

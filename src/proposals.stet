@@ -2,6 +2,7 @@
 import error
 import json { Json }
 import sql { Row }
+import unicode { name_key }
 import server/db { Page, Tx }
 import server/http { Created, SignedIn, Staff }
 import server/row_ids { Id }
@@ -40,8 +41,8 @@ fn show_proposal(user: SignedIn<Text>, edit tx: Tx, id: Int) -> Proposal {
 
 fn create_proposal(staff: Staff<Text>, edit tx: Tx, new: Details) -> Created<Proposal> {
   added = tx.execute_one<Int>("""
-    insert into {access.proposals_for_staff(staff)} (code, title) values ({new.code}, {new.title})
-    on conflict do nothing returning id
+    insert into {access.proposals_for_staff(staff)} (code, code_key, title)
+    values ({new.code}, {name_key(new.code)}, {new.title}) on conflict do nothing returning id
     """)
   id = added else fail error.conflict("a proposal has that code", code: "code_taken")
   set_team(staff, edit tx, id, new.team)
@@ -59,7 +60,8 @@ fn change_proposal(
   changed = patch.applied_to(Details { code, title, team })
   tx.must_change("""
     update {access.proposals_for_staff(staff)}
-    set code = {changed.code}, title = {changed.title} where id = {id}
+    set code = {changed.code}, code_key = {name_key(changed.code)}, title = {changed.title}
+    where id = {id}
     """)
   set_team(staff, edit tx, id, changed.team)
   show_proposal(user, edit tx, id)
