@@ -9,6 +9,8 @@ Each has the answer that the service gives today.
 - **Does a paper count if it comes after the allowed time?** Yes, so that slow fields lose nothing. Older experiments have then had longer to publish, so to compare an old beamline with a new one, rank a range of years in which both ran.
 - **Which papers are a paper's citations compared with?** Those recorded here with the same field and year of publication, itself included. The service has no worldwide figures. A ranking leaves out papers that have only recent experiments, since they could move the average and lower a rank.
 - **Who vouches for a link or a citation count?** Nobody. Anyone on a proposal's team can link its experiments to any paper, which takes a share of the credit, and staff can remove a false link. Only the teams that a paper was recorded with, or that staff have linked to it, can change its citations or its other details. A team is one proposal's, so someone who is on two can't pass that right between them, and a team that removes its links loses it until staff link it again.
+- **Should one scientist be able to move other beamlines' scores?** Today they can, and nothing tells anyone. One paper with 10,000,000 citations takes the impact of the rest of its field and year to almost 0. Whoever records a DOI first keeps its details, even if it's another team's paper. And a false link stops the paper's own team from deleting it. Only staff can undo these. The alternative is for papers, links and counts to wait for staff's approval.
+- **Are DOIs that differ by a stray character the same paper?** No. `10.5555/ice.`, `10.5555/ice/` and `10.5555/ice?via=x` are each another paper than `10.5555/ice`, since a DOI may have those characters. So a careless paste can count a paper twice. The alternative is to refuse such endings, and with them a few real DOIs.
 - **How much of an experiment is private to its team?** Its proposal and its shifts. Once it has a paper, everyone sees its beamline and year. Whoever may edit that paper can also find the day on which its latest experiment ended, by trying dates of publication until one is refused. Any scientist can tell which ids of experiments exist.
 
 ## Rules that must always hold

@@ -49,7 +49,7 @@ Every route but `GET /healthz` needs a bearer token. A `scientist` sees their ow
 | `GET /reports/ranking` | directors | `?measure` (`weighted_credit` or `credit`), `?allowed_years` (3), `?from_year`, `?to_year` |
 | `GET /reports/progress` | directors | `?beamline_id` |
 
-A list returns `items`, up to 100, and a `next` to pass as `?after`. A failure is `{"error": …}`, with a `field` or a `code` where one helps. A write that's repeated with the same `idempotency-key` header gets its first reply, except that a token is always new.
+A list returns `items`, up to 100, and a `next` to pass as `?after`. A failure is `{"error": …}`, with a `field` or a `code` where one helps. A write that's repeated with the same `idempotency-key` header gets its first reply, except that a token is always new, and that it gets 409 if what it made has since been deleted.
 
 In the reports, `credit` is papers or fractions of them. `weighted_credit` multiplies each by the paper's *impact*: its citations over the average for its field and year. In the progress table, `{"years": 2, "experiments": 40, "published": 25}` means that 25 of 40 experiments had a paper within two years of their end.
 
@@ -82,7 +82,7 @@ These hold of the calculations, for any records that they're given.
 **Only tested:**
 - Reading the records from the database, with each paper's experiments in the order that they were recorded, and writing the replies. So are today's date, what a route does with its query, a ranking's `recent_experiments`, and the order of the output report's lines and of a ranking's ties. src/model.tests compares the server with plain lists, after drawn changes from each kind of caller.
 - Who may see and change what. src/privacy.tests looks for any reply that tells a scientist about another team's proposal or shifts, or where and when its unpublished experiments ran.
-- That the spellings of a DOI are one paper, and writes that race or are retried.
+- That the spellings of a DOI are one paper, that the spellings of a name are one name, and writes that race or are retried.
 - Size. test/large.py, which needs `psql`, runs the built server on 100,000 experiments and 60,000 papers, where a report takes about a second.
 
 ## The code
