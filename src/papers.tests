@@ -69,6 +69,22 @@ test "a paper isn't recorded again under a link to it" {
   })
 }
 
+test "a paper isn't recorded again with a stray last character" {
+  pasted = each(
+    "10.5555/ice.",
+    "10.5555/ICE;,",
+    "https://doi.org/10.5555/ice/",
+    "https://doi.org/10.5555/ice./?utm=x",
+  )
+  with_teams((ann, bo) => {
+    id = created_id(ann.client.post("/papers", ice([1])))
+    reply = bo.client.post("/papers", paper_body(pasted, 1, "2022-01-01", 4, [2]))
+    expect reply.status() == 409 and reply.text_at("code") == "doi_taken"
+    expect bo.client.get("/papers?doi={pasted.percent_encode()}").int_at("items.0.id") == id
+    expect admin().get("/reports/output").int_at("papers") == 1
+  })
+}
+
 test "a paper is refused if it can't be credited" {
   with_teams((ann, _) => {
     for (field, body) in [
