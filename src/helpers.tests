@@ -2,6 +2,7 @@
 // The clock starts on 2027-03-01.
 import json
 import keys { FakeKeys }
+import sql
 import server/db { Schema }
 import server/scenarios { Reply, TestClient, as_user }
 import server/test_db
@@ -16,6 +17,25 @@ pub fn test_keys() -> FakeKeys {
 }
 
 pub fn with_server(scene: fn()) { test_db.run(main.main, database.Migrations.steps, scene) }
+
+// Upgrades a database from when a DOI's ending made another paper. Its papers have these DOIs, and
+// are all on experiment 1.
+pub fn with_old_papers(dois: [Text], scene: fn()) {
+  rows: Sql = """
+    insert into beamline (name) values ('ID1');
+    insert into field (name) values ('Physics');
+    insert into proposal (code, title) values ('P-1', 'Ice');
+    insert into experiment (proposal_id, beamline_id, ended_on, shifts)
+    values (1, 1, '2020-05-04', 10)
+    """
+  papers: Sql = """
+    with added as (
+      insert into paper (doi, title, field_id, published_on, citations)
+      select unnest({dois}::text[]), 'Ice', 1, '2022-03-01', 0 returning id)
+    insert into link (paper_id, experiment_id) select id, 1 from added
+    """
+  test_db.run(main.main, database.Migrations.steps[..16], inserts: [rows, papers], scene)
+}
 
 pub fn with_token(name: Str, token: Str) -> TestClient {
   as_user(name).with_header("authorization", "Bearer {token}")
