@@ -10,12 +10,11 @@ Each has the answer that the service gives today.
 - **Which papers are a paper's citations compared with?** Those recorded here with the same field and year of publication, itself included. The service has no worldwide figures. A ranking leaves out papers that have only recent experiments, since they could move the average and lower a rank.
 - **Who vouches for a link or a citation count?** Nobody. Anyone on a proposal's team can link its experiments to any paper, which takes a share of the credit, and staff can remove a false link. Only the teams that a paper was recorded with, or that staff have linked to it, can change its citations or its other details. A team is one proposal's, so someone who is on two can't pass that right between them, and a team that removes its links loses it until staff link it again.
 - **Should one scientist be able to move other beamlines' scores?** Today they can, and nothing tells anyone. One paper with 10,000,000 citations takes the impact of the rest of its field and year to almost 0. Whoever records a DOI first keeps its details, even if it's another team's paper. And a false link stops the paper's own team from deleting it. Only staff can undo these. The alternative is for papers, links and counts to wait for staff's approval.
-- **Are DOIs that differ by a stray character the same paper?** No. `10.5555/ice.`, `10.5555/ice/` and `10.5555/ice?via=x` are each another paper than `10.5555/ice`, since a DOI may have those characters. So a careless paste can count a paper twice. The alternative is to refuse such endings, and with them a few real DOIs.
 - **How much of an experiment is private to its team?** Its proposal and its shifts. Once it has a paper, everyone sees its beamline and year. Whoever may edit that paper can also find the day on which its latest experiment ended, by trying dates of publication until one is refused. Any scientist can tell which ids of experiments exist.
 
 ## Rules that must always hold
 1. A paper's credits add up to exactly one.
-2. A paper counts once in the laboratory's totals, however many teams, beamlines or years it involves.
+2. A paper counts once in the laboratory's totals, however many teams, beamlines or years it involves. That holds whichever full stops, commas, semicolons and slashes its DOI is pasted with at the end, even if two teams send it at once. Only the duplicates that were stored before that rule stay.
 3. Output goes to the year of the experiment, and not the year of the paper.
 4. An experiment that hasn't had the allowed time to publish never lowers a beamline's rank.
 5. A paper's citations are only compared with papers of the same field and year.
@@ -27,6 +26,8 @@ Each has the answer that the service gives today.
 - Shifts are whole, from 1 to 10,000 for an experiment. A visit that got no beam isn't recorded.
 - Dates run from 1900 to today, and today is in UTC. February 29's anniversary in other years is March 1 for the allowed time, and in the progress table a paper has to be out by February 28.
 - A paper needs a DOI, of up to 300 ASCII characters. Case is ignored, and so is a `doi:` or a doi.org link around it, with that link's `?query` or `#fragment`. But a `#` straight after `;2-` is kept, since some old DOIs end that way. A second team gets 409 for the same DOI, and links to the paper instead.
+- A DOI is stored and shown with its ending, and a paper's DOI may be corrected to another spelling of itself. One that has only an ending after its first slash gets 400, though an old paper that has such a DOI keeps it through other corrections.
+- Old duplicates can be corrected or deleted, and `?doi=` lists them all. One can't take exactly the other's spelling, which gets 409.
 - A paper has one field, from the list that staff keep, and up to 10,000,000 citations. Its count is 0 if it's left out.
 - A paper has at most 500 experiments, an experiment 1,000 papers, and a team 500 members. Any account can be on a team, whatever its role.
 - A director who asks for another team's link gets 403, or 200 if the link is already there. Neither changes anything.

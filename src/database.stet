@@ -140,5 +140,33 @@ pub Migrations is db.Schema {
         update proposal set code_key = lower(code)
         """,
     ),
+    // The key is what `doi.key` gives. It can't be unique, since papers that were recorded twice
+    // before this stay, so the next two rules refuse any new duplicate. They need a column, because
+    // a rule that compared expressions would have every writer of papers take turns.
+    db.step(
+      "add_paper_doi_key",
+      """
+        alter table paper add column doi_key text generated always as (rtrim(doi, '.,;/')) stored;
+        create index paper_by_doi_key on paper (doi_key)
+        """,
+    ),
+    db_rules.on_insert(
+      "new_paper_counts_once",
+      "paper",
+      """
+        not exists (
+          select 1 from paper other where other.doi_key = new.doi_key and other.id <> new.id)
+        """,
+      message: "that paper is already recorded",
+    ),
+    db_rules.on_update(
+      "corrected_paper_counts_once",
+      "paper",
+      """
+        new.doi_key = old.doi_key or not exists (
+          select 1 from paper other where other.doi_key = new.doi_key and other.id <> new.id)
+        """,
+      message: "that paper is already recorded",
+    ),
   ]
 }

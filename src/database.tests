@@ -39,6 +39,7 @@ fn refusal(statement: Sql) -> Text? {
 
 const needs_experiments: Str = "a paper must have 1 to 500 experiments"
 const still_linked: Str = "a link to another record doesn't allow this change"
+const recorded_twice: Str = "that paper is already recorded"
 const too_early: Str = "a paper can't be published before one of its experiments ended"
 
 test "no write leaves a paper without an experiment" {
@@ -88,6 +89,17 @@ test "no write records a DOI twice, in either case" {
     expect refusal(numbered_papers(1, "10.5555/snow")) is none
     expect refusal(numbered_papers(1, "10.5555/snow")) == "it already exists"
     expect refusal(numbered_papers(1, "10.5555/SNOW")) == "a value is invalid"
+  })
+}
+
+test "no write records a paper again under another ending" {
+  with_paper(() => {
+    expect refusal(numbered_papers(2, "10.5555/snow")) is none
+    expect refusal("update paper set doi = '10.5555/snow1.' where id = 1") == recorded_twice
+    expect refusal("update paper set doi = '10.5555/hail' || repeat(';', id::int)")
+      == recorded_twice
+    expect refusal("update paper set doi = '10.5555/hail1,/' where id = 1") is none
+    expect refusal(numbered_papers(1, "10.5555/hail")) == recorded_twice
   })
 }
 

@@ -1,8 +1,14 @@
-// A DOI identifies a paper. Each has one spelling here, so that no paper is recorded twice.
+// A DOI identifies a paper. All of its spellings have one key, so that no paper is recorded twice.
 
 const max_size = 300
 
 const resolvers: List<Text> = ["doi.org/", "dx.doi.org/", "www.doi.org/"]
+
+// What a careless paste leaves after a DOI. A few real ones end with these too.
+const endings = ascii_set(".,;/")
+
+// Two normalized DOIs are the same paper if they have the same key.
+pub fn key(doi: Str) -> Str { doi.trim_end_chars(endings) }
 
 // Returns the DOI in lower case, without a "doi:" or a link around it, or none if it isn't one.
 pub fn normalize(written: Str) -> Text? {
@@ -12,7 +18,7 @@ pub fn normalize(written: Str) -> Text? {
     return none
   }
 
-  if (try suffix).is_empty() or doi.size > max_size { return none }
+  if key(try suffix).is_empty() or doi.size > max_size { return none }
   if doi.bytes.all(b => b is '!'..='~') { doi } else { none }
 }
 
@@ -57,6 +63,9 @@ test "a DOI keeps its own question mark or hash" {
 expect normalize(each("", "ice", "10.5555", "10.5555/", "10./a", "10.x/a", "10.1/a b", "10.1/é"))
   is none
 
+expect normalize(each("10.5555/.", "10.5555//", "10.5555/;,", "https://doi.org/10.5555/%2E"))
+  is none
+
 test "a stored DOI finds itself" (suffix: Text) {
   if normalize("https://doi.org/10.5555/{suffix}") is some(doi) { expect normalize(doi) == doi }
 }
@@ -72,5 +81,9 @@ test "any link to a DOI gives that DOI" (suffix: Suffix, query: Text?, fragment:
   link += "doi.org/{doi.percent_encode()}"
   if query is some(text) { link += "?{text}" }
   if fragment is some(text) { link += "#{text}" }
-  expect normalize(link) == doi.lower_ascii()
+  if suffix.all(b => b is '.' | ',' | ';' | '/') {
+    expect normalize(link) is none
+  } else {
+    expect normalize(link) == doi.lower_ascii()
+  }
 }

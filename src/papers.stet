@@ -48,7 +48,7 @@ data Filter is http.Query { doi: Text? = none, experiment_id: Int? = none }
 
 fn list_papers(_: SignedIn<Text>, filter: Filter, paging: Paging) -> Page<Paper> {
   var rows = access.papers()
-  if filter.doi is some(written) { rows = rows.where("doi = {read_doi(written)}") }
+  if filter.doi is some(written) { rows = rows.where("doi_key = {doi.key(read_doi(written))}") }
   if filter.experiment_id is some(id) {
     rows = rows.where("id in (select paper_id from {access.links()} where experiment_id = {id})")
   }
@@ -90,21 +90,20 @@ type ExperimentIds = List<Int> where 1 <= it.size <= 500, "must name 1 to 500 ex
 data NewPaper is Json { details: format.Flat<Details>, experiment_ids: ExperimentIds }
 
 fn create_paper(user: SignedIn<Text>, edit tx: Tx, body: NewPaper) -> Created<Paper> {
-  new = checked(edit tx, body.details.value)
+  check_details(edit tx, body.details.value)
+  new = Details { ..body.details.value, doi: read_doi(body.details.value.doi) }
   known = tx.all<Int>("select id from {access.experiments()} where id = any({body.experiment_ids})")
   if not body.experiment_ids.all(id => known.has(id)) {
     fail inputs.invalid("experiment_ids", "names an unknown experiment")
   }
 
+  if not spellings_of(edit tx, new.doi).is_empty() { fail doi_taken() }
   added = tx.execute_one<Int>("""
     insert into {access.papers_changed_by(user)} (doi, title, field_id, published_on, citations)
     values ({new.doi}, {new.title}, {new.field_id}, {new.published_on}, {new.citations})
     on conflict do nothing returning id
     """)
-  paper_id = added else fail error.conflict(
-    "that paper is already recorded, so link your experiments to it",
-    code: "doi_taken",
-  )
+  paper_id = added else fail doi_taken()
 
   links = known.map(experiment_id => Link { paper_id, experiment_id, may_edit: true })
   _ = tx.insert_all(access.links_changed_by(user), links)
@@ -113,14 +112,29 @@ fn create_paper(user: SignedIn<Text>, edit tx: Tx, body: NewPaper) -> Created<Pa
 
 fn change_paper(user: SignedIn<Text>, edit tx: Tx, id: Int, patch: http.Patch<Details>) -> Paper {
   before = error.found(tx.one<Details>("select * from {access.papers()} where id = {id}"))
-  new = checked(edit tx, patch.applied_to(before))
-  changed = tx.execute_and_count("""
-    update {access.papers_changed_by(user)}
+  var new = patch.applied_to(before)
+  check_details(edit tx, new)
+
+  // A stored DOI isn't read again, since it may be one that would be refused today.
+  if new.doi != before.doi { new.doi = read_doi(new.doi) }
+
+  rows = access.papers_changed_by(user)
+  if tx.one<Int>("select id from {rows} where id = {id}") is none {
+    fail error.forbidden("another team keeps that paper")
+  }
+
+  if new.doi != before.doi {
+    taken = spellings_of(edit tx, new.doi)
+    is_respelled = taken.has(before.doi) and not taken.has(new.doi)
+    if not taken.is_empty() and not is_respelled { fail doi_taken() }
+  }
+
+  tx.execute("""
+    update {rows}
     set doi = {new.doi}, title = {new.title}, field_id = {new.field_id},
       published_on = {new.published_on}, citations = {new.citations}
     where id = {id}
     """)
-  if changed == 0 { fail error.forbidden("another team keeps that paper") }
 
   show_paper(user, edit tx, id)
 }
@@ -160,16 +174,25 @@ fn unlink_experiment(user: SignedIn<Text>, edit tx: Tx, id: Int, experiment_id: 
     """)
 }
 
-// Returns the details as they're stored.
-fn checked(edit tx: Tx, details: Details) -> Details {
+fn check_details(edit tx: Tx, details: Details) {
   inputs.check_has_come("published_on", details.published_on)
   if tx.one<Int>("select id from {access.fields()} where id = {details.field_id}") is none {
     fail inputs.invalid("field_id", "names an unknown field")
   }
-
-  Details { ..details, doi: read_doi(details.doi) }
 }
 
 fn read_doi(written: Str) -> Text {
   doi.normalize(written) else fail inputs.invalid("doi", "must be like 10.5555/example")
+}
+
+// The DOIs that a paper is recorded under. There are several only for an old duplicate.
+fn spellings_of(edit tx: Tx, normalized: Str) -> List<Text> {
+  tx.all<Text>("select doi from {access.papers()} where doi_key = {doi.key(normalized)}")
+}
+
+fn doi_taken() -> error.Error {
+  error.conflict(
+    "that paper is already recorded, so link your experiments to it",
+    code: "doi_taken",
+  )
 }

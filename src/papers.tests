@@ -3,7 +3,7 @@ import tasks
 import server/scenarios
 import ./helpers {
   Person, add_beamline, add_experiment, add_field, add_person, add_proposal, admin, created_id,
-  paper_body, test_keys, with_server,
+  paper_body, test_keys, with_old_papers, with_server,
 }
 
 with scenarios
@@ -44,11 +44,9 @@ test "only staff can record a paper with another team's experiment" {
 }
 
 test "when two teams record the same paper at once, it's kept once" {
+  pasted = each("https://doi.org/10.5555/ice", "10.5555/ice/")
   with_teams((ann, bo) => {
-    tries = [
-      (ann, ice([1])),
-      (bo, paper_body("https://doi.org/10.5555/ice", 1, "2022-01-01", 4, [2])),
-    ]
+    tries = [(ann, ice([1])), (bo, paper_body(pasted, 1, "2022-01-01", 4, [2]))]
     statuses = tasks.map_index(2, i => tries[i].0.client.post("/papers", tries[i].1).status())
     expect statuses.sorted() == [201, 409]
     expect admin().get("/papers").int_at("items.size") == 1
@@ -82,6 +80,40 @@ test "a paper isn't recorded again with a stray last character" {
     expect reply.status() == 409 and reply.text_at("code") == "doi_taken"
     expect bo.client.get("/papers?doi={pasted.percent_encode()}").int_at("items.0.id") == id
     expect admin().get("/reports/output").int_at("papers") == 1
+  })
+}
+
+test "when one team records a paper as another corrects a DOI to it, it's kept once" {
+  with_teams((ann, bo) => {
+    path = "/papers/{created_id(ann.client.post("/papers", ice([1])))}"
+    snow = paper_body("10.5555/snow/", 1, "2022-01-01", 4, [2])
+    replies = tasks.map_index(2, i => {
+      if i == 0 {
+        ann.client.patch(path, `{"doi":"10.5555/snow."}`)
+      } else {
+        bo.client.post("/papers", snow)
+      }
+    })
+
+    expect replies.map(reply => reply.status()) is [200, 409] | [409, 201]
+    expect admin().get("/papers?doi=10.5555/snow").int_at("items.size") == 1
+  })
+}
+
+test "a team that can't edit a paper gets 403, even for a DOI that's taken" {
+  with_teams((ann, bo) => {
+    path = "/papers/{created_id(ann.client.post("/papers", ice([1])))}"
+    _ = created_id(bo.client.post("/papers", paper_body("10.5555/snow", 1, "2022-01-01", 4, [2])))
+    expect bo.client.patch(path, `{"doi":"10.5555/snow."}`).status() == 403
+  })
+}
+
+test "an old paper whose DOI is only an ending can still be corrected" {
+  with_old_papers(["10.5555/.", "10.5555//"], () => {
+    expect admin().patch("/papers/1", `{"citations":5}`).text_at("doi") == "10.5555/."
+    expect admin().patch("/papers/1", `{"doi":"10.5555/,"}`).status() == 400
+    expect admin().patch("/papers/1", `{"doi":"10.5555/ice"}`).status() == 200
+    expect admin().delete("/papers/2").status() == 204
   })
 }
 
