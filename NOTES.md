@@ -3,14 +3,7 @@
 ## Open questions about the spec
 Each has the answer that the service gives today.
 
-- **How is a paper divided?** Equally among the beamlines used, however many shifts each gave. A beamline's part is then divided equally among its experiments behind the paper, which decides the years that it goes to.
-- **How long is the allowed time to publish?** Three years from the day that the experiment ended. A director can ask for a ranking with another number of years.
-- **What if a paper uses both an old experiment and a recent one?** A ranking divides it among the old ones alone. Otherwise the recent one would take credit from them, and could lower a rank. So a beamline's credit in a ranking can differ from its credit in the output report, which uses every experiment. In both, the paper adds up to one.
-- **Does a paper count if it comes after the allowed time?** Yes, so that slow fields lose nothing. Older experiments have then had longer to publish, so to compare an old beamline with a new one, rank a range of years in which both ran.
-- **Which papers are a paper's citations compared with?** Those recorded here with the same field and year of publication, itself included. The service has no worldwide figures. A ranking leaves out papers that have only recent experiments, since they could move the average and lower a rank.
-- **Who vouches for a link or a citation count?** Nobody. Anyone on a proposal's team can link its experiments to any paper, which takes a share of the credit, and staff can remove a false link. Only the teams that a paper was recorded with, or that staff have linked to it, can change its citations or its other details. A team is one proposal's, so someone who is on two can't pass that right between them, and a team that removes its links loses it until staff link it again.
-- **Should one scientist be able to move other beamlines' scores?** Today they can, and nothing tells anyone. One paper with 10,000,000 citations takes the impact of the rest of its field and year to almost 0. Whoever records a DOI first keeps its details, even if it's another team's paper. And a false link stops the paper's own team from deleting it. Only staff can undo these. The alternative is for papers, links and counts to wait for staff's approval.
-- **How much of an experiment is private to its team?** Its proposal and its shifts. Once it has a paper, everyone sees its beamline and year. Whoever may edit that paper can also find the day on which its latest experiment ended, by trying dates of publication until one is refused. Any scientist can tell which ids of experiments exist.
+- **May an old duplicate be corrected to exactly the other's DOI?** No. If both `10.5555/old` and `10.5555/old.` were stored, the second may become `10.5555/old,`, but `10.5555/old` gets 409. To count the paper once, link its experiments to one of them and delete the other.
 
 ## Rules that must always hold
 1. A paper's credits add up to exactly one.
@@ -20,14 +13,25 @@ Each has the answer that the service gives today.
 5. A paper's citations are only compared with papers of the same field and year.
 6. An experiment isn't reported as unpublished after a number of years that haven't passed yet.
 7. Only staff record proposals and shifts, and a scientist links only their own experiments.
+8. A paper's entries in `GET /changes` tell its whole story, even when writes race: each `before` is the previous entry's `after`, and the last `after` is the paper as it stands. A paper that was stored before there were entries has them for its later changes only.
+9. Only staff can read the entries, and nobody can alter or remove one.
 
 ## Other rules
+- A paper is divided equally among the beamlines used, however many shifts each gave. A beamline's part is then divided equally among its experiments behind the paper, which decides the years that it goes to.
+- A ranking divides a paper among its mature experiments alone, since a recent one would take credit from them, and could lower a rank. So a beamline's credit in a ranking can differ from its credit in the output report, which uses every experiment. In both, the paper adds up to one.
+- The allowed time to publish is three years from the day that the experiment ended. A director can ask for a ranking with another number of years.
+- A paper counts even if it comes after the allowed time. Older experiments have then had longer to publish, so to compare an old beamline with a new one, rank a range of years in which both ran.
+- A paper's citations are compared with the laboratory's own papers of the same field and year of publication, itself included. A ranking leaves out papers that have only recent experiments, since they could move the average and lower a rank.
+- Papers, links and citation counts need no approval, and take effect at once. Anyone on a proposal's team can link its experiments to any paper, and whoever records a DOI first keeps its details. Staff undo what's false.
+- Every request that changes what `GET /papers/:id` shows adds exactly one entry to `GET /changes`, whoever sends it. One that's refused, is answered again by its idempotency key, or leaves the paper showing what it did adds none. Entries outlast their paper, and there's no limit on how many there are.
+- Only the teams that a paper was recorded with, or that staff have linked to it, can change its citations or its other details. A team is one proposal's, so someone who is on two can't pass that right between them. A team that removes its links needs staff to get it back.
+- An experiment's proposal and shifts are private to its team. Once it has a paper, everyone sees its beamline and year, and that paper's editors may work out the day on which its latest experiment ended. Any scientist can tell which ids of experiments exist.
 - An experiment is one proposal's visit to one beamline, and its year is the year in which it ended. A proposal has at most one on a beamline that ends on a given day.
 - Shifts are whole, from 1 to 10,000 for an experiment. A visit that got no beam isn't recorded.
 - Dates run from 1900 to today, and today is in UTC. February 29's anniversary in other years is March 1 for the allowed time, and in the progress table a paper has to be out by February 28.
 - A paper needs a DOI, of up to 300 ASCII characters. Case is ignored, and so is a `doi:` or a doi.org link around it, with that link's `?query` or `#fragment`. But a `#` straight after `;2-` is kept, since some old DOIs end that way. A second team gets 409 for the same DOI, and links to the paper instead.
 - A DOI is stored and shown with its ending, and a paper's DOI may be corrected to another spelling of itself. One that has only an ending after its first slash gets 400, though an old paper that has such a DOI keeps it through other corrections.
-- Old duplicates can be corrected or deleted, and `?doi=` lists them all. One can't take exactly the other's spelling, which gets 409.
+- Old duplicates can be corrected or deleted, and `?doi=` lists them all. Each counts as a paper until it's deleted.
 - A paper has one field, from the list that staff keep, and up to 10,000,000 citations. Its count is 0 if it's left out.
 - A paper has at most 500 experiments, an experiment 1,000 papers, and a team 500 members. Any account can be on a team, whatever its role.
 - A director who asks for another team's link gets 403, or 200 if the link is already there. Neither changes anything.
