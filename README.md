@@ -8,7 +8,7 @@ With Postgres 14 or later installed, this serves it at http://127.0.0.1:8080 on 
     export ADMIN_TOKEN=$(openssl rand -hex 16)
     stet run
 
-`stet release` builds it for production, where it also needs `DATABASE_URL`, and takes `HOST`, `PORT` and `HOSTS` (the names that it answers to). It makes its own tables. Stop the running build before you upgrade a database to this one, since that rewrites the table of papers.
+`stet release` builds it for production, where it also needs `DATABASE_URL`, and takes `HOST`, `PORT` and `HOSTS` (the names that it answers to). It makes its own tables. Stop the running build before you upgrade a database to this one, since that rewrites the table of papers, and since an older build adds no entries to `/changes`. Afterwards, an older build refuses to start.
 
 In another shell with the same `ADMIN_TOKEN`:
 
@@ -45,6 +45,7 @@ Every route but `GET /healthz` needs a bearer token. A `scientist` sees their ow
 | `POST /papers` | team | `doi`, `title`, `field_id`, `published_on`, `citations`, `experiment_ids` |
 | `PATCH`, `DELETE /papers/:id` | team | The same, without `experiment_ids` |
 | `PUT`, `DELETE /papers/:id/experiments/:experiment_id` | team | Links or unlinks an experiment |
+| `GET /changes` | staff | `?paper_id`, `?account_id` |
 | `GET /reports/output` | directors | |
 | `GET /reports/ranking` | directors | `?measure` (`weighted_credit` or `credit`), `?allowed_years` (3), `?from_year`, `?to_year` |
 | `GET /reports/progress` | directors | `?beamline_id` |
@@ -52,6 +53,8 @@ Every route but `GET /healthz` needs a bearer token. A `scientist` sees their ow
 A list returns `items`, up to 100, and a `next` to pass as `?after`. A failure is `{"error": …}`, with a `field` or a `code` where one helps. A write that's repeated with the same `idempotency-key` header gets its first reply, except that a token is always new, and that it gets 409 if what it made has since been deleted.
 
 Two DOIs are the same paper if they differ only in case, in a `doi:` or a doi.org link around them, or in the full stops, commas, semicolons and slashes at their ends. Recording the second, or correcting another paper's DOI to it, gets 409 `doi_taken`. Any other difference makes another paper, so `10.5555/ice)` and `10.5555/ice?via=x` are each counted apart from `10.5555/ice`.
+
+`GET /changes` lists every change to a paper, oldest first. An entry has its `id`, the time `at` in UTC, the caller's `account_id`, the `paper_id`, and an `action`: `recorded`, `corrected`, `linked`, `unlinked` or `deleted`. Its `before` and `after` are the paper as `GET /papers/:id` showed it, or null where it didn't exist.
 
 In the reports, `credit` is papers or fractions of them. `weighted_credit` multiplies each by the paper's *impact*: its citations over the average for its field and year. In the progress table, `{"years": 2, "experiments": 40, "published": 25}` means that 25 of 40 experiments had a paper within two years of their end.
 
@@ -79,7 +82,7 @@ These hold of the calculations, for any records that they're given.
 
 **Where the proofs stop.** They begin with the records and end with the report as a value. They cover the calculations that finish, and don't rule out a panic, such as a total that overflows, which would fail that request.
 
-**The database checks on every write** that a DOI is recorded once, that no paper is added or corrected to another's DOI with a different ending, that a paper has 1 to 500 experiments and an experiment at most 1,000 papers, and that no paper was published before one of its experiments ended.
+**The database checks on every write** that a DOI is recorded once, that no paper is added or corrected to another's DOI with a different ending, that a paper has 1 to 500 experiments and an experiment at most 1,000 papers, that no paper was published before one of its experiments ended, and that no entry in `/changes` is altered or removed.
 
 **Only tested:**
 - Reading the records from the database, with each paper's experiments in the order that they were recorded, and writing the replies. So are today's date, what a route does with its query, a ranking's `recent_experiments`, and the order of the output report's lines and of a ranking's ties. src/model.tests compares the server with plain lists, after drawn changes from each kind of caller.
@@ -88,4 +91,4 @@ These hold of the calculations, for any records that they're given.
 - Size. test/large.py, which needs `psql`, runs the built server on 100,000 experiments and 60,000 papers, where a report takes about a second.
 
 ## The code
-In src/, `credit`, `impact`, `ledger`, `maturity`, `output`, `ranking` and `progress` are the calculations, on the plain values in `records`. `due` defines what a report's line should hold, for the claims, and `sums` and proofs/ have lemmas. `accounts`, `catalog`, `proposals`, `experiments`, `papers` and `reports` have the routes. `access` says who reaches which rows, and `database` has the tables.
+In src/, `credit`, `impact`, `ledger`, `maturity`, `output`, `ranking` and `progress` are the calculations, on the plain values in `records`. `due` defines what a report's line should hold, for the claims, and `sums` and proofs/ have lemmas. `accounts`, `catalog`, `proposals`, `experiments`, `papers`, `changes` and `reports` have the routes. `access` says who reaches which rows, and `database` has the tables.

@@ -195,3 +195,19 @@ pub fn links_vouched_for_by(user: SignedIn<Text>) -> sql.Writable<Links, sql.Eve
       where held.paper_id = link.paper_id and held.may_edit and added.id = link.experiment_id)
     """)
 }
+
+pub type Changes {}
+
+Changes is tables.OfMember {
+  name = "paper_change"
+  member_column = "account_id"
+}
+
+pub fn changes_for_staff(staff: Staff<Text>) -> sql.Rows<Changes> {
+  Changes.whole().for_staff(staff).read_only()
+}
+
+// An entry that's added through these has the user's account. None can be read or changed.
+pub fn changes_added_by(user: SignedIn<Text>) -> sql.Writable<Changes> {
+  Changes.writable(user.owner()).where("false")
+}

@@ -168,5 +168,25 @@ pub Migrations is db.Schema {
         """,
       message: "that paper is already recorded",
     ),
+    // An entry outlasts its paper, so `paper_id` isn't a foreign key. `at` isn't now(), which is
+    // when the transaction began, and may be before the paper's previous entry. An older build
+    // would change papers and add no entries, so it must not start.
+    db.step(
+      "create_paper_change",
+      """
+        create table paper_change (
+          id bigserial primary key,
+          at timestamptz not null default clock_timestamp(),
+          account_id bigint not null references account,
+          paper_id bigint not null,
+          action text not null,
+          before json not null,
+          after json not null);
+        create index paper_change_by_paper on paper_change (paper_id, id);
+        create index paper_change_by_account on paper_change (account_id, id)
+        """,
+    ).block_rollback(),
+    db_rules.on_update("entry_is_never_changed", "paper_change", "false"),
+    db_rules.on_delete("entry_is_never_removed", "paper_change", "false"),
   ]
 }

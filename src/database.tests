@@ -73,6 +73,17 @@ test "no write stores a token for the admin" {
   })
 }
 
+test "no write alters or removes an entry" {
+  with_paper(() => {
+    before = admin().get("/changes")
+    expect refusal("update paper_change set after = 'null'")
+      == "it broke the rule entry_is_never_changed"
+    expect refusal("delete from paper_change") == "it broke the rule entry_is_never_removed"
+    expect refusal("truncate paper_change") == "it failed"
+    expect before.int_at("items.size") == 1 and admin().get("/changes").body == before.body
+  })
+}
+
 // Adds papers to experiment 2, whose DOIs are the prefix and a number from 1.
 fn numbered_papers(count: Int, prefix: Str) -> Sql {
   """

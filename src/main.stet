@@ -11,6 +11,7 @@ import server/http
 import ./access { Role }
 import ./accounts
 import ./catalog
+import ./changes
 import ./database
 import ./reports
 import ./papers
@@ -23,6 +24,7 @@ fn add_routes(edit router: http.Router<Text>) {
   proposals.add_routes(edit router)
   experiments.add_routes(edit router)
   papers.add_routes(edit router)
+  changes.add_routes(edit router)
   reports.add_routes(edit router)
   router.health("/healthz", () => true)
 }

@@ -26,6 +26,7 @@ fn set_up_team(name: Str) -> Customer {
     staff: [admin()],
     staff_only: [
       "/accounts/*",
+      "/changes",
       "/reports/*",
       "POST PATCH /beamlines/*",
       "POST PATCH /fields/*",

@@ -6,9 +6,11 @@ import sql { Row }
 import time { Date }
 import server/db { Page, Tx }
 import server/http { Created, SignedIn }
+import server/row
 import server/row_ids { Id }
 import server/verbs { Verbs }
 import ./access { Papers }
+import ./changes { Action }
 import ./credit
 import ./doi
 import ./inputs { Paging, Title }
@@ -77,12 +79,22 @@ fn show_credits(user: SignedIn<Text>, edit tx: Tx, id: Int) -> Credits {
   }
 }
 
-data Details is Json, Row {
+data Details is Json {
   doi: Text,
   title: Title,
   field_id: Int,
   published_on: Date,
   citations: Citations = 0,
+}
+
+fn Paper.details(self) -> Details {
+  Details {
+    doi: @doi,
+    title: @title,
+    field_id: @field_id,
+    published_on: @published_on,
+    citations: @citations,
+  }
 }
 
 type ExperimentIds = List<Int> where 1 <= it.size <= 500, "must name 1 to 500 experiments"
@@ -107,71 +119,91 @@ fn create_paper(user: SignedIn<Text>, edit tx: Tx, body: NewPaper) -> Created<Pa
 
   links = known.map(experiment_id => Link { paper_id, experiment_id, may_edit: true })
   _ = tx.insert_all(access.links_changed_by(user), links)
-  Created(show_paper(user, edit tx, paper_id))
+  paper = show_paper(user, edit tx, paper_id)
+  changes.add(user, edit tx, :recorded, paper_id, none, some(paper))
+  Created(paper)
+}
+
+// Every write to a stored paper or its links goes through this, so that it gets its entry. Returns
+// the paper as it then is, or fails with 404 if there wasn't one. Transactions are serializable, so
+// no other write comes between the two reads.
+fn with_entry(
+  user: SignedIn<Text>,
+  edit tx: Tx,
+  action: Action,
+  id: Int,
+  write: fn(edit Tx, Paper) fails error.Error,
+) -> Paper? {
+  before = show_paper(user, edit tx, id)
+  write(edit tx, before)
+  after = tx.find<Paper>(with_links(access.papers()), id)
+  changes.add(user, edit tx, action, id, some(before), after)
+  after
 }
 
 fn change_paper(user: SignedIn<Text>, edit tx: Tx, id: Int, patch: http.Patch<Details>) -> Paper {
-  before = error.found(tx.one<Details>("select * from {access.papers()} where id = {id}"))
-  var new = patch.applied_to(before)
-  check_details(edit tx, new)
+  row.required(with_entry(user, edit tx, :corrected, id, (same, before) => {
+    var new = patch.applied_to(before.details())
+    check_details(edit same, new)
 
-  // A stored DOI isn't read again, since it may be one that would be refused today.
-  if new.doi != before.doi { new.doi = read_doi(new.doi) }
+    // A stored DOI isn't read again, since it may be one that would be refused today.
+    if new.doi != before.doi { new.doi = read_doi(new.doi) }
 
-  rows = access.papers_changed_by(user)
-  if tx.one<Int>("select id from {rows} where id = {id}") is none {
-    fail error.forbidden("another team keeps that paper")
-  }
+    rows = access.papers_changed_by(user)
+    if same.one<Int>("select id from {rows} where id = {id}") is none {
+      fail error.forbidden("another team keeps that paper")
+    }
 
-  if new.doi != before.doi {
-    taken = spellings_of(edit tx, new.doi)
-    is_respelled = taken.has(before.doi) and not taken.has(new.doi)
-    if not taken.is_empty() and not is_respelled { fail doi_taken() }
-  }
+    if new.doi != before.doi {
+      taken = spellings_of(edit same, new.doi)
+      is_respelled = taken.has(before.doi) and not taken.has(new.doi)
+      if not taken.is_empty() and not is_respelled { fail doi_taken() }
+    }
 
-  tx.execute("""
-    update {rows}
-    set doi = {new.doi}, title = {new.title}, field_id = {new.field_id},
-      published_on = {new.published_on}, citations = {new.citations}
-    where id = {id}
-    """)
-
-  show_paper(user, edit tx, id)
+    same.execute("""
+      update {rows}
+      set doi = {new.doi}, title = {new.title}, field_id = {new.field_id},
+        published_on = {new.published_on}, citations = {new.citations}
+      where id = {id}
+      """)
+  }))
 }
 
 fn delete_paper(user: SignedIn<Text>, edit tx: Tx, id: Int) {
-  _ = show_paper(user, edit tx, id)
-  deleted = tx.execute_and_count("delete from {access.papers_deleted_by(user)} where id = {id}")
-  if deleted == 0 {
-    fail error.forbidden("that paper has another team's experiment")
-  }
+  _ = with_entry(user, edit tx, :deleted, id, (same, _) => {
+    deleted = same.execute_and_count("delete from {access.papers_deleted_by(user)} where id = {id}")
+    if deleted == 0 {
+      fail error.forbidden("that paper has another team's experiment")
+    }
+  })
 }
 
 data Link is Row { paper_id: Int, experiment_id: Int, may_edit: Bool }
 
 fn link_experiment(user: SignedIn<Text>, edit tx: Tx, id: Int, experiment_id: Int) -> Paper {
-  _ = show_paper(user, edit tx, id)
-  _ = error.found(
-    tx.one<Int>("select id from {access.experiments_seen_by(user)} where id = {experiment_id}")
-  )
-  tx.execute("""
-    insert into {access.links_changed_by(user)} (paper_id, experiment_id)
-    values ({id}, {experiment_id}) on conflict do nothing
-    """)
-  tx.execute("""
-    update {access.links_vouched_for_by(user)} set may_edit = true
-    where paper_id = {id} and experiment_id = {experiment_id}
-    """)
-
-  show_paper(user, edit tx, id)
+  row.required(with_entry(user, edit tx, :linked, id, (same, _) => {
+    _ = error.found(
+      same.one<Int>("select id from {access.experiments_seen_by(user)} where id = {experiment_id}")
+    )
+    same.execute("""
+      insert into {access.links_changed_by(user)} (paper_id, experiment_id)
+      values ({id}, {experiment_id}) on conflict do nothing
+      """)
+    same.execute("""
+      update {access.links_vouched_for_by(user)} set may_edit = true
+      where paper_id = {id} and experiment_id = {experiment_id}
+      """)
+  }))
 }
 
 // The database refuses to remove a paper's last link, since its credit would have nowhere to go.
 fn unlink_experiment(user: SignedIn<Text>, edit tx: Tx, id: Int, experiment_id: Int) {
-  tx.must_change("""
-    delete from {access.links_changed_by(user)}
-    where paper_id = {id} and experiment_id = {experiment_id}
-    """)
+  _ = with_entry(user, edit tx, :unlinked, id, (same, _) => {
+    same.must_change("""
+      delete from {access.links_changed_by(user)}
+      where paper_id = {id} and experiment_id = {experiment_id}
+      """)
+  })
 }
 
 fn check_details(edit tx: Tx, details: Details) {

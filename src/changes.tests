@@ -1,0 +1,154 @@
+import keys
+import tasks
+import time
+import server/scenarios { Reply, anonymous, wait }
+import ./helpers {
+  Person, add_beamline, add_experiment, add_field, add_person, add_proposal, admin, created_id,
+  paper_body, test_keys, with_old_papers, with_server,
+}
+
+with scenarios
+with keys.Keys, keys.KeyChecks = test_keys()
+
+// Ann has experiment 1 on beamline 1, and Bob has experiment 2 on beamline 2. Each had 10 shifts.
+fn with_rivals(scene: fn(Person, Person)) {
+  with_server(() => {
+    (ann, bob) = (add_person("ann"), add_person("bob"))
+    _ = add_field("Physics")
+    _ = add_experiment(add_proposal("P-1", [ann.id]), add_beamline("A"), "2020-05-04", 10)
+    _ = add_experiment(add_proposal("P-2", [bob.id]), add_beamline("B"), "2020-05-04", 10)
+    scene(ann, bob)
+  })
+}
+
+fn paper(doi: Str, experiment: Int, citations: Int = 10) -> Text {
+  paper_body(doi, 1, "2022-03-01", citations, [experiment])
+}
+
+fn entries(query: Str = "") -> Reply { admin().get("/changes{query}") }
+
+// Each entry's action and account, as in "recorded by 2".
+fn story(query: Str = "") -> List<Text> {
+  page = entries(query)
+  List.filled_by(page.int_at("items.size"), at => {
+    "{page.text_at("items.{at}.action")} by {page.int_at("items.{at}.account_id")}"
+  })
+}
+
+test "staff see who recorded a paper and when, and nobody else does" {
+  with_rivals((ann, _) => {
+    wait(1h)
+    sent_at = Clock.now()
+    recorded = ann.client.post("/papers", paper("10.5555/ice", 1))
+    replied_at = Clock.now()
+    wait(1h)
+
+    expect story() == ["recorded by {ann.id}"]
+    page = entries()
+    expect page.int_at("items.0.paper_id") == created_id(recorded)
+    expect page.json_at("items.0.before") == "null"
+    expect page.json_at("items.0.after") == recorded.body
+    at = page.text_at("items.0.at")
+    expect at.ends_with("Z") and time.parse(at) is some(moment) and sent_at <= moment <= replied_at
+
+    expect ann.client.get("/changes").status() == 403
+    expect add_person("dee", "director").client.get("/changes").status() == 403
+    expect anonymous().get("/changes").status() == 401
+    expect add_person("sam", "staff").client.get("/changes").body == page.body
+  })
+}
+
+test "a false link can be traced after it's removed, and only real changes have entries" {
+  with_rivals((ann, bob) => {
+    id = created_id(ann.client.post("/papers", paper("10.5555/ice", 1)))
+    path = "/papers/{id}"
+    for _ in 0..2 {
+      expect bob.client.put("{path}/experiments/2", "").status() == 200
+    }
+
+    expect bob.client.patch(path, `{"citations":0}`).status() == 403
+    expect story() == ["recorded by {ann.id}", "linked by {bob.id}"]
+    expect entries().json_at("items.1.before.experiment_ids") == "[1]"
+    expect entries().json_at("items.1.after.experiment_ids") == "[1,2]"
+    ranking = admin().get("/reports/ranking")
+    for at in 0..2 {
+      expect ranking.json_at("beamlines.{at}.per_shift") == "0.050000"
+    }
+
+    expect admin().delete("{path}/experiments/2").status() == 204
+    for _ in 0..2 {
+      expect ann.client.patch(path, `{"citations":12}`).status() == 200
+    }
+
+    expect ann.client.delete("{path}/experiments/1").status() == 409
+    expect story("?paper_id={id}")
+      == ["recorded by {ann.id}", "linked by {bob.id}", "unlinked by 1", "corrected by {ann.id}"]
+    expect entries().int_at("items.3.before.citations") == 10
+    expect entries().int_at("items.3.after.citations") == 12
+    expect story("?paper_id={id}&account_id={bob.id}") == ["linked by {bob.id}"]
+    expect story("?account_id={ann.id}") == ["recorded by {ann.id}", "corrected by {ann.id}"]
+    expect story("?paper_id=999999").is_empty() and story("?account_id=999999").is_empty()
+  })
+}
+
+test "a repeat adds no entry, and a deleted paper keeps those that it had" {
+  with_rivals((ann, bob) => {
+    ice = created_id(ann.client.post("/papers", paper("10.5555/ice", 1)))
+    retrying = bob.client.with_header("idempotency-key", "big")
+    replies = List.filled_by(2, _ => retrying.post("/papers", paper("10.5555/big.", 2, 10_000_000)))
+    expect replies.all(reply => reply.text_at("doi") == "10.5555/big.")
+    expect ann.client.post("/papers", paper("10.5555/big", 1)).status() == 409
+    expect ann.client.patch("/papers/{ice}", `{"doi":"10.5555/big"}`).status() == 409
+
+    big = created_id(replies[1])
+    expect bob.client.patch("/papers/{big}", `{"doi":"10.5555/big"}`).status() == 200
+    expect bob.client.delete("/papers/{big}").status() == 204
+    expect story("?paper_id={big}")
+      == ["recorded by {bob.id}", "corrected by {bob.id}", "deleted by {bob.id}"]
+    expect entries("?paper_id={big}").int_at("items.2.before.citations") == 10_000_000
+    expect entries("?paper_id={big}").json_at("items.2.after") == "null"
+
+    for doi in ["10.5555/ice.1", "10.5555/ice)"] {
+      expect bob.client.post("/papers", paper(doi, 2)).status() == 201
+    }
+
+    expect admin().get("/reports/output").int_at("papers") == 3
+  })
+}
+
+test "entries come a page at a time, oldest first" {
+  with_rivals((ann, bob) => {
+    for doi in ["10.5555/ice", "10.5555/snow"] { _ = ann.client.post("/papers", paper(doi, 1)) }
+    _ = bob.client.post("/papers", paper("10.5555/hail", 2))
+    expect story("?limit=2") == ["recorded by {ann.id}", "recorded by {ann.id}"]
+    expect story("?after={entries("?limit=2").text_at("next")}") == ["recorded by {bob.id}"]
+  })
+}
+
+test "when two teams send one paper at once, it has one entry" {
+  with_rivals((ann, bob) => {
+    tries = [(ann, paper("10.5555/snow", 1)), (bob, paper("10.5555/snow/", 2))]
+    statuses = tasks.map_index(2, i => tries[i].0.client.post("/papers", tries[i].1).status())
+    expect statuses.sorted() == [201, 409]
+    expect story() == ["recorded by {if statuses[0] == 201 { ann.id } else { bob.id }}"]
+  })
+}
+
+test "old papers count as recorded, and have entries for their later changes" {
+  with_old_papers(["10.5555/old", "10.5555/old.", "10.5555/lone."], () => {
+    expect admin().get("/papers").int_at("items.size") == 3 and story().is_empty()
+    expect admin().get("/papers?doi=10.5555/old").int_at("items.size") == 2
+    for doi in ["10.5555/old/", "10.5555/lone"] {
+      expect admin().post("/papers", paper(doi, 1)).status() == 409
+    }
+
+    for (id, doi) in [(1, "10.5555/old"), (2, "10.5555/old.")] {
+      expect admin().patch("/papers/{id}", `{"citations":5}`).text_at("doi") == doi
+      expect story("?paper_id={id}") == ["corrected by 1"]
+      expect entries("?paper_id={id}").int_at("items.0.before.citations") == 0
+    }
+
+    expect admin().delete("/papers/1").status() == 204
+    expect admin().post("/papers", paper("10.5555/old", 1)).status() == 409
+  })
+}
