@@ -134,6 +134,68 @@ test "when two teams send one paper at once, it has one entry" {
   })
 }
 
+// Each `before` is the previous entry's `after`, and the last `after` is the paper as it stands.
+fn expect_whole_story(id: Int) {
+  page = entries("?paper_id={id}")
+  var latest: Text = "null"
+  for at in 0..page.int_at("items.size") {
+    expect page.json_at("items.{at}.before") == latest
+    expect page.json_at("items.{at}.after") != latest
+    latest = page.json_at("items.{at}.after")
+  }
+
+  shown = admin().get("/papers/{id}")
+  expect latest == if shown.status() == 404 { "null" } else { shown.body }
+}
+
+type Write = cite | retitle | link | unlink | delete
+type Writes = List<Write> where 2 <= it.size <= 6
+
+// Sends it to paper 1. `n` tells it apart from the others that are sent with it.
+fn Write.send(self, n: Int, ann: Person, bob: Person) -> Reply {
+  client = if self is :link | :unlink { bob.client } else { ann.client }
+  keyed = client.with_header("idempotency-key", "write-{n}")
+  match self {
+    :cite => keyed.patch("/papers/1", "\{\"citations\":{n}}")
+    :retitle => keyed.patch("/papers/1", "\{\"title\":\"Ice {n}\"}")
+    :link => keyed.put("/papers/1/experiments/2", "")
+    :unlink => keyed.delete("/papers/1/experiments/2")
+    :delete => keyed.delete("/papers/1")
+  }
+}
+
+test "a paper's entries tell its whole story when writes race" (writes: Writes) {
+  set_time_limit(2m)
+  with_rivals((ann, bob) => {
+    expect created_id(ann.client.post("/papers", paper("10.5555/ice", 1))) == 1
+    statuses = tasks.map_index(writes.size, n => writes[n].send(n, ann, bob).status())
+    expect statuses.all(status => status < 500)
+    expect_whole_story(1)
+  })
+}
+
+test "each change has one entry, whatever fails and is sent again" {
+  set_time_limit(3m)
+  with_rivals((ann, bob) => {
+    expect created_id(ann.client.post("/papers", paper("10.5555/ice", 1))) == 1
+    writes: List<Write> = [:cite, :cite, :link]
+    simulate(() => {
+      _ = tasks.map_index(writes.size, n => writes[n].send(n, ann, bob))
+    })
+
+    expect_whole_story(1)
+
+    for n, write in writes { expect write.send(n, ann, bob).status() == 200 }
+    expect story().sorted() == [
+      "corrected by {ann.id}",
+      "corrected by {ann.id}",
+      "linked by {bob.id}",
+      "recorded by {ann.id}",
+    ]
+    expect_whole_story(1)
+  })
+}
+
 test "old papers count as recorded, and have entries for their later changes" {
   with_old_papers(["10.5555/old", "10.5555/old.", "10.5555/lone."], () => {
     expect admin().get("/papers").int_at("items.size") == 3 and story().is_empty()

@@ -1,6 +1,6 @@
-// Runs drawn changes on the server and on plain lists, and then compares their reports. The
-// calculations are proved, so this is about all that's around them: who may change what, what's
-// stored, how it's read back, and what a route does with its query.
+// Runs drawn changes on the server and on plain lists, and then compares their reports and
+// entries. The calculations are proved, so this is about all that's around them: who may change
+// what, what's stored, how it's read back, and what a route does with its query.
 import json
 import keys
 import server/scenarios { Reply, TestClient }
@@ -20,7 +20,14 @@ with scenarios
 with keys.Keys, keys.KeyChecks = test_keys()
 
 // Cy is on both Ann's team and Bo's.
-type Caller = ann | bo | cy | director | staff
+table Caller | account_id: Int {
+  ann        | 2
+  bo         | 3
+  cy         | 4
+  director   | 5
+  staff      | 1
+}
+
 type OneToThree = Int where 1 <= it <= 3
 type ExperimentId = Int where 1 <= it <= 6
 
@@ -50,7 +57,17 @@ data Link { experiment_id: Int, may_edit: Bool }
 
 // `entitled` has the proposals that the paper was recorded with, or that staff have ever linked.
 data Kept { id: Int, details: Details, links: List<Link>, entitled: Set<Int> }
-data Model { experiments: List<Experiment>, papers: List<Kept> = [], sent: Int = 0 }
+
+data Entry { account_id: Int, paper_id: Int, action: Text, before: Text, after: Text }
+
+// `shown` has the JSON of each paper, as the server last listed it.
+data Model {
+  experiments: List<Experiment>,
+  papers: List<Kept> = [],
+  sent: Int = 0,
+  shown: Map<Int, Text> = Map(),
+  entries: List<Entry> = [],
+}
 
 // Ann's proposal has the odd experiments, and Bo's the even ones.
 fn proposal_of(experiment_id: Int) -> Int { 2 - experiment_id % 2 }
@@ -164,6 +181,48 @@ fn Model.apply(edit self, who: Caller, client: TestClient, change: Change) {
   } else {
     expect reply.status() == 409
   }
+
+  @note_what_changed(who, change)
+}
+
+// An entry is due for each paper that now shows something else, whatever the request or its reply.
+fn Model.note_what_changed(edit self, who: Caller, change: Change) {
+  listed = admin().get("/papers")
+  var shown = Map<Int, Text>()
+  for at in 0..listed.int_at("items.size") {
+    shown[listed.int_at("items.{at}.id")] = listed.json_at("items.{at}")
+  }
+
+  action = match change {
+    :record(_, _) => "recorded"
+    :correct(_, _) => "corrected"
+    :delete(_) => "deleted"
+    :link(_, _) => "linked"
+    :unlink(_, _) => "unlinked"
+    :move(_, _, _) => "no action, since no paper shows this"
+  }
+
+  for paper_id in Set.of(@shown.keys() + shown.keys()) {
+    (before, after) = (@shown.get(paper_id) else "null", shown.get(paper_id) else "null")
+    if before != after {
+      @entries.push(Entry { account_id: who.account_id, paper_id, action, before, after })
+    }
+  }
+
+  @shown = shown
+}
+
+fn Model.expect_entries(self) {
+  page = admin().get("/changes")
+  entries = List.filled_by(page.int_at("items.size"), at => Entry {
+    account_id: page.int_at("items.{at}.account_id"),
+    paper_id: page.int_at("items.{at}.paper_id"),
+    action: page.text_at("items.{at}.action"),
+    before: page.json_at("items.{at}.before"),
+    after: page.json_at("items.{at}.after"),
+  })
+
+  expect entries == @entries
 }
 
 fn Model.records(self) -> Records {
@@ -253,6 +312,7 @@ test "the server agrees with plain lists, whoever changes what" (
     var model = start
     for (who, change) in changes { model.apply(who, clients[Int(who)], change) }
     model.expect_no_outsider_edits(clients)
+    model.expect_entries()
 
     (lab, director, today) = (model.records(), clients[Int(Caller.director)], date("2027-03-01"))
     expect director.get("/reports/output").body == json.encode(output.report(lab))
