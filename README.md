@@ -59,7 +59,7 @@ Two DOIs are the same paper if they differ only in case, in a `doi:` or a doi.or
 In the reports, `credit` is papers or fractions of them. `weighted_credit` multiplies each by the paper's *impact*: its citations over the average for its field and year. In the progress table, `{"years": 2, "experiments": 40, "published": 25}` means that 25 of 40 experiments had a paper within two years of their end.
 
 ## What's proved
-These hold of the calculations, for any records that they're given.
+The first four parts hold of the calculations, for any records that they're given.
 
 **A paper**
 - Its credits add up to exactly one, none is negative, and they go only to its own experiments. Each of its beamlines gets an equal part, to within a billionth, which is divided equally among that beamline's experiments. The spare billionths go to those that come first in the paper's list.
@@ -80,7 +80,10 @@ These hold of the calculations, for any records that they're given.
 - Each year that has an experiment has one row, with a step for each number of years that has passed for all of that year, and no others. A step counts the experiments that had a paper by that anniversary, which for February 29 is the last day of February. Along a row, the count never falls.
 - An overall step counts the experiments of just the years that have reached it.
 
-**Where the proofs stop.** They begin with the records and end with the report as a value. They cover the calculations that finish, and don't rule out a panic, such as a total that overflows, which would fail that request.
+**Changes to papers**
+- No route gets write access to papers or links from src/access.stet except inside one of two functions, and neither succeeds without calling the code that adds an entry. What the entry holds, and when none is due, are only tested.
+
+**Where the proofs stop.** Those of the calculations begin with the records and end with the report as a value. They cover the calculations that finish, and don't rule out a panic, such as a total that overflows, which would fail that request.
 
 **The database checks on every write** that a DOI is recorded once, that no paper is added or corrected to another's DOI with a different ending, that a paper has 1 to 500 experiments and an experiment at most 1,000 papers, that no paper was published before one of its experiments ended, and that no entry in `/changes` is altered or removed.
 
@@ -88,6 +91,7 @@ These hold of the calculations, for any records that they're given.
 - Reading the records from the database, with each paper's experiments in the order that they were recorded, and writing the replies. So are today's date, what a route does with its query, a ranking's `recent_experiments`, and the order of the output report's lines and of a ranking's ties. src/model.tests compares the server with plain lists, after drawn changes from each kind of caller.
 - Who may see and change what. src/privacy.tests looks for any reply that tells a scientist about another team's proposal or shifts, or where and when its unpublished experiments ran.
 - That the spellings of a DOI are one paper (src/spellings.tests draws them), that the spellings of a name are one name, and writes that race or are retried.
+- That a paper's entries tell its whole story, and that only staff read them. src/model.tests expects one entry for each drawn change that shows, and src/changes.tests races writes and retries them after faults.
 - Size. test/large.py, which needs `psql`, runs the built server on 100,000 experiments and 60,000 papers, where a report takes about a second.
 
 ## The code

@@ -18,6 +18,13 @@ import ./papers
 import ./experiments
 import ./proposals
 
+// Papers and links can only be written through these rows. So a new route can't change a paper
+// except inside a function that adds its entry to /changes.
+claim before access.papers_changed_by(_) inside papers.create_paper, papers.with_entry { true }
+claim before access.papers_deleted_by(_) inside papers.with_entry { true }
+claim before access.links_changed_by(_) inside papers.create_paper, papers.with_entry { true }
+claim before access.links_vouched_for_by(_) inside papers.with_entry { true }
+
 fn add_routes(edit router: http.Router<Text>) {
   accounts.add_routes(edit router)
   catalog.add_routes(edit router)

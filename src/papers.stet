@@ -102,6 +102,8 @@ type ExperimentIds = List<Int> where 1 <= it.size <= 500, "must name 1 to 500 ex
 data NewPaper is Json { details: format.Flat<Details>, experiment_ids: ExperimentIds }
 
 fn create_paper(user: SignedIn<Text>, edit tx: Tx, body: NewPaper) -> Created<Paper> {
+  claim if succeeds { changes.add called }
+
   check_details(edit tx, body.details.value)
   new = Details { ..body.details.value, doi: read_doi(body.details.value.doi) }
   known = tx.all<Int>("select id from {access.experiments()} where id = any({body.experiment_ids})")
@@ -134,6 +136,8 @@ fn with_entry(
   id: Int,
   write: fn(edit Tx, Paper) fails error.Error,
 ) -> Paper? {
+  claim if succeeds { changes.add called }
+
   before = show_paper(user, edit tx, id)
   write(edit tx, before)
   after = tx.find<Paper>(with_links(access.papers()), id)
