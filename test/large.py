@@ -80,6 +80,7 @@ def check_largest_requests():
     ok("PATCH", "/experiments/1", {"shifts": 10_000})
     for listed in ["/papers", "/experiments", "/proposals", "/beamlines"]:
         assert len(ok("GET", listed)["items"]) == 100
+    return paper
 
 
 def check_reports():
@@ -101,12 +102,37 @@ def check_reports():
         assert mature + ranking["recent_experiments"] == EXPERIMENTS
 
 
+def check_largest_entries(paper):
+    """Sixteen writers change the largest paper at once, which fills more than a page of entries."""
+    path = f"/papers/{paper['id']}"
+    assert len(ok("GET", "/papers?doi=10.5555/1./")["items"]) == 1
+    ok("PATCH", path, {"title": paper["title"], "doi": paper["doi"][:-1] + "."})
+
+    def write(n):
+        ok("DELETE", f"{path}/experiments/{n}")
+        ok("PATCH", path, {"citations": n})
+        ok("PUT", f"{path}/experiments/{n}")
+
+    with ThreadPoolExecutor(16) as writers:
+        list(writers.map(write, range(1, 49)))
+    last = ok("GET", path)
+    ok("DELETE", path)
+
+    query = f"/changes?paper_id={paper['id']}&account_id=1"
+    first_page = ok("GET", query)
+    entries = first_page["items"] + ok("GET", f"{query}&after={first_page['next']}")["items"]
+    assert len(entries) == 3 + 3 * 48 + 1
+    assert entries[0]["after"] == paper and entries[-1]["before"] == last
+    assert [entry["before"] for entry in entries] + [None] == [None] + [e["after"] for e in entries]
+
+
 server = subprocess.Popen([os.environ["PROGRAM"]], env={**os.environ, "ADMIN_TOKEN": TOKEN})
 try:
     wait_until_serving()
     subprocess.run(["psql", os.environ["DATABASE_URL"], "-q", "-c", ROWS], check=True)
-    check_largest_requests()
+    largest_paper = check_largest_requests()
     check_reports()
+    check_largest_entries(largest_paper)
 finally:
     server.terminate()
     server.wait()
