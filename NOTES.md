@@ -1,37 +1,39 @@
 # Notes
 
 ## Open questions about the spec
-Each has the answer that the service gives today.
-
-- **May an old duplicate be corrected to exactly the other's DOI?** No. If both `10.5555/old` and `10.5555/old.` were stored, the second may become `10.5555/old,`, but `10.5555/old` gets 409. To count the paper once, link its experiments to one of them and delete the other.
+None.
 
 ## Rules that must always hold
 1. A paper's credits add up to exactly one.
 2. A paper counts once in the laboratory's totals, however many teams, beamlines or years it involves. That holds whichever full stops, commas, semicolons and slashes its DOI is pasted with at the end, even if two teams send it at once. Only the duplicates that were stored before that rule stay.
 3. Output goes to the year of the experiment, and not the year of the paper.
-4. An experiment that hasn't had the allowed time to publish never lowers a beamline's rank.
+4. An experiment that hasn't had its own allowed time to publish changes no line of either ranking, so it never lowers a beamline's rank.
 5. A paper's citations are only compared with papers of the same field and year.
 6. An experiment isn't reported as unpublished after a number of years that haven't passed yet.
 7. Only staff record proposals and shifts, and a scientist links only their own experiments.
 8. A paper's entries in `GET /changes` tell its whole story, even when writes race: each `before` is the previous entry's `after`, and the last `after` is the paper as it stands. A paper that was stored before there were entries has them for its later changes only.
 9. Only staff can read the entries, and nobody can alter or remove one.
+10. In every ranking, the lines' `expected` adds up to exactly their output by the chosen measure.
+11. A beamline that has output, and matches the output per shift of each of its groups, has a `relative` of exactly 1, however new it is or slow its field.
 
 ## Other rules
 - A paper is divided equally among the beamlines used, however many shifts each gave. A beamline's part is then divided equally among its experiments behind the paper, which decides the years that it goes to.
 - A ranking divides a paper among its mature experiments alone, since a recent one would take credit from them, and could lower a rank. So a beamline's credit in a ranking can differ from its credit in the output report, which uses every experiment. In both, the paper adds up to one.
-- The allowed time to publish is three years from the day that the experiment ended. A director can ask for a ranking with another number of years.
-- A paper counts even if it comes after the allowed time. Older experiments have then had longer to publish, so to compare an old beamline with a new one, rank a range of years in which both ran.
+- An experiment's field is its proposal's, which may have none. A paper's own field only decides which papers its citations are compared with.
+- The allowed time to publish runs from the day that the experiment ended. It's the `allowed_years` of the experiment's field, or three years if it has none. A director can ask for a ranking with one number of years for every experiment. A change to a field's time or a proposal's field applies at once, to past experiments too.
+- A group is the mature experiments, on all beamlines, of one field and year. Those with no field form one group for each year. Its output is shared among its beamlines in proportion to their shifts in it, rounded down to nine places. The spare billionths go one each to the beamlines whose shares were rounded, lowest id first.
+- A paper counts even if it comes after the allowed time. Older experiments have then had longer to publish, so to compare an old beamline with a new one, rank by `relative`, or rank a range of years in which both ran.
 - A paper's citations are compared with the laboratory's own papers of the same field and year of publication, itself included. A ranking leaves out papers that have only recent experiments, since they could move the average and lower a rank.
 - Papers, links and citation counts need no approval, and take effect at once. Anyone on a proposal's team can link its experiments to any paper, and whoever records a DOI first keeps its details. Staff undo what's false.
 - Every request that changes what `GET /papers/:id` shows adds exactly one entry to `GET /changes`, whoever sends it. One that's refused, is answered again by its idempotency key, or leaves the paper showing what it did adds none. Entries outlast their paper, and there's no limit on how many there are.
 - Only the teams that a paper was recorded with, or that staff have linked to it, can change its citations or its other details. A team is one proposal's, so someone who is on two can't pass that right between them. A team that removes its links needs staff to get it back.
-- An experiment's proposal and shifts are private to its team. Once it has a paper, everyone sees its beamline and year, and that paper's editors may work out the day on which its latest experiment ended. Any scientist can tell which ids of experiments exist.
+- An experiment's proposal, field and shifts are private to its team. Once it has a paper, everyone sees its beamline and year, and that paper's editors may work out the day on which its latest experiment ended. Any scientist can tell which ids of experiments exist.
 - An experiment is one proposal's visit to one beamline, and its year is the year in which it ended. A proposal has at most one on a beamline that ends on a given day.
 - Shifts are whole, from 1 to 10,000 for an experiment. A visit that got no beam isn't recorded.
 - Dates run from 1900 to today, and today is in UTC. February 29's anniversary in other years is March 1 for the allowed time, and in the progress table a paper has to be out by February 28.
 - A paper needs a DOI, of up to 300 ASCII characters. Case is ignored, and so is a `doi:` or a doi.org link around it, with that link's `?query` or `#fragment`. But a `#` straight after `;2-` is kept, since some old DOIs end that way. A second team gets 409 for the same DOI, and links to the paper instead.
 - A DOI is stored and shown with its ending, and a paper's DOI may be corrected to another spelling of itself. One that has only an ending after its first slash gets 400, though an old paper that has such a DOI keeps it through other corrections.
-- Old duplicates can be corrected or deleted, and `?doi=` lists them all. Each counts as a paper until it's deleted.
+- Old duplicates can be corrected or deleted, and `?doi=` lists them all. Each counts as a paper until it's deleted. Correcting one to exactly the other's DOI gets 409.
 - A paper has one field, from the list that staff keep, and up to 10,000,000 citations. Its count is 0 if it's left out.
 - A paper has at most 500 experiments, an experiment 1,000 papers, and a team 500 members. Any account can be on a team, whatever its role.
 - A director who asks for another team's link gets 403, or 200 if the link is already there. Neither changes anything.
@@ -39,7 +41,7 @@ Each has the answer that the service gives today.
 - Names of beamlines and fields, and codes of proposals, are unique whatever their case, and however an accent is typed. None of those can be deleted.
 - Credits have nine places. If a part can't be divided evenly, the spare billionths go to the experiments that were recorded first.
 - A paper's impact is 1 if it's alone in its field and year, or if no paper there has been cited.
-- A ranking goes by the score as it's shown, to six places, and equal scores share a rank, as in 1, 1, 3. A beamline with no shifts that count is listed last, with a null rank.
+- A ranking goes by the score as it's shown, to six places, and equal scores share a rank, as in 1, 1, 3. Beamlines with no score are listed last, in order of id, with a null rank. There's no `per_shift` without shifts that count, and no `relative` if `expected` is 0.
 - A ranking's range of years chooses which experiments' shifts and credits count. It doesn't change how a paper is divided, or which papers it's compared with.
 - The output report leaves out beamlines and years that have no experiments.
 - In the progress table, the experiments of 2024 get their one-year step on 2026-01-01, once all of them have had a year. `published_so_far` counts every one with a paper, however recent.
