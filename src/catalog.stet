@@ -10,6 +10,7 @@ import server/row_ids { Id }
 import server/verbs { Verbs }
 import ./access { Beamlines, Fields }
 import ./inputs { Name, Paging }
+import ./maturity { AllowedYears }
 
 pub fn add_routes(edit router: http.Router<Text>) {
   router.read("GET /beamlines", list_beamlines)
@@ -17,7 +18,7 @@ pub fn add_routes(edit router: http.Router<Text>) {
   router.change("PATCH /beamlines/:id", rename_beamline)
   router.read("GET /fields", list_fields)
   router.change("POST /fields", create_field)
-  router.change("PATCH /fields/:id", rename_field)
+  router.change("PATCH /fields/:id", change_field)
 }
 
 data Named is Json { name: Name }
@@ -42,23 +43,32 @@ fn rename_beamline(staff: Staff<Text>, edit tx: Tx, id: Int, new: Named) -> Beam
     """))
 }
 
-data Field is Json, Row { id: Id<Fields>, name: Text }
+data NewField is Json { name: Name, allowed_years: AllowedYears = maturity.usual_years }
+data Field is Json, Row { id: Id<Fields>, name: Text, allowed_years: AllowedYears }
 
 fn list_fields(_: SignedIn<Text>, paging: Paging) -> Page<Field> {
   db.page<Field>(access.fields(), "id", paging.page())
 }
 
-fn create_field(staff: Staff<Text>, edit tx: Tx, new: Named) -> Created<Field> {
+fn create_field(staff: Staff<Text>, edit tx: Tx, new: NewField) -> Created<Field> {
   added = tx.execute_one<Field>("""
-    insert into {access.fields_for_staff(staff)} (name, name_key)
-    values ({new.name}, {name_key(new.name)}) on conflict do nothing returning *
+    insert into {access.fields_for_staff(staff)} (name, name_key, allowed_years)
+    values ({new.name}, {name_key(new.name)}, {new.allowed_years})
+    on conflict do nothing returning *
     """)
   Created(added else fail error.conflict("a field has that name", code: "name_taken"))
 }
 
-fn rename_field(staff: Staff<Text>, edit tx: Tx, id: Int, new: Named) -> Field {
+data FieldChanges { name: Name? = none, allowed_years: AllowedYears? = none }
+FieldChanges is Json { null_is_none = false }
+
+// A name that's left out keeps its key too, since an old one may be refused as a duplicate today.
+fn change_field(staff: Staff<Text>, edit tx: Tx, id: Int, new: FieldChanges) -> Field {
+  key = new.name.map(name => name_key(name))
   error.found(tx.execute_one<Field>("""
     update {access.fields_for_staff(staff)}
-    set name = {new.name}, name_key = {name_key(new.name)} where id = {id} returning *
+    set name = coalesce({new.name}, name), name_key = coalesce({key}, name_key),
+      allowed_years = coalesce({new.allowed_years}, allowed_years)
+    where id = {id} returning *
     """))
 }

@@ -188,5 +188,12 @@ pub Migrations is db.Schema {
     ).block_rollback(),
     db_rules.on_update("entry_is_never_changed", "paper_change", "false"),
     db_rules.on_delete("entry_is_never_removed", "paper_change", "false"),
+    db.step(
+      "add_field_allowed_years",
+      """
+        alter table field add column allowed_years bigint not null default 3
+          check (allowed_years between 1 and 100)
+        """,
+    ),
   ]
 }

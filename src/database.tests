@@ -130,6 +130,7 @@ test "an upgrade keeps names that were recorded twice, and ends the admin's stor
   test_db.run(main.main, database.Migrations.steps[..12], inserts: [rows], () => {
     expect admin().get("/fields").int_at("items.size") == 3
     expect admin().post("/fields", named("Maße")).status() == 409
+    expect admin().patch("/fields/1", `{"allowed_years":6}`).text_at("name") == "Straße"
     expect with_token("admin", "a second token").get("/fields").status() == 401
   })
 }

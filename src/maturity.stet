@@ -4,6 +4,8 @@ import ./records { Experiment, Paper, Records }
 
 pub type AllowedYears = Int where 1 <= it <= 100
 
+pub const usual_years: AllowedYears = 3
+
 pub data Cutoff { today: Date, allowed_years: AllowedYears }
 
 pub fn Cutoff.is_mature(self, experiment: Experiment) -> Bool {
