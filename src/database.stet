@@ -195,5 +195,9 @@ pub Migrations is db.Schema {
           check (allowed_years between 1 and 100)
         """,
     ),
+    db.step(
+      "add_proposal_field",
+      "alter table proposal add column field_id bigint references field",
+    ),
   ]
 }

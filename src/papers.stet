@@ -10,6 +10,7 @@ import server/row
 import server/row_ids { Id }
 import server/verbs { Verbs }
 import ./access { Papers }
+import ./catalog
 import ./changes { Action }
 import ./credit
 import ./doi
@@ -212,9 +213,7 @@ fn unlink_experiment(user: SignedIn<Text>, edit tx: Tx, id: Int, experiment_id: 
 
 fn check_details(edit tx: Tx, details: Details) {
   inputs.check_has_come("published_on", details.published_on)
-  if tx.one<Int>("select id from {access.fields()} where id = {details.field_id}") is none {
-    fail inputs.invalid("field_id", "names an unknown field")
-  }
+  catalog.check_field(edit tx, details.field_id)
 }
 
 fn read_doi(written: Str) -> Text {

@@ -36,8 +36,8 @@ test "another team can't tell what a proposal is, or who's on it" {
   set_time_limit(2m)
   expect_hidden_from_bo(
     "/proposals/1",
-    `{"code":"MX-1","title":"Ice","team":[2]}`,
-    `{"code":"MX-2","title":"Snow","team":[2,4]}`,
+    `{"code":"MX-1","title":"Ice","team":[2],"field_id":1}`,
+    `{"code":"MX-2","title":"Snow","team":[2,4],"field_id":null}`,
   )
 }
 

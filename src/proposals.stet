@@ -8,6 +8,7 @@ import server/http { Created, SignedIn, Staff }
 import server/row_ids { Id }
 import server/verbs { Verbs }
 import ./access { Proposals }
+import ./catalog
 import ./inputs { Name, Paging, Title }
 
 pub fn add_routes(edit router: http.Router<Text>) {
@@ -19,12 +20,13 @@ pub fn add_routes(edit router: http.Router<Text>) {
 
 type Team = List<Int> where it.size <= 500
 
-data Details is Json { code: Name, title: Title, team: Team }
-data Proposal is Json, Row { id: Id<Proposals>, code: Name, title: Title, team: Team }
+data Details is Json { code: Name, title: Title, team: Team, field_id: Int? = none }
+data Proposal is Row { id: Id<Proposals>, code: Name, title: Title, team: Team, field_id: Int? }
+Proposal is Json { writes_null = true }
 
 fn seen_by(user: SignedIn<Text>) -> sql.Rows<Proposal> {
   """
-    select id, code, title, array(
+    select id, code, title, field_id, array(
       select account_id from {access.team_members()}
       where team_member.proposal_id = proposal.id order by account_id) as team
     from {access.proposals_seen_by(user)}
@@ -40,9 +42,11 @@ fn show_proposal(user: SignedIn<Text>, edit tx: Tx, id: Int) -> Proposal {
 }
 
 fn create_proposal(staff: Staff<Text>, edit tx: Tx, new: Details) -> Created<Proposal> {
+  if new.field_id is some(field) { catalog.check_field(edit tx, field) }
   added = tx.execute_one<Int>("""
-    insert into {access.proposals_for_staff(staff)} (code, code_key, title)
-    values ({new.code}, {name_key(new.code)}, {new.title}) on conflict do nothing returning id
+    insert into {access.proposals_for_staff(staff)} (code, code_key, title, field_id)
+    values ({new.code}, {name_key(new.code)}, {new.title}, {new.field_id})
+    on conflict do nothing returning id
     """)
   id = added else fail error.conflict("a proposal has that code", code: "code_taken")
   set_team(staff, edit tx, id, new.team)
@@ -56,11 +60,13 @@ fn change_proposal(
   patch: http.Patch<Details>,
 ) -> Proposal {
   user = http.caller_of_staff(staff)
-  Proposal { code, title, team, .. } = show_proposal(user, edit tx, id)
-  changed = patch.applied_to(Details { code, title, team })
+  Proposal { code, title, team, field_id, .. } = show_proposal(user, edit tx, id)
+  changed = patch.applied_to(Details { code, title, team, field_id })
+  if changed.field_id is some(field) { catalog.check_field(edit tx, field) }
   tx.must_change("""
     update {access.proposals_for_staff(staff)}
-    set code = {changed.code}, code_key = {name_key(changed.code)}, title = {changed.title}
+    set code = {changed.code}, code_key = {name_key(changed.code)}, title = {changed.title},
+      field_id = {changed.field_id}
     where id = {id}
     """)
   set_team(staff, edit tx, id, changed.team)

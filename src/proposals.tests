@@ -1,7 +1,8 @@
 import json
 import keys
+import tasks
 import server/scenarios
-import ./helpers { add_person, add_proposal, admin, same_names, test_keys, with_server }
+import ./helpers { add_field, add_person, add_proposal, admin, same_names, test_keys, with_server }
 
 with scenarios
 with keys.Keys, keys.KeyChecks = test_keys()
@@ -51,5 +52,49 @@ test "a code is taken in any case, and however its accents are typed" {
     // A new code frees the old one.
     expect admin().patch("/proposals/{id}", `{"code":"P-1"}`).status() == 200
     expect admin().patch("/proposals/{other}", body).status() == 200
+  })
+}
+
+test "a proposal's field is null until it's set, and is kept until it's changed or cleared" {
+  with_server(() => {
+    _ = (add_field("Biology"), add_field("Nuclear"))
+    path = "/proposals/{add_proposal("P-1", [])}"
+    expect admin().get(path).json_at("field_id") == "null"
+    for (body, field) in [
+      (`{"field_id":2}`, "2"),
+      (`{"title":"Snow"}`, "2"),
+      (`{"field_id":1}`, "1"),
+      (`{"field_id":null}`, "null"),
+    ] {
+      expect admin().patch(path, body).json_at("field_id") == field
+      expect admin().get("/proposals").json_at("items.0.field_id") == field
+    }
+
+    body = `{"code":"P-2","title":"Ice","team":[],"field_id":2}`
+    expect admin().post("/proposals", body).int_at("field_id") == 2
+  })
+}
+
+test "a proposal's field has to exist" {
+  with_server(() => {
+    _ = add_proposal("P-1", [])
+    before = admin().get("/proposals").body
+    body = `{"code":"P-2","title":"Ice","team":[],"field_id":999999}`
+    for refused in [admin().post("/proposals", body), admin().patch("/proposals/1", body)] {
+      expect refused.status() == 400 and refused.text_at("field") == "field_id"
+    }
+
+    expect admin().get("/proposals").body == before
+  })
+}
+
+test "a proposal's field and title can be changed at once, and neither is lost" {
+  with_server(() => {
+    _ = (add_field("Biology"), add_proposal("P-1", []))
+    bodies = [`{"field_id":1}`, `{"title":"Snow"}`]
+    expect tasks.map_index(2, at => admin().patch("/proposals/1", bodies[at]).status())
+      == [200, 200]
+    shown = admin().get("/proposals/1")
+    expect shown.int_at("field_id") == 1 and shown.text_at("title") == "Snow"
   })
 }
