@@ -96,8 +96,11 @@ pub Proposals is row_ids.Table {
   fn column() -> row_ids.Column { Proposals.whole().ids_in("id") }
 }
 
+// Everyone's, for the fields of their experiments.
+pub fn proposals() -> sql.Rows<Proposals> { Proposals.rows().read_only() }
+
 pub fn proposals_seen_by(user: SignedIn<Text>) -> sql.Rows<Proposals> {
-  all = Proposals.rows().read_only()
+  all = proposals()
   if reads_everything(user) { return all }
   all.where("id in (select proposal_id from {places_of(user)})")
 }

@@ -10,7 +10,7 @@ import server/row_ids { Id }
 import server/verbs { Verbs }
 import ./access { Experiments }
 import ./inputs { Paging }
-import ./records { Shifts }
+import ./records { Experiment, Shifts }
 
 pub fn add_routes(edit router: http.Router<Text>) {
   router.read("GET /experiments", list_experiments)
@@ -77,4 +77,12 @@ fn check_details(staff: Staff<Text>, edit tx: Tx, details: Details) {
   if tx.one<Int>("select id from {access.beamlines()} where id = {details.beamline_id}") is none {
     fail inputs.invalid("beamline_id", "names an unknown beamline")
   }
+}
+
+// Everyone's, as the calculations take them. A field is as private as its proposal.
+pub fn with_fields() -> sql.Rows<Experiment> {
+  """
+    select experiment.id, beamline_id, ended_on, shifts, field_id
+    from {access.experiments()} join {access.proposals()} on proposal.id = experiment.proposal_id
+    """
 }

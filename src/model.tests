@@ -9,7 +9,7 @@ import ./helpers {
   add_beamline, add_experiment, add_field, add_person, add_proposal, admin, experiment_body,
   paper_body, test_keys, with_server,
 }
-import ./maturity { Cutoff }
+import ./maturity { AllowedYears, Cutoff }
 import ./output
 import ./progress
 import ./ranking { Measure, Terms }
@@ -29,6 +29,7 @@ table Caller | account_id: Int {
 }
 
 type OneToThree = Int where 1 <= it <= 3
+type ProposalId = Int where 1 <= it <= 2
 type ExperimentId = Int where 1 <= it <= 6
 
 // Today is 2027-03-01, so these fall on both sides of each allowed time.
@@ -50,6 +51,8 @@ type Change =
   | link(OneToThree, ExperimentId)
   | unlink(OneToThree, ExperimentId)
   | move(ExperimentId, OneToThree, Day)
+  | classify(ProposalId, OneToThree?)
+  | allow(OneToThree, OneToThree)
 
 type Changes = List<(Caller, Change)> where it.size <= 24
 
@@ -63,6 +66,7 @@ data Entry { account_id: Int, paper_id: Int, action: Text, before: Text, after: 
 // `shown` has the JSON of each paper, as the server last listed it.
 data Model {
   experiments: List<Experiment>,
+  field_years: Map<Int, AllowedYears> = Map.of_pairs([(1, 3), (2, 3), (3, 3)]),
   papers: List<Kept> = [],
   sent: Int = 0,
   shown: Map<Int, Text> = Map(),
@@ -159,7 +163,24 @@ fn Model.send(edit self, who: Caller, client: TestClient, change: Change) -> (Re
         client.patch("/experiments/{id}", experiment_body(proposal_of(id), beamline, day.text, 7))
       if who is not :staff { return (reply, 403) }
 
-      @experiments[id - 1] = experiment(id, beamline, day.text, 7)
+      @experiments[id - 1] = experiment(id, beamline, day.text, 7, @experiments[id - 1].field_id)
+      (reply, 200)
+    }
+    :classify(proposal, field_id) => {
+      reply = client.patch("/proposals/{proposal}", "\{\"field_id\":{json.encode(field_id)}}")
+      if who is not :staff { return (reply, 403) }
+
+      for edit used in @experiments {
+        if proposal_of(used.id) == proposal { used.field_id = field_id }
+      }
+
+      (reply, 200)
+    }
+    :allow(field_id, years) => {
+      reply = client.patch("/fields/{field_id}", json.object().put("allowed_years", years).finish())
+      if who is not :staff { return (reply, 403) }
+
+      @field_years[field_id] = years
       (reply, 200)
     }
   }
@@ -199,7 +220,7 @@ fn Model.note_what_changed(edit self, who: Caller, change: Change) {
     :delete(_) => "deleted"
     :link(_, _) => "linked"
     :unlink(_, _) => "unlinked"
-    :move(_, _, _) => "no action, since no paper shows this"
+    :move(_, _, _) | :classify(_, _) | :allow(_, _) => "no action, since no paper shows this"
   }
 
   for paper_id in Set.of(@shown.keys() + shown.keys()) {
@@ -237,7 +258,7 @@ fn Model.records(self) -> Records {
   Records { beamlines, experiments: @experiments, papers }
 }
 
-// There are three papers to begin with, so that most changes find one.
+// There are three papers to begin with, so that most changes find one. Bo's field is a fast one.
 fn set_up() -> (Model, List<TestClient>) {
   (ann, bo, cy) = (add_person("ann"), add_person("bo"), add_person("cy"))
   dee = add_person("dee", "director")
@@ -263,6 +284,8 @@ fn set_up() -> (Model, List<TestClient>) {
     (:ann, :record(Details { field_id: 1, day: :late, citations: 2 }, [5, 1])),
     (:bo, :link(2, 6)),
     (:bo, :record(Details { field_id: 1, day: :two_years, citations: 3 }, [4, 4])),
+    (:staff, :classify(2, 2)),
+    (:staff, :allow(2, 2)),
   ] {
     model.apply(who, clients[Int(who)], change)
   }
@@ -280,18 +303,21 @@ fn Model.expect_no_outsider_edits(self, clients: [TestClient]) {
   }
 }
 
-data Asked { measure: Measure, allowed_years: OneToThree, first: OneToThree?, more: OneToThree? }
+data Asked { measure: Measure, allowed_years: OneToThree?, first: OneToThree?, more: OneToThree? }
 
-fn expect_ranking(director: TestClient, lab: Records, asked: Asked) {
+fn Model.expect_ranking(self, director: TestClient, asked: Asked) {
+  lab = @records()
   Asked { measure, allowed_years, .. } = asked
   from_year = asked.first.map(first => 2022 + first)
   to_year = asked.more.map(more => (from_year else 2023) + more - 1)
-  var path = "/reports/ranking?measure={measure.name}&allowed_years={allowed_years}"
+  var path = "/reports/ranking?measure={measure.name}"
+  if allowed_years is some(years) { path += "&allowed_years={years}" }
   if from_year is some(year) { path += "&from_year={year}" }
   if to_year is some(year) { path += "&to_year={year}" }
 
   reply = director.get(path)
-  cutoff = Cutoff { today: date("2027-03-01"), allowed_years }
+  expect reply.json_at("allowed_years") == json.encode(allowed_years)
+  cutoff = Cutoff { today: date("2027-03-01"), field_years: @field_years, allowed_years }
   lines = ranking.standings(lab, Terms { cutoff, measure, from_year, to_year })
   expect reply.json_at("beamlines") == json.encode(lines)
 
@@ -316,7 +342,7 @@ test "the server agrees with plain lists, whoever changes what" (
 
     (lab, director, today) = (model.records(), clients[Int(Caller.director)], date("2027-03-01"))
     expect director.get("/reports/output").body == json.encode(output.report(lab))
-    expect_ranking(director, lab, asked)
+    model.expect_ranking(director, asked)
     expect director.get("/reports/progress").body
       == json.encode(progress.tabulate(lab.experiments, lab.papers, today))
     own = lab.experiments.filter(used => used.beamline_id == beamline)

@@ -8,8 +8,14 @@ pub type Amount = Decimal(9)
 pub type Shifts = Int where 1 <= it <= 10_000
 pub type Citations = Int where 0 <= it <= 10_000_000
 
-// One proposal's visit to one beamline.
-pub data Experiment is Row { id: Int, beamline_id: Int, ended_on: Date, shifts: Shifts }
+// One proposal's visit to one beamline. Its field is the proposal's, whatever its papers' are.
+pub data Experiment is Row {
+  id: Int,
+  beamline_id: Int,
+  ended_on: Date,
+  shifts: Shifts,
+  field_id: Int?,
+}
 
 // Its experiments are in order of id, so that its credits come out the same wherever they're shown.
 pub data Paper {

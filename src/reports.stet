@@ -6,6 +6,7 @@ import server/db { Tx }
 import server/http
 import server/verbs { Verbs }
 import ./access { Director }
+import ./experiments
 import ./inputs
 import ./maturity { AllowedYears, Cutoff }
 import ./output
@@ -29,28 +30,40 @@ fn show_output(_: Director, request: http.Request) -> output.Report {
 
 data RankingQuery is http.Query {
   measure: Measure = :weighted_credit,
-  allowed_years: AllowedYears = 3,
   from_year: Int? = none,
   to_year: Int? = none,
 }
 
-data Ranking is Json {
+// This is apart from the rest of the query, so that an empty `allowed_years` gets 400.
+data TimeQuery { allowed_years: AllowedYears? = none }
+TimeQuery is http.Query { null_is_none = false }
+
+data Ranking {
   as_of: Date,
-  allowed_years: Int,
+  allowed_years: AllowedYears?,
   measure: Measure,
   recent_experiments: Int,  // Those in the range of years that were left out.
   beamlines: List<Standing>,
 }
 
-fn show_ranking(_: Director, request: http.Request, query: RankingQuery) -> Ranking {
-  RankingQuery { measure, allowed_years, from_year, to_year } = query
+Ranking is Json { writes_null = true }
+
+fn show_ranking(
+  _: Director,
+  request: http.Request,
+  query: RankingQuery,
+  asked: TimeQuery,
+) -> Ranking {
+  RankingQuery { measure, from_year, to_year } = query
+  TimeQuery { allowed_years } = asked
   if from_year is some(first) and to_year is some(last) and first > last {
     fail inputs.invalid("to_year", "can't be before from_year")
   }
 
-  cutoff = Cutoff { today: inputs.today(), allowed_years }
-  terms = Terms { cutoff, measure, from_year, to_year }
   rows = load()
+  field_years = Map.of(rows.fields, field => (field.id, field.allowed_years))
+  cutoff = Cutoff { today: inputs.today(), field_years, allowed_years }
+  terms = Terms { cutoff, measure, from_year, to_year }
   request.compute(() => Ranking {
     as_of: cutoff.today,
     allowed_years,
@@ -87,14 +100,20 @@ data PaperRow is Row {
   experiment_ids: List<Int>,
 }
 
-data Rows { beamlines: List<Beamline>, experiments: List<Experiment>, papers: List<PaperRow> }
+data FieldRow is Row { id: Int, allowed_years: AllowedYears }
+
+data Rows {
+  beamlines: List<Beamline>,
+  fields: List<FieldRow>,
+  experiments: List<Experiment>,
+  papers: List<PaperRow>,
+}
 
 fn load() -> Rows {
   db.snapshot(tx => Rows {
     beamlines: tx.all<Beamline>("select id, name from {access.beamlines()} order by id"),
-    experiments: tx.all<Experiment>(
-      "select id, beamline_id, ended_on, shifts from {access.experiments()} order by id"
-    ),
+    fields: tx.all<FieldRow>("select id, allowed_years from {access.fields()}"),
+    experiments: tx.all<Experiment>("select * from {experiments.with_fields()} order by id"),
     papers: tx.all<PaperRow>("""
       select field_id, published_on, citations, array(
         select experiment_id from {access.links()}

@@ -88,7 +88,9 @@ test "a director chooses the measure, the years and the allowed time" {
     expect order(director.get("/reports/ranking?measure=credit")) == "ID1:1 ID2:2 ID3:null"
     expect order(director.get("/reports/ranking?to_year=2020")) == "ID1:1 ID2:null ID3:null"
     expect director.get("/reports/ranking?allowed_years=6").int_at("recent_experiments") == 1
-    for query in ["allowed_years=0", "measure=fame", "from_year=2021&to_year=2020"] {
+    for query in [
+      "allowed_years=0", "allowed_years=", "measure=fame", "from_year=2021&to_year=2020",
+    ] {
       expect director.get("/reports/ranking?{query}").status() == 400
     }
   })
@@ -99,7 +101,7 @@ test "a range of years includes both of its ends, and nothing outside them" {
     _ = add_experiment(1, 2, "2022-01-01", 100)
     reply = director.get("/reports/ranking?from_year=2021&to_year=2021&measure=credit")
     expect reply.text_at("as_of") == "2027-03-01" and reply.text_at("measure") == "credit"
-    expect reply.int_at("allowed_years") == 3
+    expect reply.json_at("allowed_years") == "null"
     expect order(reply) == "ID2:1 ID1:2 ID3:null"
     expect reply.json_at("beamlines.0.per_shift") == "0.187500"
     expect reply.json_at("beamlines.0.totals")

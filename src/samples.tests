@@ -4,8 +4,14 @@ import ./records { Citations, Experiment, Paper, Shifts }
 
 pub fn date(text: Str) -> Date { Date.parse(text) else panic("that isn't a date") }
 
-pub fn experiment(id: Int, beamline_id: Int, ended_on: Str, shifts: Shifts = 1) -> Experiment {
-  Experiment { id, beamline_id, ended_on: date(ended_on), shifts }
+pub fn experiment(
+  id: Int,
+  beamline_id: Int,
+  ended_on: Str,
+  shifts: Shifts = 1,
+  field_id: Int? = none,
+) -> Experiment {
+  Experiment { id, beamline_id, ended_on: date(ended_on), shifts, field_id }
 }
 
 pub fn paper(
