@@ -331,6 +331,7 @@ test "the server agrees with plain lists, whoever changes what" (
   changes: Changes,
   asked: Asked,
   beamline: OneToThree,
+  field: OneToThree,
 ) {
   set_time_limit(3m)
   with_server(() => {
@@ -348,6 +349,11 @@ test "the server agrees with plain lists, whoever changes what" (
     own = lab.experiments.filter(used => used.beamline_id == beamline)
     expect director.get("/reports/progress?beamline_id={beamline}").body
       == json.encode(progress.tabulate(own, lab.papers, today))
+    for (query, among) in [("", lab.experiments), ("&beamline_id={beamline}", own)] {
+      in_field = among.filter(used => used.field_id == field)
+      expect director.get("/reports/progress?field_id={field}{query}").body
+        == json.encode(progress.tabulate(in_field, lab.papers, today))
+    }
 
     for at, kept in model.papers {
       shown = director.get("/papers/{kept.id}/credits")

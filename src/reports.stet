@@ -75,7 +75,7 @@ fn show_ranking(
   })
 }
 
-data ProgressQuery is http.Query { beamline_id: Int? = none }
+data ProgressQuery is http.Query { beamline_id: Int? = none, field_id: Int? = none }
 
 fn show_progress(_: Director, request: http.Request, query: ProgressQuery) -> progress.Table {
   rows = load()
@@ -83,12 +83,18 @@ fn show_progress(_: Director, request: http.Request, query: ProgressQuery) -> pr
     fail inputs.invalid("beamline_id", "names an unknown beamline")
   }
 
+  if query.field_id is some(id) and not rows.fields.any(field => field.id == id) {
+    fail inputs.invalid("field_id", "names an unknown field")
+  }
+
   today = inputs.today()
   request.compute(() => {
     lab = rows.records()
-    wanted = lab.experiments.filter(
-      used => query.beamline_id is none or query.beamline_id == used.beamline_id
-    )
+    wanted = lab.experiments.filter(used => {
+      (query.beamline_id is none or query.beamline_id == used.beamline_id)
+        and (query.field_id is none or query.field_id == used.field_id)
+    })
+
     progress.tabulate(wanted, lab.papers, today)
   })
 }

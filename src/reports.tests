@@ -186,3 +186,16 @@ test "a director sees how many experiments had published, for the laboratory or 
     expect director.get("/reports/progress?beamline_id=99").status() == 400
   })
 }
+
+test "a field's progress is that of its proposals' experiments, whatever their papers' fields" {
+  with_laboratory(director => {
+    expect admin().patch("/proposals/1", `{"field_id":2}`).status() == 200
+    whole = director.get("/reports/progress").body
+    _ = add_experiment(add_proposal("P-2", []), 1, "2020-03-01")
+    expect director.get("/reports/progress?field_id=2").body == whole
+    expect director.get("/reports/progress?field_id=1").body == `{"cohorts":[],"overall":[]}`
+
+    refused = director.get("/reports/progress?field_id=999999")
+    expect refused.status() == 400 and refused.text_at("field") == "field_id"
+  })
+}
