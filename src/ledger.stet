@@ -1,4 +1,4 @@
-// Books shifts and credits to the beamline and the year of their experiment. Reports add these up.
+// Books shifts and credits to their experiment's beamline, field and year. Reports add these up.
 import json { Json }
 import ./credit
 import ./due { Scope }
@@ -13,7 +13,17 @@ pub data Totals is Json {
   weighted_credit: Amount = 0,
 }
 
-pub data Entry { beamline_id: Int, year: Int, totals: Totals }
+pub type Measure = weighted_credit | credit
+pub Measure is Json
+
+pub fn Totals.output(self, measure: Measure) -> Amount {
+  match measure {
+    :weighted_credit => @weighted_credit
+    :credit => @credit
+  }
+}
+
+pub data Entry { beamline_id: Int, field_id: Int?, year: Int, totals: Totals }
 
 pub fn entries(experiments: [Experiment], papers: [Paper]) -> List<Entry> {
   // Each paper counts once, and so does each shift.
@@ -86,7 +96,12 @@ fn weigh(share: Amount, paper_impact: Amount) -> Amount {
 }
 
 fn book(experiment: Experiment, totals: Totals) -> Entry {
-  Entry { beamline_id: experiment.beamline_id, year: experiment.ended_on.year, totals }
+  Entry {
+    beamline_id: experiment.beamline_id,
+    field_id: experiment.field_id,
+    year: experiment.ended_on.year,
+    totals,
+  }
 }
 
 pub spec fn has_no_debt(totals: Totals) -> Bool {

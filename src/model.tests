@@ -9,10 +9,11 @@ import ./helpers {
   add_beamline, add_experiment, add_field, add_person, add_proposal, admin, experiment_body,
   paper_body, test_keys, with_server,
 }
+import ./ledger { Measure }
 import ./maturity { AllowedYears, Cutoff }
 import ./output
 import ./progress
-import ./ranking { Measure, Terms }
+import ./ranking { Terms }
 import ./records { Beamline, Experiment, Paper, Records, Shifts }
 import ./samples { date, experiment }
 

@@ -1,22 +1,30 @@
 // Ranks the beamlines by output per shift, from their mature experiments alone.
 import json { Json }
 import ./due { Scope, sums_of }
-import ./ledger { Entry, Totals }
+import ./groups { Expectation }
+import ./ledger { Entry, Measure, Totals }
 import ./maturity { Cutoff, is_recent }
 import ./records { Amount, Beamline, Experiment, Paper, Records }
 import ./sums
-
-pub type Measure = weighted_credit | credit
-pub Measure is Json
 
 // The years are those of the experiments, and both ends are included.
 pub data Terms { cutoff: Cutoff, measure: Measure, from_year: Int? = none, to_year: Int? = none }
 
 // It has fewer places than a credit, so that the spare billionth of a third seldom breaks a tie.
-pub type PerShift = Decimal(6)
+pub type Score = Decimal(6)
 
 // A beamline with no mature shifts has no rank and no score, which isn't the same as coming last.
-pub data Standing { rank: Int?, id: Int, name: Text, per_shift: PerShift?, totals: Totals }
+pub data Standing {
+  rank: Int?,
+  id: Int,
+  name: Text,
+  per_shift: Score?,
+  expected: Amount,
+  relative: Score?,
+  shifts_alone: Int,
+  totals: Totals,
+}
+
 pub Standing is Json { writes_null = true }
 
 pub fn standings(lab: Records, terms: Terms) -> List<Standing> {
@@ -70,7 +78,7 @@ spec fn has_its_score(line: Standing, measure: Measure) -> Bool {
 }
 
 // It's output / shifts, to the nearest millionth. The output is in billionths.
-spec fn is_score(per_shift: PerShift?, totals: Totals, measure: Measure) -> Bool {
+spec fn is_score(per_shift: Score?, totals: Totals, measure: Measure) -> Bool {
   millionths = per_shift?.units else return totals.shifts == 0
   output = if measure is :credit { totals.credit.units } else { totals.weighted_credit.units }
   totals.shifts > 0 and (millionths * 1_000 * totals.shifts - output).abs() <= 500 * totals.shifts
@@ -106,8 +114,13 @@ fn rank_all(lab: Records, terms: Terms) -> List<Standing> {
 
   entries = ledger.entries(lab.experiments, lab.papers)
   spec booked = entries
-  groups = by_beamline(entries, terms)
-  scored = lab.beamlines.map(beamline => unranked(beamline, groups, terms.measure))
+  covered = entries.filter(entry => terms.covers(entry.year))
+  expectations = groups.expectations(lab.beamlines, covered, terms.measure)
+  own = by_beamline(covered)
+  scored = List.filled_by(
+    lab.beamlines.size,
+    at => unranked(lab.beamlines[at], own, expectations[at], terms.measure),
+  )
   prove every line in scored {
     sums_of(line.totals) == ledger.sum_in(booked, scope_of(line.id, terms))
   }
@@ -132,70 +145,76 @@ fn rank_all(lab: Records, terms: Terms) -> List<Standing> {
   in_order(scored)
 }
 
-fn by_beamline(take entries: List<Entry>, terms: Terms) -> Map<Int, List<Entry>> {
+fn by_beamline(entries: [Entry]) -> Map<Int, List<Entry>> {
   claim every id: Int {
     ledger.sum_in(result.get(id) else [], Scope {})
-      == ledger.sum_in(old entries, scope_of(id, terms))
+      == ledger.sum_in(entries, Scope { beamline_id: id })
   }
 
-  claim every _, group in result {
-    every entry in group { (old entries).has(entry) }
+  claim every _, own in result {
+    every entry in own { entries.has(entry) }
   }
 
-  spec booked = entries
-  covered = entries.filter(entry => terms.covers(entry.year))
-  spec in_range = covered
-  groups = covered.group_by(entry => entry.beamline_id)
+  booked = entries.group_by(entry => entry.beamline_id)
   prove every id: Int {
-    ledger.sum_in(groups.get(id) else [], Scope {}) == ledger.sum_in(booked, scope_of(id, terms))
+    ledger.sum_in(booked.get(id) else [], Scope {})
+      == ledger.sum_in(entries, Scope { beamline_id: id })
   } by {
-    if not groups.has(id) { filter_none(in_range, entry => entry.beamline_id == id) }
-    prove (groups.get(id) else []) == in_range.filter(entry => entry.beamline_id == id)
+    if not booked.has(id) { filter_none(entries, entry => entry.beamline_id == id) }
+    prove (booked.get(id) else []) == entries.filter(entry => entry.beamline_id == id)
     ledger.only_its_own(
-      in_range,
+      entries,
       entry => entry.beamline_id == id,
       Scope {},
       Scope { beamline_id: id },
     )
-    ledger.only_its_own(
-      booked,
-      entry => terms.covers(entry.year),
-      Scope { beamline_id: id },
-      scope_of(id, terms),
-    )
   }
 
-  groups
+  booked
 }
 
-fn unranked(beamline: Beamline, groups: Map<Int, List<Entry>>, measure: Measure) -> Standing {
-  spec own = groups.get(beamline.id) else []
+fn unranked(
+  beamline: Beamline,
+  booked: Map<Int, List<Entry>>,
+  expectation: Expectation,
+  measure: Measure,
+) -> Standing {
+  spec own = booked.get(beamline.id) else []
   claim beamline_of(result) == beamline and sums_of(result.totals) == ledger.sum_in(own, Scope {})
   claim if every entry in own { ledger.has_no_debt(entry.totals) } {
     has_its_score(result, measure)
   }
 
-  totals = if groups.get(beamline.id) is some(group) { ledger.add_up(group) } else { Totals {} }
-  per_shift = score(totals, measure)
-  Standing { rank: none, id: beamline.id, name: beamline.name, per_shift, totals }
+  totals = if booked.get(beamline.id) is some(entries) { ledger.add_up(entries) } else { Totals {} }
+  Standing {
+    rank: none,
+    id: beamline.id,
+    name: beamline.name,
+    per_shift: score(totals, measure),
+    expected: expectation.expected,
+    relative: relative_score(totals.output(measure), expectation.expected),
+    shifts_alone: expectation.shifts_alone,
+    totals,
+  }
 }
 
 pub fn Terms.covers(self, year: Int) -> Bool {
   (@from_year else year) <= year <= (@to_year else year)
 }
 
-fn score(totals: Totals, measure: Measure) -> PerShift? {
+fn score(totals: Totals, measure: Measure) -> Score? {
   claim (result is none) == (totals.shifts == 0)
   claim if ledger.has_no_debt(totals) { is_score(result, totals, measure) }
 
   if totals.shifts == 0 { return none }
-  output = match measure {
-    :weighted_credit => totals.weighted_credit
-    :credit => totals.credit
-  }
-
-  PerShift.from_ratio(output.units, totals.shifts * 1_000_000_000, :half_up)
+  Score.from_ratio(totals.output(measure).units, totals.shifts * 1_000_000_000, :half_up)
     else panic("a score is at most its output")
+}
+
+fn relative_score(output: Amount, expected: Amount) -> Score? {
+  if expected == 0 { return none }
+  Score.from_ratio(output.units, expected.units, :half_up)
+    else panic("a relative score is at most twice the laboratory's shifts")
 }
 
 // Equal scores share a rank, and the next is skipped, as in 1, 1, 3.
@@ -221,7 +240,7 @@ fn in_order(scored: [Standing]) -> List<Standing> {
   ranked.sorted_by(standing => (standing.rank is none, standing.rank else 0))
 }
 
-spec fn beats(standing: Standing, per_shift: PerShift) -> Bool {
+spec fn beats(standing: Standing, per_shift: Score) -> Bool {
   standing.per_shift is some(own) and own > per_shift
 }
 

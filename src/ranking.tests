@@ -49,20 +49,40 @@ test "a range of years takes the part of a paper that's from those years" {
   expect first.id == 2 and first.per_shift == 0.5
 }
 
+expect relative_score(0.000001, 2) == 0.000001 and relative_score(0.000000999, 2) == 0
+
+test "beamlines that match their groups score 1, however new they are or slow their field" {
+  (early, late) = (experiment(1, 1, "2010-01-01", 1, 1), experiment(2, 1, "2023-01-01", 14, 1))
+  (new, slow) = (experiment(3, 2, "2023-01-01", 7, 1), experiment(4, 3, "2023-01-01", 900, 2))
+  papers = [early, early, late, late, new, slow].map(used => paper(1, "2024-01-01", 5, [used]))
+  lines = standings(lab_of([early, late, new, slow], papers), terms())
+  expect lines.map(line => line.per_shift) == [0.266667, 0.142857, 0.001111, none]
+  expect lines.map(line => line.relative) == [1, 1, 1, none]
+  expect lines.map(line => line.shifts_alone) == [1, 0, 900, 0]
+}
+
 // ## A plain model, in floats, written from the words in NOTES.md
 
 type Few = Int where 0 <= it <= 3
+type FieldId = Int where 1 <= it <= 2
 type Place = Int where 0 <= it <= 11
 
-data DrawnExperiment { beamline: Few, year: Few, is_spring: Bool, extra_shifts: Few }
+data DrawnExperiment {
+  beamline: Few,
+  year: Few,
+  is_spring: Bool,
+  extra_shifts: Few,
+  field_id: FieldId?,
+}
+
 data DrawnPaper { field: Bool, is_new: Bool, citations: Few, link: Place, more_links: [Place; 3] }
 
-// They end from 2022 to 2025, so on 2027-03-01 those that ended after March 2024 are recent.
+// They end from 2022 to 2025, so on 2027-03-01 each field has both mature and recent ones.
 fn drawn_lab(runs: [DrawnExperiment], drawn: [DrawnPaper]) -> Records {
   experiments = List.filled_by(runs.size, id => {
     run = runs[id]
     ended_on = "{2022 + run.year}-{if run.is_spring { "03" } else { "09" }}-01"
-    experiment(id, 1 + run.beamline, ended_on, 1 + run.extra_shifts)
+    experiment(id, 1 + run.beamline, ended_on, 1 + run.extra_shifts, run.field_id)
   })
 
   papers = drawn.filter_map(one => {
@@ -75,30 +95,58 @@ fn drawn_lab(runs: [DrawnExperiment], drawn: [DrawnPaper]) -> Records {
   lab_of(experiments, papers)
 }
 
-fn model_score(lab: Records, beamline_id: Int, from_year: Int) -> F64? {
-  last_day = date("2024-03-01")
-  counted = lab.papers.filter(one => one.experiments.any(used => used.ended_on <= last_day))
-  var shifts = 0, output = 0.0
-  for run in lab.experiments {
-    if run.beamline_id != beamline_id or run.ended_on > last_day or run.ended_on.year < from_year {
-      continue
-    }
+fn drawn_terms(measure: Measure, from_year: Int) -> Terms {
+  cutoff = Cutoff { today: date("2027-03-01"), field_years: Map.of_pairs([(1, 2), (2, 4)]) }
+  Terms { cutoff, measure, from_year }
+}
 
-    shifts += run.shifts
-    for one in counted.filter(one => one.experiments.has(run)) {
-      sharing =
-        one.experiments.filter(used => used.ended_on <= last_day).map(used => used.beamline_id)
-      share = 1.0 / F64(Set.of(sharing).size) / F64(sharing.count(id => id == beamline_id))
-      peers = counted.filter(other => {
-        other.field_id == one.field_id and other.published_on.year == one.published_on.year
-      })
+fn has_had_its_time(run: Experiment) -> Bool {
+  last_year = if run.field_id == 1 { 2025 } else if run.field_id == 2 { 2023 } else { 2024 }
+  run.ended_on <= date("{last_year}-03-01")
+}
 
-      average = F64(peers.sum(other => other.citations)) / F64(peers.size)
-      output += if average == 0.0 { share } else { share * F64(one.citations) / average }
-    }
+fn model_output(lab: Records, run: Experiment, measure: Measure) -> F64 {
+  counted = lab.papers.filter(one => one.experiments.any(has_had_its_time))
+  var output = 0.0
+  for one in counted.filter(one => one.experiments.has(run)) {
+    sharing = one.experiments.filter(has_had_its_time).map(used => used.beamline_id)
+    share = 1.0 / F64(Set.of(sharing).size) / F64(sharing.count(id => id == run.beamline_id))
+    peers = counted.filter(other => {
+      other.field_id == one.field_id and other.published_on.year == one.published_on.year
+    })
+
+    average = F64(peers.sum(other => other.citations)) / F64(peers.size)
+    is_plain = measure is :credit or average == 0.0
+    output += if is_plain { share } else { share * F64(one.citations) / average }
   }
 
-  if shifts == 0 { none } else { output / F64(shifts) }
+  output
+}
+
+data ModelLine { shifts: Int = 0, output: F64 = 0.0, expected: F64 = 0.0, shifts_alone: Int = 0 }
+
+fn model_line(lab: Records, beamline_id: Int, measure: Measure, from_year: Int) -> ModelLine {
+  runs = lab.experiments.filter(run => has_had_its_time(run) and run.ended_on.year >= from_year)
+  outputs = Map.of(runs, run => (run.id, model_output(lab, run, measure)))
+  var line = ModelLine {}
+  for run in runs.filter(run => run.beamline_id == beamline_id) {
+    group = runs.filter(other => {
+      other.field_id == run.field_id and other.ended_on.year == run.ended_on.year
+    })
+
+    line.shifts += run.shifts
+    line.output += outputs[run.id]
+    part = F64(run.shifts) / F64(group.sum(other => other.shifts))
+    for other in group { line.expected += part * outputs[other.id] }
+    if group.all(other => other.beamline_id == beamline_id) { line.shifts_alone += run.shifts }
+  }
+
+  line
+}
+
+fn is_near(found: Score?, above: F64, below: F64) -> Bool {
+  shown = found else return below == 0.0
+  (F64(shown) - above / below).abs() < 0.000001
 }
 
 test "scores match a plain model" (
@@ -107,12 +155,18 @@ test "scores match a plain model" (
   skip: Few,
 ) {
   lab = drawn_lab(runs, drawn)
-  lines = standings(lab, Terms { ..terms(), from_year: 2021 + skip })
-  expect lines.map(line => line.id).sorted() == [1, 2, 3, 4]
-  for line in lines {
-    match (line.per_shift, model_score(lab, line.id, 2021 + skip)) {
-      (some(found), some(expected)) => expect (F64(found) - expected).abs() < 0.000001
-      (found, expected) => expect found is none and expected is none
+  for measure in Measure.all {
+    lines = standings(lab, drawn_terms(measure, 2021 + skip))
+    expect lines.map(line => line.id).sorted() == [1, 2, 3, 4]
+    expect lines.sum(line => line.expected) == lines.sum(line => line.totals.output(measure))
+    for line in lines {
+      model = model_line(lab, line.id, measure, 2021 + skip)
+      expect is_near(line.per_shift, model.output, F64(model.shifts))
+      expect line.shifts_alone == model.shifts_alone
+
+      // Each credit and each share is rounded by up to a billionth.
+      expect (F64(line.expected) - model.expected).abs() < 0.000001
+      expect is_near(line.relative, F64(line.totals.output(measure)), F64(line.expected))
     }
   }
 }

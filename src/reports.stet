@@ -8,10 +8,11 @@ import server/verbs { Verbs }
 import ./access { Director }
 import ./experiments
 import ./inputs
+import ./ledger { Measure }
 import ./maturity { AllowedYears, Cutoff }
 import ./output
 import ./progress
-import ./ranking { Measure, Standing, Terms }
+import ./ranking { Standing, Terms }
 import ./records { Beamline, Citations, Experiment, Paper, Records }
 
 pub fn add_routes(edit router: http.Router<Text>) {
