@@ -13,7 +13,7 @@ import ./ledger { Measure }
 import ./maturity { AllowedYears, Cutoff }
 import ./output
 import ./progress
-import ./ranking { Terms }
+import ./ranking { RankBy, Terms }
 import ./records { Beamline, Experiment, Paper, Records, Shifts }
 import ./samples { date, experiment }
 
@@ -304,14 +304,20 @@ fn Model.expect_no_outsider_edits(self, clients: [TestClient]) {
   }
 }
 
-data Asked { measure: Measure, allowed_years: OneToThree?, first: OneToThree?, more: OneToThree? }
+data Asked {
+  measure: Measure,
+  rank_by: RankBy,
+  allowed_years: OneToThree?,
+  first: OneToThree?,
+  more: OneToThree?,
+}
 
 fn Model.expect_ranking(self, director: TestClient, asked: Asked) {
   lab = @records()
-  Asked { measure, allowed_years, .. } = asked
+  Asked { measure, rank_by, allowed_years, .. } = asked
   from_year = asked.first.map(first => 2022 + first)
   to_year = asked.more.map(more => (from_year else 2023) + more - 1)
-  var path = "/reports/ranking?measure={measure.name}"
+  var path = "/reports/ranking?measure={measure.name}&rank_by={rank_by.name}"
   if allowed_years is some(years) { path += "&allowed_years={years}" }
   if from_year is some(year) { path += "&from_year={year}" }
   if to_year is some(year) { path += "&to_year={year}" }
@@ -319,7 +325,7 @@ fn Model.expect_ranking(self, director: TestClient, asked: Asked) {
   reply = director.get(path)
   expect reply.json_at("allowed_years") == json.encode(allowed_years)
   cutoff = Cutoff { today: date("2027-03-01"), field_years: @field_years, allowed_years }
-  lines = ranking.standings(lab, Terms { cutoff, measure, from_year, to_year })
+  lines = ranking.standings(lab, Terms { cutoff, measure, rank_by, from_year, to_year })
   expect reply.json_at("beamlines") == json.encode(lines)
 
   // Each experiment in the range is either in a line or counted as recent.

@@ -1,4 +1,4 @@
-// Ranks the beamlines by output per shift, from their mature experiments alone.
+// Ranks the beamlines by output per shift or against their groups, from mature experiments alone.
 import json { Json }
 import ./due { Scope, sums_of }
 import ./groups { Expectation }
@@ -7,13 +7,22 @@ import ./maturity { Cutoff, is_recent }
 import ./records { Amount, Beamline, Experiment, Paper, Records }
 import ./sums
 
+pub type RankBy = per_shift | relative
+pub RankBy is Json
+
 // The years are those of the experiments, and both ends are included.
-pub data Terms { cutoff: Cutoff, measure: Measure, from_year: Int? = none, to_year: Int? = none }
+pub data Terms {
+  cutoff: Cutoff,
+  measure: Measure,
+  rank_by: RankBy = :per_shift,
+  from_year: Int? = none,
+  to_year: Int? = none,
+}
 
 // It has fewer places than a credit, so that the spare billionth of a third seldom breaks a tie.
 pub type Score = Decimal(6)
 
-// A beamline with no mature shifts has no rank and no score, which isn't the same as coming last.
+// A beamline without the score that's ranked by has no rank, which isn't the same as coming last.
 pub data Standing {
   rank: Int?,
   id: Int,
@@ -26,6 +35,13 @@ pub data Standing {
 }
 
 pub Standing is Json { writes_null = true }
+
+fn Standing.score(self, rank_by: RankBy) -> Score? {
+  match rank_by {
+    :per_shift => @per_shift
+    :relative => @relative
+  }
+}
 
 pub fn standings(lab: Records, terms: Terms) -> List<Standing> {
   // Each beamline has one line.
@@ -40,7 +56,7 @@ pub fn standings(lab: Records, terms: Terms) -> List<Standing> {
 
   // Its score is that output over those shifts, and its rank and its place follow from the scores.
   claim every line in result {
-    has_its_score(line, terms.measure) and has_its_rank(line, result)
+    has_its_score(line, terms.measure) and has_its_rank(line, result, terms.rank_by)
   }
 
   claim is_best_first(result)
@@ -84,9 +100,13 @@ spec fn is_score(per_shift: Score?, totals: Totals, measure: Measure) -> Bool {
   totals.shifts > 0 and (millionths * 1_000 * totals.shifts - output).abs() <= 500 * totals.shifts
 }
 
-spec fn has_its_rank(line: Standing, lines: [Standing]) -> Bool {
-  own = line.per_shift else return line.rank is none
-  line.rank is some(rank) and rank == 1 + lines.count(other => beats(other, own))
+spec fn has_its_rank(line: Standing, lines: [Standing], rank_by: RankBy) -> Bool {
+  own = chosen_score(line, rank_by) else return line.rank is none
+  line.rank is some(rank) and rank == 1 + lines.count(other => beats(other, own, rank_by))
+}
+
+spec fn chosen_score(line: Standing, rank_by: RankBy) -> Score? {
+  if rank_by is :relative { line.relative } else { line.per_shift }
 }
 
 // Those with no rank come last.
@@ -104,7 +124,7 @@ fn rank_all(lab: Records, terms: Terms) -> List<Standing> {
   }
 
   claim every line in result {
-    has_its_score(line, terms.measure) and has_its_rank(line, result)
+    has_its_score(line, terms.measure) and has_its_rank(line, result, terms.rank_by)
   }
 
   claim is_best_first(result)
@@ -142,7 +162,7 @@ fn rank_all(lab: Records, terms: Terms) -> List<Standing> {
     )
   }
 
-  in_order(scored)
+  in_order(scored, terms.rank_by)
 }
 
 fn by_beamline(entries: [Entry]) -> Map<Int, List<Entry>> {
@@ -190,7 +210,7 @@ fn unranked(
     rank: none,
     id: beamline.id,
     name: beamline.name,
-    per_shift: score(totals, measure),
+    per_shift: per_shift_score(totals, measure),
     expected: expectation.expected,
     relative: relative_score(totals.output(measure), expectation.expected),
     shifts_alone: expectation.shifts_alone,
@@ -202,7 +222,7 @@ pub fn Terms.covers(self, year: Int) -> Bool {
   (@from_year else year) <= year <= (@to_year else year)
 }
 
-fn score(totals: Totals, measure: Measure) -> Score? {
+fn per_shift_score(totals: Totals, measure: Measure) -> Score? {
   claim (result is none) == (totals.shifts == 0)
   claim if ledger.has_no_debt(totals) { is_score(result, totals, measure) }
 
@@ -218,9 +238,12 @@ fn relative_score(output: Amount, expected: Amount) -> Score? {
 }
 
 // Equal scores share a rank, and the next is skipped, as in 1, 1, 3.
-fn in_order(scored: [Standing]) -> List<Standing> {
+fn in_order(scored: [Standing], rank_by: RankBy) -> List<Standing> {
   claim result.size == scored.size
-  claim every line in result { has_its_rank(line, scored) and has_its_rank(line, result) }
+  claim every line in result {
+    has_its_rank(line, scored, rank_by) and has_its_rank(line, result, rank_by)
+  }
+
   claim is_best_first(result)
 
   // Nothing else about a line changes.
@@ -232,16 +255,15 @@ fn in_order(scored: [Standing]) -> List<Standing> {
 
   ranked = scored.map(standing => Standing {
     ..standing,
-    rank: standing.per_shift.map(
-      own => 1 + scored.count(other => other.per_shift is some(theirs) and theirs > own)
-    ),
+    rank: standing.score(rank_by)
+      .map(own => 1 + scored.count(other => other.score(rank_by) is some(theirs) and theirs > own)),
   })
 
   ranked.sorted_by(standing => (standing.rank is none, standing.rank else 0))
 }
 
-spec fn beats(standing: Standing, per_shift: Score) -> Bool {
-  standing.per_shift is some(own) and own > per_shift
+spec fn beats(standing: Standing, other: Score, rank_by: RankBy) -> Bool {
+  chosen_score(standing, rank_by) is some(own) and own > other
 }
 
 // ## A recent experiment never lowers a rank

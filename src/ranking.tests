@@ -61,6 +61,14 @@ test "beamlines that match their groups score 1, however new they are or slow th
   expect lines.map(line => line.shifts_alone) == [1, 0, 900, 0]
 }
 
+test "a beamline of which nothing is expected has no relative rank, even if it has shifts" {
+  (barren, idle) = (experiment(1, 2, "2020-01-01", 1, 1), experiment(2, 3, "2020-01-01", 1, 2))
+  fruitful = experiment(3, 4, "2020-01-01", 1, 2)
+  lab = lab_of([barren, idle, fruitful], [paper(1, "2021-01-01", 5, [fruitful])])
+  expect ranks(lab) == "4:1 2:2 3:2 1:-"
+  expect ranks(lab, Terms { ..terms(), rank_by: :relative }) == "4:1 3:2 1:- 2:-"
+}
+
 // ## A plain model, in floats, written from the words in NOTES.md
 
 type Few = Int where 0 <= it <= 3

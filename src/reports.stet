@@ -12,7 +12,7 @@ import ./ledger { Measure }
 import ./maturity { AllowedYears, Cutoff }
 import ./output
 import ./progress
-import ./ranking { Standing, Terms }
+import ./ranking { RankBy, Standing, Terms }
 import ./records { Beamline, Citations, Experiment, Paper, Records }
 
 pub fn add_routes(edit router: http.Router<Text>) {
@@ -31,6 +31,7 @@ fn show_output(_: Director, request: http.Request) -> output.Report {
 
 data RankingQuery is http.Query {
   measure: Measure = :weighted_credit,
+  rank_by: RankBy = :per_shift,
   from_year: Int? = none,
   to_year: Int? = none,
 }
@@ -43,6 +44,7 @@ data Ranking {
   as_of: Date,
   allowed_years: AllowedYears?,
   measure: Measure,
+  rank_by: RankBy,
   recent_experiments: Int,  // Those in the range of years that were left out.
   beamlines: List<Standing>,
 }
@@ -55,7 +57,7 @@ fn show_ranking(
   query: RankingQuery,
   asked: TimeQuery,
 ) -> Ranking {
-  RankingQuery { measure, from_year, to_year } = query
+  RankingQuery { measure, rank_by, from_year, to_year } = query
   TimeQuery { allowed_years } = asked
   if from_year is some(first) and to_year is some(last) and first > last {
     fail inputs.invalid("to_year", "can't be before from_year")
@@ -64,11 +66,12 @@ fn show_ranking(
   rows = load()
   field_years = Map.of(rows.fields, field => (field.id, field.allowed_years))
   cutoff = Cutoff { today: inputs.today(), field_years, allowed_years }
-  terms = Terms { cutoff, measure, from_year, to_year }
+  terms = Terms { cutoff, measure, rank_by, from_year, to_year }
   request.compute(() => Ranking {
     as_of: cutoff.today,
     allowed_years,
     measure,
+    rank_by,
     recent_experiments: rows.experiments.count(used => {
       terms.covers(used.ended_on.year) and not cutoff.is_mature(used)
     }),

@@ -89,7 +89,8 @@ test "a director chooses the measure, the years and the allowed time" {
     expect order(director.get("/reports/ranking?to_year=2020")) == "ID1:1 ID2:null ID3:null"
     expect director.get("/reports/ranking?allowed_years=6").int_at("recent_experiments") == 1
     for query in [
-      "allowed_years=0", "allowed_years=", "measure=fame", "from_year=2021&to_year=2020",
+      "allowed_years=0", "allowed_years=", "measure=fame", "rank_by=best",
+      "from_year=2021&to_year=2020",
     ] {
       expect director.get("/reports/ranking?{query}").status() == 400
     }
