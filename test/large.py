@@ -10,18 +10,21 @@ from concurrent.futures import ThreadPoolExecutor
 from decimal import Decimal
 
 TOKEN = "the-admin-token-for-this-script"
-BEAMLINES, EXPERIMENTS, PAPERS = 100, 100_000, 60_000
+BEAMLINES, FIELDS, EXPERIMENTS, PAPERS = 100, 50, 100_000, 60_000
 
-# Thirty years of experiments, and papers that each use three.
+# Thirty years of experiments, and papers that each use three. A field's experiments are spread over
+# the beamlines, and some proposals have no field.
 ROWS = f"""
 insert into beamline (name) select 'ID' || n from generate_series(1, {BEAMLINES}) n;
-insert into field (name) select 'Field ' || n from generate_series(1, 20) n;
-insert into proposal (code, title) select 'P-' || n, 'Ice' from generate_series(1, {EXPERIMENTS}) n;
+insert into field (name, allowed_years)
+  select 'Field ' || n, 1 + n % 8 from generate_series(1, {FIELDS}) n;
+insert into proposal (code, title, field_id)
+  select 'P-' || n, 'Ice', nullif(n % {FIELDS + 1}, 0) from generate_series(1, {EXPERIMENTS}) n;
 insert into experiment (proposal_id, beamline_id, ended_on, shifts)
   select n, 1 + n % {BEAMLINES}, current_date - 11000 + n / 10, 1 + n % 23
   from generate_series(1, {EXPERIMENTS}) n;
 insert into paper (doi, title, field_id, published_on, citations)
-  select '10.5555/' || n, 'Ice', 1 + n % 20, current_date - 10900 + n / 6 + n % 800, n % 97
+  select '10.5555/' || n, 'Ice', 1 + n % {FIELDS}, current_date - 10900 + n / 6 + n % 800, n % 97
   from generate_series(1, {PAPERS}) n;
 insert into link (paper_id, experiment_id)
   select n, n * 5 / 3 + step from generate_series(1, {PAPERS}) n, generate_series(-1, 1) step
@@ -64,7 +67,11 @@ def wait_until_serving():
 
 def check_largest_requests():
     team = [ok("POST", "/accounts", {"name": "ann", "role": "scientist"})["id"]] * 500
-    ok("POST", "/proposals", {"code": "🔬" * 100, "title": "🔬" * 500, "team": team})
+    field = ok("POST", "/fields", {"name": "🔬" * 100, "allowed_years": 100})
+    assert ok("PATCH", f"/fields/{field['id']}", {"name": field["name"]}) == field
+    details = {"code": "🔬" * 100, "title": "🔬" * 500, "team": team, "field_id": field["id"]}
+    proposal = ok("POST", "/proposals", details)
+    assert ok("PATCH", f"/proposals/{proposal['id']}", details) == proposal
     paper = ok("POST", "/papers", {
         "doi": "10.5555/" + "x" * 292,
         "title": "🔬" * 500,
@@ -92,14 +99,24 @@ def check_reports():
 
     cohorts = ok("GET", "/reports/progress")["cohorts"]
     assert sum(cohort["experiments"] for cohort in cohorts) == EXPERIMENTS
+    cohorts = ok("GET", f"/reports/progress?field_id={FIELDS}")["cohorts"]
+    assert sum(cohort["experiments"] for cohort in cohorts) == (EXPERIMENTS + 1) // (FIELDS + 1)
 
+    paths = [
+        f"/reports/ranking?measure={measure}&rank_by={rank_by}"
+        for measure in ["weighted_credit", "credit"]
+        for rank_by in ["per_shift", "relative"]
+    ]
+    rankings = [ok("GET", path) for path in paths]
     with ThreadPoolExecutor(8) as directors:
-        rankings = list(directors.map(lambda _: ok("GET", "/reports/ranking"), range(8)))
+        rankings += directors.map(lambda path: ok("GET", path), paths * 2)
     for ranking in rankings:
         lines = ranking["beamlines"]
         assert len(lines) == BEAMLINES and lines[0]["rank"] == 1
         mature = sum(line["totals"]["experiments"] for line in lines)
         assert mature + ranking["recent_experiments"] == EXPERIMENTS
+        credited = sum(line["totals"][ranking["measure"]] for line in lines)
+        assert sum(line["expected"] for line in lines) == credited
 
 
 def check_largest_entries(paper):
