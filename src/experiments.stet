@@ -86,3 +86,8 @@ pub fn with_fields() -> sql.Rows<Experiment> {
     from {access.experiments()} join {access.proposals()} on proposal.id = experiment.proposal_id
     """
 }
+
+// The same, for a calculation that doesn't go by fields. The join adds a third to a report's time.
+pub fn without_fields() -> sql.Rows<Experiment> {
+  "select id, beamline_id, ended_on, shifts, null::bigint as field_id from {access.experiments()}"
+}

@@ -70,7 +70,7 @@ data Credits is Json { credits: List<Credit> }
 fn show_credits(user: SignedIn<Text>, edit tx: Tx, id: Int) -> Credits {
   ids = show_paper(user, edit tx, id).experiment_ids
   used = tx.all<Experiment>(
-    "select * from {experiments.with_fields()} where id = any({ids}) order by id"
+    "select * from {experiments.without_fields()} where id = any({ids}) order by id"
   )
   Credits {
     credits: credit.divide(used).map(share => Credit {

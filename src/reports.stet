@@ -25,7 +25,7 @@ pub fn add_routes(edit router: http.Router<Text>) {
 }
 
 fn show_output(_: Director, request: http.Request) -> output.Report {
-  rows = load()
+  rows = load(needs_fields: false)
   request.compute(() => output.report(rows.records()))
 }
 
@@ -63,7 +63,7 @@ fn show_ranking(
     fail inputs.invalid("to_year", "can't be before from_year")
   }
 
-  rows = load()
+  rows = load(needs_fields: true)
   field_years = Map.of(rows.fields, field => (field.id, field.allowed_years))
   cutoff = Cutoff { today: inputs.today(), field_years, allowed_years }
   terms = Terms { cutoff, measure, rank_by, from_year, to_year }
@@ -82,7 +82,7 @@ fn show_ranking(
 data ProgressQuery is http.Query { beamline_id: Int? = none, field_id: Int? = none }
 
 fn show_progress(_: Director, request: http.Request, query: ProgressQuery) -> progress.Table {
-  rows = load()
+  rows = load(needs_fields: query.field_id is not none)
   if query.beamline_id is some(id) and not rows.beamlines.any(beamline => beamline.id == id) {
     fail inputs.invalid("beamline_id", "names an unknown beamline")
   }
@@ -119,11 +119,12 @@ data Rows {
   papers: List<PaperRow>,
 }
 
-fn load() -> Rows {
+fn load(needs_fields: Bool) -> Rows {
+  source = if needs_fields { experiments.with_fields() } else { experiments.without_fields() }
   db.snapshot(tx => Rows {
     beamlines: tx.all<Beamline>("select id, name from {access.beamlines()} order by id"),
     fields: tx.all<FieldRow>("select id, allowed_years from {access.fields()}"),
-    experiments: tx.all<Experiment>("select * from {experiments.with_fields()} order by id"),
+    experiments: tx.all<Experiment>("select * from {source} order by id"),
     papers: tx.all<PaperRow>("""
       select field_id, published_on, citations, array(
         select experiment_id from {access.links()}
