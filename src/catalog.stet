@@ -10,7 +10,8 @@ import server/row_ids { Id }
 import server/verbs { Verbs }
 import ./access { Beamlines, Fields }
 import ./inputs { Name, Paging }
-import ./maturity { AllowedYears }
+import ./maturity
+import ./records { AllowedYears }
 
 pub fn add_routes(edit router: http.Router<Text>) {
   router.read("GET /beamlines", list_beamlines)

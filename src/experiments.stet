@@ -82,12 +82,16 @@ fn check_details(staff: Staff<Text>, edit tx: Tx, details: Details) {
 // Everyone's, as the calculations take them. A field is as private as its proposal.
 pub fn with_fields() -> sql.Rows<Experiment> {
   """
-    select experiment.id, beamline_id, ended_on, shifts, field_id
+    select experiment.id, beamline_id, ended_on, shifts, field_id, allowed_years as field_years
     from {access.experiments()} join {access.proposals()} on proposal.id = experiment.proposal_id
+    left join {access.fields()} on field.id = proposal.field_id
     """
 }
 
 // The same, for a calculation that doesn't go by fields. The join adds a third to a report's time.
 pub fn without_fields() -> sql.Rows<Experiment> {
-  "select id, beamline_id, ended_on, shifts, null::bigint as field_id from {access.experiments()}"
+  """
+    select id, beamline_id, ended_on, shifts, null::bigint as field_id, null::bigint as field_years
+    from {access.experiments()}
+    """
 }

@@ -1,42 +1,25 @@
 // An experiment is mature once it has had the allowed time to publish. Until then it's recent.
 import time { Date }
-import ./records { Experiment, Paper, Records }
-
-pub type AllowedYears = Int where 1 <= it <= 100
+import ./records { AllowedYears, Experiment, Paper, Records }
 
 pub const usual_years: AllowedYears = 3
 
-// `field_years` has each field's allowed time, by its id. `allowed_years` overrides them all.
-pub data Cutoff {
-  today: Date,
-  field_years: Map<Int, AllowedYears> = Map(),
-  allowed_years: AllowedYears? = none,
-}
+// `allowed_years` overrides every experiment's own time.
+pub data Cutoff { today: Date, allowed_years: AllowedYears? = none }
 
 pub fn Cutoff.is_mature(self, experiment: Experiment) -> Bool {
   claim result == not is_recent(experiment, self)
 
   ended = experiment.ended_on
-  allowed = @years_for(experiment)
+  allowed = @allowed_years else experiment.field_years else usual_years
   (@today.year - ended.year, @today.month, @today.day) >= (allowed, ended.month, ended.day)
-}
-
-fn Cutoff.years_for(self, experiment: Experiment) -> AllowedYears {
-  if @allowed_years is some(asked) { return asked }
-  field_id = experiment.field_id else return usual_years
-  @field_years.get(field_id) else panic("a proposal's field is a foreign key")
-}
-
-spec fn allowed_time(experiment: Experiment, cutoff: Cutoff) -> Int {
-  own = if experiment.field_id is some(id) { cutoff.field_years.get(id) } else { none }
-  cutoff.allowed_years else own else 3
 }
 
 // The anniversary on which its time runs out is still to come. February 29's is March 1, unless
 // it's in a leap year.
 pub spec fn is_recent(experiment: Experiment, cutoff: Cutoff) -> Bool {
   (ended, today) = (experiment.ended_on, cutoff.today)
-  due_year = ended.year + allowed_time(experiment, cutoff)
+  due_year = ended.year + (cutoff.allowed_years else experiment.field_years else 3)
   if today.year != due_year { return today.year < due_year }
   if today.month != ended.month { today.month < ended.month } else { today.day < ended.day }
 }

@@ -24,18 +24,18 @@ test "a paper keeps only its mature experiments, and is left out if it has none"
 }
 
 test "an experiment has its field's time, or three years, unless one is asked for" {
-  field_years = Map<Int, AllowedYears>.of_pairs([(1, 1), (2, 100)])
-  cases: List<(Int?, AllowedYears?, Int)> = [
+  cases: List<(AllowedYears?, AllowedYears?, Int)> = [
     (1, none, 2026),
-    (2, none, 1927),
+    (100, none, 1927),
     (none, none, 2024),
     (1, 5, 2022),
-    (2, 5, 2022),
+    (100, 5, 2022),
     (none, 5, 2022),
   ]
-  for (field_id, allowed_years, year) in cases {
-    cutoff = Cutoff { today: date("2027-03-01"), field_years, allowed_years }
-    expect cutoff.is_mature(experiment(1, 1, "{year}-03-01", 1, field_id))
-    expect not cutoff.is_mature(experiment(1, 1, "{year}-03-02", 1, field_id))
+  for (own, asked, year) in cases {
+    cutoff = Cutoff { today: date("2027-03-01"), allowed_years: asked }
+    field_id = own.map(_ => 1)
+    expect cutoff.is_mature(experiment(1, 1, "{year}-03-01", 1, field_id, own))
+    expect not cutoff.is_mature(experiment(1, 1, "{year}-03-02", 1, field_id, own))
   }
 }

@@ -10,11 +10,11 @@ import ./helpers {
   paper_body, test_keys, with_server,
 }
 import ./ledger { Measure }
-import ./maturity { AllowedYears, Cutoff }
+import ./maturity { Cutoff }
 import ./output
 import ./progress
 import ./ranking { RankBy, Terms }
-import ./records { Beamline, Experiment, Paper, Records, Shifts }
+import ./records { AllowedYears, Beamline, Experiment, Paper, Records, Shifts }
 import ./samples { date, experiment }
 
 with scenarios
@@ -248,15 +248,19 @@ fn Model.expect_entries(self) {
 }
 
 fn Model.records(self) -> Records {
+  experiments = @experiments.map(used => {
+    Experiment { ..used, field_years: used.field_id.map(id => @field_years[id]) }
+  })
+
   papers = @papers.map(kept => Paper {
     field_id: kept.details.field_id,
     published_on: date(kept.details.day.text),
     citations: kept.details.citations,
-    experiments: @experiments.filter(used => kept.links.any(link => link.experiment_id == used.id)),
+    experiments: experiments.filter(used => kept.links.any(link => link.experiment_id == used.id)),
   })
 
   beamlines = List.filled_by(3, at => Beamline { id: at + 1, name: "ID{at + 1}" })
-  Records { beamlines, experiments: @experiments, papers }
+  Records { beamlines, experiments, papers }
 }
 
 // There are three papers to begin with, so that most changes find one. Bo's field is a fast one.
@@ -324,7 +328,7 @@ fn Model.expect_ranking(self, director: TestClient, asked: Asked) {
 
   reply = director.get(path)
   expect reply.json_at("allowed_years") == json.encode(allowed_years)
-  cutoff = Cutoff { today: date("2027-03-01"), field_years: @field_years, allowed_years }
+  cutoff = Cutoff { today: date("2027-03-01"), allowed_years }
   lines = ranking.standings(lab, Terms { cutoff, measure, rank_by, from_year, to_year })
   expect reply.json_at("beamlines") == json.encode(lines)
 

@@ -143,6 +143,13 @@ fn rank_all(lab: Records, terms: Terms) -> List<Standing> {
   )
   prove every line in scored {
     sums_of(line.totals) == ledger.sum_in(booked, scope_of(line.id, terms))
+  } by {
+    ledger.only_its_own(
+      booked,
+      entry => terms.covers(entry.year),
+      Scope { beamline_id: line.id },
+      scope_of(line.id, terms),
+    )
   }
 
   prove every line in scored { has_its_score(line, terms.measure) }

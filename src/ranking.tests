@@ -90,7 +90,8 @@ fn drawn_lab(runs: [DrawnExperiment], drawn: [DrawnPaper]) -> Records {
   experiments = List.filled_by(runs.size, id => {
     run = runs[id]
     ended_on = "{2022 + run.year}-{if run.is_spring { "03" } else { "09" }}-01"
-    experiment(id, 1 + run.beamline, ended_on, 1 + run.extra_shifts, run.field_id)
+    years = run.field_id.map(field => records.AllowedYears(2 * field))
+    experiment(id, 1 + run.beamline, ended_on, 1 + run.extra_shifts, run.field_id, years)
   })
 
   papers = drawn.filter_map(one => {
@@ -104,8 +105,7 @@ fn drawn_lab(runs: [DrawnExperiment], drawn: [DrawnPaper]) -> Records {
 }
 
 fn drawn_terms(measure: Measure, from_year: Int) -> Terms {
-  cutoff = Cutoff { today: date("2027-03-01"), field_years: Map.of_pairs([(1, 2), (2, 4)]) }
-  Terms { cutoff, measure, from_year }
+  Terms { cutoff: Cutoff { today: date("2027-03-01") }, measure, from_year }
 }
 
 fn has_had_its_time(run: Experiment) -> Bool {

@@ -6,6 +6,7 @@ import time { Date }
 pub type Amount = Decimal(9)
 
 pub type Shifts = Int where 1 <= it <= 10_000
+pub type AllowedYears = Int where 1 <= it <= 100
 pub type Citations = Int where 0 <= it <= 10_000_000
 
 // One proposal's visit to one beamline. Its field is the proposal's, whatever its papers' are.
@@ -15,6 +16,7 @@ pub data Experiment is Row {
   ended_on: Date,
   shifts: Shifts,
   field_id: Int?,
+  field_years: AllowedYears?,  // That field's allowed time.
 }
 
 // Its experiments are in order of id, so that its credits come out the same wherever they're shown.

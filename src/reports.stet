@@ -9,11 +9,11 @@ import ./access { Director }
 import ./experiments
 import ./inputs
 import ./ledger { Measure }
-import ./maturity { AllowedYears, Cutoff }
+import ./maturity { Cutoff }
 import ./output
 import ./progress
 import ./ranking { RankBy, Standing, Terms }
-import ./records { Beamline, Citations, Experiment, Paper, Records }
+import ./records { AllowedYears, Beamline, Citations, Experiment, Paper, Records }
 
 pub fn add_routes(edit router: http.Router<Text>) {
   // A report reads every experiment and paper, which takes about a second for 100,000 of them.
@@ -63,10 +63,9 @@ fn show_ranking(
     fail inputs.invalid("to_year", "can't be before from_year")
   }
 
-  rows = load(needs_fields: true)
-  field_years = Map.of(rows.fields, field => (field.id, field.allowed_years))
-  cutoff = Cutoff { today: inputs.today(), field_years, allowed_years }
+  cutoff = Cutoff { today: inputs.today(), allowed_years }
   terms = Terms { cutoff, measure, rank_by, from_year, to_year }
+  rows = load(needs_fields: true)
   request.compute(() => Ranking {
     as_of: cutoff.today,
     allowed_years,
@@ -87,7 +86,7 @@ fn show_progress(_: Director, request: http.Request, query: ProgressQuery) -> pr
     fail inputs.invalid("beamline_id", "names an unknown beamline")
   }
 
-  if query.field_id is some(id) and not rows.fields.any(field => field.id == id) {
+  if query.field_id is some(id) and not rows.field_ids.has(id) {
     fail inputs.invalid("field_id", "names an unknown field")
   }
 
@@ -110,11 +109,9 @@ data PaperRow is Row {
   experiment_ids: List<Int>,
 }
 
-data FieldRow is Row { id: Int, allowed_years: AllowedYears }
-
 data Rows {
   beamlines: List<Beamline>,
-  fields: List<FieldRow>,
+  field_ids: List<Int>,
   experiments: List<Experiment>,
   papers: List<PaperRow>,
 }
@@ -123,7 +120,7 @@ fn load(needs_fields: Bool) -> Rows {
   source = if needs_fields { experiments.with_fields() } else { experiments.without_fields() }
   db.snapshot(tx => Rows {
     beamlines: tx.all<Beamline>("select id, name from {access.beamlines()} order by id"),
-    fields: tx.all<FieldRow>("select id, allowed_years from {access.fields()}"),
+    field_ids: tx.all<Int>("select id from {access.fields()}"),
     experiments: tx.all<Experiment>("select * from {source} order by id"),
     papers: tx.all<PaperRow>("""
       select field_id, published_on, citations, array(

@@ -1,6 +1,6 @@
 // Short ways to write records in a test.
 import time { Date }
-import ./records { Citations, Experiment, Paper, Shifts }
+import ./records { AllowedYears, Citations, Experiment, Paper, Shifts }
 
 pub fn date(text: Str) -> Date { Date.parse(text) else panic("that isn't a date") }
 
@@ -10,8 +10,9 @@ pub fn experiment(
   ended_on: Str,
   shifts: Shifts = 1,
   field_id: Int? = none,
+  field_years: AllowedYears? = none,
 ) -> Experiment {
-  Experiment { id, beamline_id, ended_on: date(ended_on), shifts, field_id }
+  Experiment { id, beamline_id, ended_on: date(ended_on), shifts, field_id, field_years }
 }
 
 pub fn paper(
