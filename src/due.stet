@@ -1,21 +1,28 @@
 // What a line of a report should hold, worked out straight from the records. Only claims use this.
 import ./credit
 import ./impact
-import ./ledger { Totals }
-import ./records { Experiment, Paper }
+import ./ledger { Measure, Totals }
+import ./records { Beamline, Experiment, Group, Paper }
+import ./shares
 
 // The experiments that a line is about. None means any, and the range includes both of its ends.
-pub data Scope { beamline_id: Int? = none, from_year: Int? = none, to_year: Int? = none }
+pub data Scope {
+  beamline_id: Int? = none,
+  from_year: Int? = none,
+  to_year: Int? = none,
+  group: Group? = none,
+}
 
-pub spec fn is_in(scope: Scope, beamline_id: Int, year: Int) -> Bool {
+pub spec fn is_in(scope: Scope, beamline_id: Int, field_id: Int?, year: Int) -> Bool {
   (scope.beamline_id is none or scope.beamline_id == beamline_id)
     and not (scope.from_year is some(first) and year < first)
     and not (scope.to_year is some(last) and year > last)
+    and not (scope.group is some(only) and only != Group { field_id, year })
 }
 
 // It goes by the year of the experiment, and never by the year of a paper.
 pub spec fn is_about(scope: Scope, used: Experiment) -> Bool {
-  is_in(scope, used.beamline_id, used.ended_on.year)
+  is_in(scope, used.beamline_id, used.field_id, used.ended_on.year)
 }
 
 // These are Totals with no limit on their size, and with the credits in billionths.
@@ -28,6 +35,10 @@ pub spec fn sums_of(totals: Totals) -> Sums {
     credit: totals.credit.units,
     weighted_credit: totals.weighted_credit.units,
   }
+}
+
+pub spec fn measured(sums: Sums, measure: Measure) -> Int {
+  if measure is :credit { sums.credit } else { sums.weighted_credit }
 }
 
 pub spec fn output(scope: Scope, experiments: [Experiment], papers: [Paper]) -> Sums {
@@ -68,4 +79,49 @@ spec fn shares_in(paper: Paper, scope: Scope) -> [credit.Share] {
 pub spec fn product(a: Int, b: Int) -> Int {
   (whole, rest) = ((a * b).floor_div(1_000_000_000), (a * b).floor_mod(1_000_000_000))
   if rest > 500_000_000 or (rest == 500_000_000 and whole % 2 != 0) { whole + 1 } else { whole }
+}
+
+// ## Groups
+
+pub spec fn group_of(used: Experiment) -> Group {
+  Group { field_id: used.field_id, year: used.ended_on.year }
+}
+
+pub spec fn groups_of(experiments: [Experiment]) -> [Group] {
+  claim result.all_distinct(group => group)
+  claim every used in experiments { result.has(group_of(used)) }
+  claim every group in result {
+    any used in experiments { group_of(used) == group }
+  }
+
+  last = experiments.last() else return []
+  earlier = groups_of(experiments[..experiments.size - 1])
+  if earlier.has(group_of(last)) { earlier } else { earlier + [group_of(last)] }
+}
+
+// A group's output, and each beamline's shifts in it.
+pub spec data Pool { output: Int, shifts: List<Int> }
+
+pub spec fn pool(
+  group: Group,
+  measure: Measure,
+  beamlines: [Beamline],
+  experiments: [Experiment],
+  papers: [Paper],
+) -> Pool {
+  opaque
+  Pool {
+    output: measured(output(Scope { group }, experiments, papers), measure),
+    shifts: beamlines.map(
+      beamline => output(Scope { beamline_id: beamline.id, group }, experiments, papers).shifts
+    ),
+  }
+}
+
+// Here and below, `at` is the beamline's place in the list.
+pub spec fn share_of(of: Pool, at: Int) -> Int { shares.due(of.output, of.shifts, at) }
+
+pub spec fn shifts_alone(of: Pool, at: Int) -> Int {
+  own = of.shifts.get(at) else return 0
+  if own == of.shifts.sum() { own } else { 0 }
 }

@@ -1,10 +1,11 @@
 // Compares like with like. A group is the experiments of one field and year, on all beamlines.
-import ./ledger { Entry, Measure }
-import ./records { Amount, Beamline }
+import ./due { Pool, Scope }
+import ./ledger { Entry, Measure, sum_in }
+import ./records { Amount, Beamline, Group }
 import ./shares
+import ./sums
 
-// Experiments with no field form one group for each year.
-pub data Group { field_id: Int?, year: Int }
+part proofs/groups
 
 // `expected` is a beamline's shares of its groups' output. `shifts_alone` is its shifts in groups
 // that have no other beamline, where it can only be compared with itself.
@@ -16,33 +17,145 @@ pub fn expectations(
   entries: [Entry],
   measure: Measure,
 ) -> List<Expectation> {
+  claim result.size == beamlines.size and every own in result { own.expected >= 0 }
+
+  // All of the output is shared out, and no more.
+  claim result.sum(own => own.expected.units) == entries.sum(entry => output_of(entry, measure))
+
+  // Each beamline has just what it's due from each group.
+  claim every listed: [Group] {
+    if lists_each_group_once(listed, entries) {
+      every at, own in result {
+        own.expected.units
+            == listed.sum(group => due.share_of(pool_in(entries, group, beamlines, measure), at))
+          and own.shifts_alone == listed.sum(
+            group => due.shifts_alone(pool_in(entries, group, beamlines, measure), at)
+          )
+      }
+    }
+  }
+
+  booked = entries.group_by(entry => group_of(entry))
+  groups = booked.keys()
   var found = List.filled(beamlines.size, Expectation {})
-  for _, group in entries.group_by(entry => Group { field_id: entry.field_id, year: entry.year }) {
-    parts = in_group(beamlines, group, measure)
-    found = List.filled_by(beamlines.size, at => Expectation {
-      expected: found[at].expected + parts[at].expected,
-      shifts_alone: found[at].shifts_alone + parts[at].shifts_alone,
-    })
+  for done, next in groups {
+    invariant found.size == beamlines.size and every own in found { own.expected >= 0 }
+    invariant found.sum(own => own.expected.units)
+      == groups[..done].sum(group => pool_in(entries, group, beamlines, measure).output)
+    invariant every at, own in found {
+      own.expected.units == groups[..done].sum(
+        group => due.share_of(pool_in(entries, group, beamlines, measure), at)
+      )
+    }
+
+    invariant every at, own in found {
+      own.shifts_alone == groups[..done].sum(
+        group => due.shifts_alone(pool_in(entries, group, beamlines, measure), at)
+      )
+    }
+
+    prove booked[next] == entries_of(entries, next)
+    found = add_each(found, in_group(beamlines, booked[next], measure))
+  }
+
+  prove lists_each_group_once(groups, entries)
+  proof pools_hold_all_output(groups, entries, beamlines, measure)
+  prove every listed: [Group] {
+    every at in 0..beamlines.size {
+      if lists_each_group_once(listed, entries) {
+        are_due_the_same(groups, listed, entries, beamlines, measure, at)
+      }
+    }
+  } by {
+    if lists_each_group_once(listed, entries) {
+      any_list_will_do(groups, listed, entries, beamlines, measure, at)
+    }
   }
 
   found
 }
 
+pub fn group_of(entry: Entry) -> Group { Group { field_id: entry.field_id, year: entry.year } }
+
+fn add_each(earlier: [Expectation], more: [Expectation]) -> List<Expectation> {
+  require earlier.size == more.size
+  claim result.size == more.size
+  claim every at, own in result {
+    own.expected.units == earlier[at].expected.units + more[at].expected.units
+      and own.shifts_alone == earlier[at].shifts_alone + more[at].shifts_alone
+  }
+
+  claim result.sum(own => own.expected.units)
+    == earlier.sum(own => own.expected.units) + more.sum(own => own.expected.units)
+
+  List.filled_by(more.size, at => Expectation {
+    expected: earlier[at].expected + more[at].expected,
+    shifts_alone: earlier[at].shifts_alone + more[at].shifts_alone,
+  })
+}
+
 fn in_group(beamlines: [Beamline], group: [Entry], measure: Measure) -> List<Expectation> {
+  spec pool = pool_of(group, beamlines, measure)
+  claim result.size == beamlines.size and result.sum(own => own.expected.units) == pool.output
+  claim every at, own in result {
+    own.expected >= 0
+      and own.expected.units == due.share_of(pool, at)
+      and own.shifts_alone == due.shifts_alone(pool, at)
+  }
+
   shifts = shifts_of_each(beamlines, group)
-  expected = shares.by_shifts(ledger.add_up(group).output(measure), shifts)
-  is_alone = shifts.count(own => own > 0) == 1
+  output = ledger.add_up(group).output(measure)
+  prove pool.output == output.units and pool.shifts == shifts
+  expected = shares.by_shifts(output, shifts)
+  total = shifts.sum()
   List.filled_by(beamlines.size, at => Expectation {
     expected: expected[at],
-    shifts_alone: if is_alone { shifts[at] } else { 0 },
+    shifts_alone: if shifts[at] == total { total } else { 0 },
   })
 }
 
 fn shifts_of_each(beamlines: [Beamline], group: [Entry]) -> List<Int> {
+  claim result == beamlines.map(beamline => shifts_on(group, beamline.id))
+
   var shifts = Map<Int, Int>()
-  for entry in group {
+  for at, entry in group {
+    invariant every id: Int { (shifts.get(id) else 0) == shifts_on(group[..at], id) }
+
     shifts.get_or_insert(entry.beamline_id, 0) += entry.totals.shifts
   }
 
   beamlines.map(beamline => shifts.get(beamline.id) else 0)
+}
+
+pub spec fn lists_each_group_once(listed: [Group], entries: [Entry]) -> Bool {
+  listed.all_distinct(group => group) and every entry in entries { listed.has(group_of(entry)) }
+}
+
+pub spec fn output_of(entry: Entry, measure: Measure) -> Int {
+  due.measured(due.sums_of(entry.totals), measure)
+}
+
+pub spec fn pool_in(
+  entries: [Entry],
+  group: Group,
+  beamlines: [Beamline],
+  measure: Measure,
+) -> Pool {
+  pool_of(entries_of(entries, group), beamlines, measure)
+}
+
+spec fn entries_of(entries: [Entry], group: Group) -> [Entry] {
+  entries.filter(entry => group_of(entry) == group)
+}
+
+spec fn pool_of(group: [Entry], beamlines: [Beamline], measure: Measure) -> Pool {
+  opaque
+  Pool {
+    output: due.measured(sum_in(group, Scope {}), measure),
+    shifts: beamlines.map(beamline => shifts_on(group, beamline.id)),
+  }
+}
+
+spec fn shifts_on(group: [Entry], beamline_id: Int) -> Int {
+  sum_in(group, Scope { beamline_id }).shifts
 }

@@ -36,6 +36,11 @@ pub fn entries(experiments: [Experiment], papers: [Paper]) -> List<Entry> {
       or any paper in papers { is_booked_to_one_of(entry, paper.experiments) }
   }
 
+  claim every entry in result {
+    is_booked_to_one_of(entry, experiments)
+      or any paper in papers { is_booked_to_one_of(entry, paper.experiments) }
+  }
+
   // No paper takes anything away from a beamline.
   claim every entry in result { has_no_debt(entry.totals) }
 
@@ -110,7 +115,9 @@ pub spec fn has_no_debt(totals: Totals) -> Bool {
 
 spec fn is_booked_to_one_of(entry: Entry, experiments: [Experiment]) -> Bool {
   any used in experiments {
-    entry.beamline_id == used.beamline_id and entry.year == used.ended_on.year
+    entry.beamline_id == used.beamline_id
+      and entry.field_id == used.field_id
+      and entry.year == used.ended_on.year
   }
 }
 
@@ -127,7 +134,7 @@ pub fn add_up(entries: [Entry]) -> Totals {
 }
 
 pub spec fn sum_in(booked: [Entry], scope: Scope) -> due.Sums {
-  own = booked.filter(entry => due.is_in(scope, entry.beamline_id, entry.year))
+  own = booked.filter(entry => due.is_in(scope, entry.beamline_id, entry.field_id, entry.year))
   due.Sums {
     experiments: own.sum(entry => entry.totals.experiments),
     shifts: own.sum(entry => entry.totals.shifts),
@@ -139,12 +146,14 @@ pub spec fn sum_in(booked: [Entry], scope: Scope) -> due.Sums {
 // Leaving out the entries that are outside a scope makes no difference to it.
 pub proof fn only_its_own(booked: [Entry], keep: fn(Entry) -> Bool, inner: Scope, scope: Scope) {
   require every entry in booked {
-    (keep(entry) and due.is_in(inner, entry.beamline_id, entry.year))
-      == due.is_in(scope, entry.beamline_id, entry.year)
+    (keep(entry) and due.is_in(inner, entry.beamline_id, entry.field_id, entry.year))
+      == due.is_in(scope, entry.beamline_id, entry.field_id, entry.year)
   }
 
   claim sum_in(booked.filter(keep), inner) == sum_in(booked, scope)
 
-  prove booked.filter(keep).filter(entry => due.is_in(inner, entry.beamline_id, entry.year))
-    == booked.filter(entry => due.is_in(scope, entry.beamline_id, entry.year))
+  prove booked
+      .filter(keep)
+      .filter(entry => due.is_in(inner, entry.beamline_id, entry.field_id, entry.year))
+    == booked.filter(entry => due.is_in(scope, entry.beamline_id, entry.field_id, entry.year))
 }

@@ -19,6 +19,9 @@ pub data Experiment is Row {
   field_years: AllowedYears?,  // That field's allowed time.
 }
 
+// The experiments of one field and year. Those with no field form one group for each year.
+pub data Group { field_id: Int?, year: Int }
+
 // Its experiments are in order of id, so that its credits come out the same wherever they're shown.
 pub data Paper {
   field_id: Int,

@@ -1,12 +1,12 @@
 // Lemmas about sums, for the proofs of the reports.
 
 // If each row has the total of the items with its key, the rows add up to the total of the items.
-pub proof fn by_keys<T: Exact, R: Exact>(
+pub proof fn by_keys<T: Exact, R: Exact, K: Exact>(
   items: [T],
-  key: fn(T) -> Int,
+  key: fn(T) -> K,
   amount: fn(T) -> Int,
   rows: [R],
-  row_key: fn(R) -> Int,
+  row_key: fn(R) -> K,
   total: fn(R) -> Int,
 ) {
   require rows.all_distinct(row_key)
@@ -35,11 +35,38 @@ pub proof fn by_keys<T: Exact, R: Exact>(
   )
 }
 
-pub proof fn of_one_key<R: Exact>(rows: [R], row_key: fn(R) -> Int, wanted: Int, amount: Int) {
+pub proof fn of_one_key<R: Exact, K: Exact>(
+  rows: [R],
+  row_key: fn(R) -> K,
+  wanted: K,
+  amount: Int,
+) {
   require rows.all_distinct(row_key)
 
   claim rows.sum(row => if wanted == row_key(row) { amount } else { 0 })
     == if any row in rows { row_key(row) == wanted } { amount } else { 0 }
 
   if rows.size > 0 { of_one_key(rows[..rows.size - 1], row_key, wanted, amount) }
+}
+
+// Two lists with no repeats have the same total, if whatever isn't in both counts for nothing.
+pub proof fn over_either<T: Exact>(first: [T], second: [T], amount: fn(T) -> Int) {
+  require first.all_distinct(item => item) and second.all_distinct(item => item)
+  require every item in first { amount(item) == 0 or second.has(item) }
+  require every item in second { amount(item) == 0 or first.has(item) }
+
+  claim first.sum(amount) == second.sum(amount)
+
+  prove every row in second {
+    amount(row) == first.sum(item => if item == row { amount(item) } else { 0 })
+  } by {
+    of_one_key(first, item => item, row, amount(row))
+    sum_same(
+      first,
+      item => if item == row { amount(item) } else { 0 },
+      item => if row == item { amount(row) } else { 0 },
+    )
+  }
+
+  by_keys(first, item => item, amount, second, row => row, amount)
 }
