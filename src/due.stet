@@ -2,7 +2,7 @@
 import ./credit
 import ./impact
 import ./ledger { Measure, Totals }
-import ./records { Beamline, Experiment, Group, Paper }
+import ./records { Experiment, Group, Paper, Records }
 import ./shares
 
 // The experiments that a line is about. None means any, and the range includes both of its ends.
@@ -88,7 +88,7 @@ pub spec fn group_of(used: Experiment) -> Group {
 }
 
 pub spec fn groups_of(experiments: [Experiment]) -> [Group] {
-  claim result.all_distinct(group => group)
+  claim result.size <= experiments.size and result.all_distinct(group => group)
   claim every used in experiments { result.has(group_of(used)) }
   claim every group in result {
     any used in experiments { group_of(used) == group }
@@ -102,19 +102,13 @@ pub spec fn groups_of(experiments: [Experiment]) -> [Group] {
 // A group's output, and each beamline's shifts in it.
 pub spec data Pool { output: Int, shifts: List<Int> }
 
-pub spec fn pool(
-  group: Group,
-  measure: Measure,
-  beamlines: [Beamline],
-  experiments: [Experiment],
-  papers: [Paper],
-) -> Pool {
+pub spec fn pool(group: Group, measure: Measure, lab: Records) -> Pool {
   opaque
   Pool {
-    output: measured(output(Scope { group }, experiments, papers), measure),
-    shifts: beamlines.map(
-      beamline => output(Scope { beamline_id: beamline.id, group }, experiments, papers).shifts
-    ),
+    output: measured(output(Scope { group }, lab.experiments, lab.papers), measure),
+    shifts: lab.beamlines.map(beamline => {
+      output(Scope { beamline_id: beamline.id, group }, lab.experiments, lab.papers).shifts
+    }),
   }
 }
 

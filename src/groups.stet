@@ -1,7 +1,7 @@
 // Compares like with like. A group is the experiments of one field and year, on all beamlines.
 import ./due { Pool, Scope }
 import ./ledger { Entry, Measure, sum_in }
-import ./records { Amount, Beamline, Group }
+import ./records { Amount, Beamline, Group, Records }
 import ./shares
 import ./sums
 
@@ -23,17 +23,7 @@ pub fn expectations(
   claim result.sum(own => own.expected.units) == entries.sum(entry => output_of(entry, measure))
 
   // Each beamline has just what it's due from each group.
-  claim every listed: [Group] {
-    if lists_each_group_once(listed, entries) {
-      every at, own in result {
-        own.expected.units
-            == listed.sum(group => due.share_of(pool_in(entries, group, beamlines, measure), at))
-          and own.shifts_alone == listed.sum(
-            group => due.shifts_alone(pool_in(entries, group, beamlines, measure), at)
-          )
-      }
-    }
-  }
+  claim are_due(result, entries, beamlines, measure)
 
   booked = entries.group_by(entry => group_of(entry))
   groups = booked.keys()
@@ -43,15 +33,8 @@ pub fn expectations(
     invariant found.sum(own => own.expected.units)
       == groups[..done].sum(group => pool_in(entries, group, beamlines, measure).output)
     invariant every at, own in found {
-      own.expected.units == groups[..done].sum(
-        group => due.share_of(pool_in(entries, group, beamlines, measure), at)
-      )
-    }
-
-    invariant every at, own in found {
-      own.shifts_alone == groups[..done].sum(
-        group => due.shifts_alone(pool_in(entries, group, beamlines, measure), at)
-      )
+      (own.expected.units, own.shifts_alone)
+        == due_from(groups[..done], entries, beamlines, measure, at)
     }
 
     prove booked[next] == entries_of(entries, next)
@@ -63,7 +46,8 @@ pub fn expectations(
   prove every listed: [Group] {
     every at in 0..beamlines.size {
       if lists_each_group_once(listed, entries) {
-        are_due_the_same(groups, listed, entries, beamlines, measure, at)
+        due_from(groups, entries, beamlines, measure, at)
+          == due_from(listed, entries, beamlines, measure, at)
       }
     }
   } by {
@@ -127,8 +111,39 @@ fn shifts_of_each(beamlines: [Beamline], group: [Entry]) -> List<Int> {
   beamlines.map(beamline => shifts.get(beamline.id) else 0)
 }
 
+// ## What each beamline is due
+
+pub spec fn are_due(
+  found: [Expectation],
+  entries: [Entry],
+  beamlines: [Beamline],
+  measure: Measure,
+) -> Bool {
+  every listed: [Group] {
+    if lists_each_group_once(listed, entries) {
+      every at, own in found {
+        (own.expected.units, own.shifts_alone) == due_from(listed, entries, beamlines, measure, at)
+      }
+    }
+  }
+}
+
 pub spec fn lists_each_group_once(listed: [Group], entries: [Entry]) -> Bool {
   listed.all_distinct(group => group) and every entry in entries { listed.has(group_of(entry)) }
+}
+
+// The expected billionths and the shifts alone, for the beamline in place `at`.
+pub spec fn due_from(
+  listed: [Group],
+  entries: [Entry],
+  beamlines: [Beamline],
+  measure: Measure,
+  at: Int,
+) -> (Int, Int) {
+  (
+    listed.sum(group => due.share_of(pool_in(entries, group, beamlines, measure), at)),
+    listed.sum(group => due.shifts_alone(pool_in(entries, group, beamlines, measure), at)),
+  )
 }
 
 pub spec fn output_of(entry: Entry, measure: Measure) -> Int {

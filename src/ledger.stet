@@ -113,7 +113,7 @@ pub spec fn has_no_debt(totals: Totals) -> Bool {
   totals.shifts >= 0 and totals.credit >= 0 and totals.weighted_credit >= 0
 }
 
-spec fn is_booked_to_one_of(entry: Entry, experiments: [Experiment]) -> Bool {
+pub spec fn is_booked_to_one_of(entry: Entry, experiments: [Experiment]) -> Bool {
   any used in experiments {
     entry.beamline_id == used.beamline_id
       and entry.field_id == used.field_id

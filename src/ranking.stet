@@ -4,8 +4,11 @@ import ./due { Scope, sums_of }
 import ./groups { Expectation }
 import ./ledger { Entry, Measure, Totals }
 import ./maturity { Cutoff, is_recent }
-import ./records { Amount, Beamline, Experiment, Paper, Records }
+import ./records { Amount, Beamline, Experiment, Group, Paper, Records }
+import ./shares
 import ./sums
+
+part proofs/ranking
 
 pub type RankBy = per_shift | relative
 pub RankBy is Json
@@ -69,6 +72,29 @@ pub fn standings(lab: Records, terms: Terms) -> List<Standing> {
       )
   }
 
+  // What's expected of it is its shares of its groups, and `relative` is its output over that.
+  spec mature = maturity.mature_part(lab, terms.cutoff)
+  claim if is_whole(lab) {
+    every line in result { has_its_shares(line, mature, terms) }
+  }
+
+  claim every line in result { has_its_relative(line, terms.measure) }
+
+  // Exactly as much is expected of the beamlines as they produced.
+  claim if is_whole(lab) {
+    result.sum(line => line.expected.units) == result.sum(line => output_of(line, terms.measure))
+  }
+
+  // A beamline that does as well as its groups isn't punished for being new, or for a slow field.
+  claim if is_whole(lab) {
+    every line in result {
+      if output_of(line, terms.measure) > 0 and matches_its_groups(line.id, mature, terms) {
+        line.relative == 1
+      }
+    }
+  }
+
+  prove if is_whole(lab) { is_whole(mature) }
   rank_all(maturity.mature_part(lab, terms.cutoff), terms)
 }
 
@@ -81,6 +107,17 @@ spec fn lists_each_beamline_once(lab: Records) -> Bool {
       any beamline in lab.beamlines { beamline.id == used.beamline_id }
     }
   }
+}
+
+// They see to this too.
+spec fn is_whole(lab: Records) -> Bool {
+  lab.beamlines.all_distinct(beamline => beamline.id)
+    and (every used in lab.experiments {
+      any beamline in lab.beamlines { beamline.id == used.beamline_id }
+    })
+    and every paper in lab.papers {
+      every used in paper.experiments { lab.experiments.has(used) }
+    }
 }
 
 spec fn beamline_of(line: Standing) -> Beamline { Beamline { id: line.id, name: line.name } }
@@ -98,6 +135,47 @@ spec fn is_score(per_shift: Score?, totals: Totals, measure: Measure) -> Bool {
   millionths = per_shift?.units else return totals.shifts == 0
   output = if measure is :credit { totals.credit.units } else { totals.weighted_credit.units }
   totals.shifts > 0 and (millionths * 1_000 * totals.shifts - output).abs() <= 500 * totals.shifts
+}
+
+spec fn output_of(line: Standing, measure: Measure) -> Int {
+  due.measured(sums_of(line.totals), measure)
+}
+
+spec fn groups_in_range(experiments: [Experiment], terms: Terms) -> [Group] {
+  years = Scope { from_year: terms.from_year, to_year: terms.to_year }
+  due.groups_of(experiments.filter(used => due.is_about(years, used)))
+}
+
+spec fn has_its_shares(line: Standing, lab: Records, terms: Terms) -> Bool {
+  any at, beamline in lab.beamlines {
+    beamline.id == line.id and (line.expected.units, line.shifts_alone) == due_at(at, lab, terms)
+  }
+}
+
+spec fn due_at(at: Int, lab: Records, terms: Terms) -> (Int, Int) {
+  opaque
+  pools = groups_in_range(lab.experiments, terms).map(group => due.pool(group, terms.measure, lab))
+  (pools.sum(pool => due.share_of(pool, at)), pools.sum(pool => due.shifts_alone(pool, at)))
+}
+
+// In each group, its output over its shifts is the group's output over the group's shifts.
+spec fn matches_its_groups(beamline_id: Int, lab: Records, terms: Terms) -> Bool {
+  opaque
+  every group in groups_in_range(lab.experiments, terms) {
+    own = due.output(Scope { beamline_id, group }, lab.experiments, lab.papers)
+    pool = due.pool(group, terms.measure, lab)
+    due.measured(own, terms.measure) * pool.shifts.sum() == pool.output * own.shifts
+  }
+}
+
+spec fn has_its_relative(line: Standing, measure: Measure) -> Bool {
+  is_ratio(line.relative, output_of(line, measure), line.expected.units)
+}
+
+// It's output / expected, to the nearest millionth. A half rounds up.
+spec fn is_ratio(relative: Score?, output: Int, expected: Int) -> Bool {
+  millionths = relative?.units else return expected == 0
+  -expected < 2 * (millionths * expected - output * 1_000_000) <= expected
 }
 
 spec fn has_its_rank(line: Standing, lines: [Standing], rank_by: RankBy) -> Bool {
@@ -131,6 +209,9 @@ fn rank_all(lab: Records, terms: Terms) -> List<Standing> {
   claim if is_for_all_years(terms) and lists_each_beamline_once(lab) {
     result.sum(line => line.totals.credit.units) == 1_000_000_000 * lab.papers.size
   }
+
+  claim every line in result { has_its_relative(line, terms.measure) }
+  claim if is_whole(lab) { is_shared_out(result, lab, terms) }
 
   entries = ledger.entries(lab.experiments, lab.papers)
   spec booked = entries
@@ -167,6 +248,22 @@ fn rank_all(lab: Records, terms: Terms) -> List<Standing> {
       line => line.id,
       line => line.totals.credit.units,
     )
+  }
+
+  prove every line in scored { has_its_relative(line, terms.measure) }
+  prove if is_whole(lab) { agrees_with_records(covered, lab, terms) } by {
+    covered_entries_agree(booked, lab, terms)
+  }
+
+  prove every at, line in scored {
+    line.id == lab.beamlines[at].id
+      and line.expected == expectations[at].expected
+      and line.shifts_alone == expectations[at].shifts_alone
+      and sums_of(line.totals) == ledger.sum_in(covered, Scope { beamline_id: line.id })
+  }
+
+  prove if is_whole(lab) { is_shared_out(scored, lab, terms) } by {
+    lines_have_their_shares(scored, expectations, covered, lab, terms)
   }
 
   in_order(scored, terms.rank_by)
@@ -212,6 +309,9 @@ fn unranked(
     has_its_score(result, measure)
   }
 
+  claim has_its_relative(result, measure)
+  claim result.expected == expectation.expected and result.shifts_alone == expectation.shifts_alone
+
   totals = if booked.get(beamline.id) is some(entries) { ledger.add_up(entries) } else { Totals {} }
   Standing {
     rank: none,
@@ -239,6 +339,9 @@ fn per_shift_score(totals: Totals, measure: Measure) -> Score? {
 }
 
 fn relative_score(output: Amount, expected: Amount) -> Score? {
+  require output >= 0 and expected >= 0
+  claim is_ratio(result, output.units, expected.units)
+
   if expected == 0 { return none }
   Score.from_ratio(output.units, expected.units, :half_up)
     else panic("a relative score is at most twice the laboratory's shifts")
@@ -255,6 +358,11 @@ fn in_order(scored: [Standing], rank_by: RankBy) -> List<Standing> {
 
   // Nothing else about a line changes.
   claim result.sum(line => line.totals.credit.units) == scored.sum(line => line.totals.credit.units)
+  claim result.sum(line => line.expected.units) == scored.sum(line => line.expected.units)
+  claim every measure: Measure {
+    result.sum(line => output_of(line, measure)) == scored.sum(line => output_of(line, measure))
+  }
+
   claim is_permutation(result.map(line => beamline_of(line)), scored.map(line => beamline_of(line)))
   claim every line in result {
     any given in scored { line == Standing { ..given, rank: line.rank } }

@@ -1,0 +1,199 @@
+part of ranking
+
+spec fn is_shared_out(lines: [Standing], lab: Records, terms: Terms) -> Bool {
+  lines.sum(line => line.expected.units) == lines.sum(line => output_of(line, terms.measure))
+    and (every line in lines { has_its_shares(line, lab, terms) })
+    and every line in lines {
+      if matches_its_groups(line.id, lab, terms) {
+        line.expected.units == output_of(line, terms.measure)
+      }
+    }
+}
+
+// What `groups.expectations` claims of the entries also holds of the records that they came from.
+proof fn lines_have_their_shares(
+  lines: [Standing],
+  expectations: [Expectation],
+  covered: [Entry],
+  lab: Records,
+  terms: Terms,
+) {
+  require is_whole(lab) and agrees_with_records(covered, lab, terms)
+  require lines.size == lab.beamlines.size and expectations.size == lines.size
+  require every at, line in lines {
+    line.id == lab.beamlines[at].id
+      and line.expected == expectations[at].expected
+      and line.shifts_alone == expectations[at].shifts_alone
+      and sums_of(line.totals) == ledger.sum_in(covered, Scope { beamline_id: line.id })
+  }
+
+  require groups.are_due(expectations, covered, lab.beamlines, terms.measure)
+  require expectations.sum(own => own.expected.units)
+    == covered.sum(entry => groups.output_of(entry, terms.measure))
+
+  claim is_shared_out(lines, lab, terms)
+
+  prove lines.sum(line => line.expected.units) == expectations.sum(own => own.expected.units)
+
+  prove every at, line in lines {
+    (line.expected.units, line.shifts_alone) == due_at(at, lab, terms)
+  } by {
+    due_from_entries(covered, lab, terms, at)
+  }
+
+  prove every at, line in lines {
+    if matches_its_groups(line.id, lab, terms) {
+      line.expected.units == output_of(line, terms.measure)
+    }
+  } by {
+    if matches_its_groups(line.id, lab, terms) {
+      matching_is_due_its_output(covered, lab, terms, at)
+    }
+  }
+
+  lines_hold_all_output(lines, covered, terms.measure)
+}
+
+// The entries have just the beamlines, groups, output and shifts that the records give for the
+// range of years.
+spec fn agrees_with_records(covered: [Entry], lab: Records, terms: Terms) -> Bool {
+  listed = groups_in_range(lab.experiments, terms)
+  groups.lists_each_group_once(listed, covered)
+    and (every entry in covered {
+      any beamline in lab.beamlines { beamline.id == entry.beamline_id }
+    })
+    and (every group in listed {
+      groups.pool_in(covered, group, lab.beamlines, terms.measure)
+        == due.pool(group, terms.measure, lab)
+    })
+    and every group in listed {
+      every beamline in lab.beamlines {
+        scope = Scope { beamline_id: beamline.id, group }
+        ledger.sum_in(covered, scope) == due.output(scope, lab.experiments, lab.papers)
+      }
+    }
+}
+
+proof fn covered_entries_agree(booked: [Entry], lab: Records, terms: Terms) {
+  require is_whole(lab)
+  require every scope: Scope {
+    ledger.sum_in(booked, scope) == due.output(scope, lab.experiments, lab.papers)
+  }
+
+  require every entry in booked {
+    ledger.is_booked_to_one_of(entry, lab.experiments)
+      or any paper in lab.papers { ledger.is_booked_to_one_of(entry, paper.experiments) }
+  }
+
+  claim agrees_with_records(booked.filter(entry => terms.covers(entry.year)), lab, terms)
+
+  covered = booked.filter(entry => terms.covers(entry.year))
+  listed = groups_in_range(lab.experiments, terms)
+  prove every entry in booked { ledger.is_booked_to_one_of(entry, lab.experiments) }
+  prove groups.lists_each_group_once(listed, covered)
+  prove every group in listed { terms.covers(group.year) }
+  prove every group in listed {
+    every beamline in lab.beamlines {
+      ledger.sum_in(covered, Scope { beamline_id: beamline.id, group })
+        == due.output(Scope { beamline_id: beamline.id, group }, lab.experiments, lab.papers)
+    }
+  } by {
+    scope = Scope { beamline_id: beamline.id, group }
+    ledger.only_its_own(booked, entry => terms.covers(entry.year), scope, scope)
+  }
+
+  prove every group in listed {
+    groups.pool_in(covered, group, lab.beamlines, terms.measure)
+      == due.pool(group, terms.measure, lab)
+  } by {
+    ledger.only_its_own(booked, entry => terms.covers(entry.year), Scope { group }, Scope { group })
+    groups.pool_is_due(covered, group, lab, terms.measure)
+  }
+}
+
+proof fn due_from_entries(covered: [Entry], lab: Records, terms: Terms, at: Int) {
+  require agrees_with_records(covered, lab, terms)
+
+  spec listed = groups_in_range(lab.experiments, terms)
+  claim due_at(at, lab, terms) == groups.due_from(listed, covered, lab.beamlines, terms.measure, at)
+}
+
+// None of its shares is rounded, so each is its own output in that group.
+proof fn matching_is_due_its_output(covered: [Entry], lab: Records, terms: Terms, at: Int) {
+  require 0 <= at < lab.beamlines.size
+    and is_whole(lab)
+    and agrees_with_records(covered, lab, terms)
+  require matches_its_groups(lab.beamlines[at].id, lab, terms)
+
+  spec beamline_id = lab.beamlines[at].id
+  claim due_at(at, lab, terms).0
+    == due.measured(ledger.sum_in(covered, Scope { beamline_id }), terms.measure)
+
+  listed = groups_in_range(lab.experiments, terms)
+  prove every group in listed {
+    due.share_of(due.pool(group, terms.measure, lab), at)
+      == due.measured(ledger.sum_in(covered, Scope { beamline_id, group }), terms.measure)
+  } by {
+    pool = due.pool(group, terms.measure, lab)
+    own = due.output(Scope { beamline_id, group }, lab.experiments, lab.papers)
+    a_group_has_shifts(group, lab, terms)
+    prove pool.shifts.size == lab.beamlines.size and pool.shifts[at] == own.shifts
+    shares.matching_is_exact(pool.output, pool.shifts, at, due.measured(own, terms.measure))
+  }
+
+  sum_same(
+    listed,
+    group => due.share_of(due.pool(group, terms.measure, lab), at),
+    group => due.measured(ledger.sum_in(covered, Scope { beamline_id, group }), terms.measure),
+  )
+  prove due_at(at, lab, terms).0
+    == listed.sum(group => due.share_of(due.pool(group, terms.measure, lab), at))
+  groups.hold_all_output_of(beamline_id, listed, covered, terms.measure)
+}
+
+proof fn a_group_has_shifts(group: Group, lab: Records, terms: Terms) {
+  require is_whole(lab) and any used in lab.experiments { due.group_of(used) == group }
+
+  claim due.pool(group, terms.measure, lab).shifts.sum() > 0
+
+  prove every beamline in lab.beamlines {
+    due.output(Scope { beamline_id: beamline.id, group }, lab.experiments, lab.papers).shifts >= 0
+  }
+
+  prove any beamline in lab.beamlines {
+    due.output(Scope { beamline_id: beamline.id, group }, lab.experiments, lab.papers).shifts > 0
+  }
+}
+
+proof fn lines_hold_all_output(lines: [Standing], covered: [Entry], measure: Measure) {
+  require lines.all_distinct(line => line.id)
+  require every entry in covered {
+    any line in lines { line.id == entry.beamline_id }
+  }
+
+  require every line in lines {
+    sums_of(line.totals) == ledger.sum_in(covered, Scope { beamline_id: line.id })
+  }
+
+  claim lines.sum(line => output_of(line, measure))
+    == covered.sum(entry => groups.output_of(entry, measure))
+
+  prove every line in lines {
+    output_of(line, measure) == covered.sum(entry => if entry.beamline_id == line.id {
+      groups.output_of(entry, measure)
+    } else {
+      0
+    })
+  } by {
+    groups.output_in(covered, Scope { beamline_id: line.id }, measure)
+  }
+
+  sums.by_keys(
+    covered,
+    entry => entry.beamline_id,
+    entry => groups.output_of(entry, measure),
+    lines,
+    line => line.id,
+    line => output_of(line, measure),
+  )
+}
