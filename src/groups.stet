@@ -89,7 +89,6 @@ fn in_group(beamlines: [Beamline], group: [Entry], measure: Measure) -> List<Exp
 
   shifts = shifts_of_each(beamlines, group)
   output = ledger.add_up(group).output(measure)
-  prove pool.output == output.units and pool.shifts == shifts
   expected = shares.by_shifts(output, shifts)
   total = shifts.sum()
   List.filled_by(beamlines.size, at => Expectation {

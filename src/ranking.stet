@@ -109,7 +109,7 @@ spec fn lists_each_beamline_once(lab: Records) -> Bool {
   }
 }
 
-// They see to this too.
+// Whatever is referred to is listed, and no beamline twice. The database's keys see to this too.
 spec fn is_whole(lab: Records) -> Bool {
   lab.beamlines.all_distinct(beamline => beamline.id)
     and (every used in lab.experiments {
@@ -284,8 +284,6 @@ fn by_beamline(entries: [Entry]) -> Map<Int, List<Entry>> {
     ledger.sum_in(booked.get(id) else [], Scope {})
       == ledger.sum_in(entries, Scope { beamline_id: id })
   } by {
-    if not booked.has(id) { filter_none(entries, entry => entry.beamline_id == id) }
-    prove (booked.get(id) else []) == entries.filter(entry => entry.beamline_id == id)
     ledger.only_its_own(
       entries,
       entry => entry.beamline_id == id,

@@ -20,6 +20,7 @@ pub proof fn by_keys<T: Exact, R: Exact, K: Exact>(
 
   claim rows.sum(total) == items.sum(amount)
 
+  // Each item is in exactly one row.
   prove every item in items {
     amount(item) == rows.sum(row => if key(item) == row_key(row) { amount(item) } else { 0 })
   } by {
@@ -59,13 +60,6 @@ pub proof fn over_either<T: Exact>(first: [T], second: [T], amount: fn(T) -> Int
 
   prove every row in second {
     amount(row) == first.sum(item => if item == row { amount(item) } else { 0 })
-  } by {
-    of_one_key(first, item => item, row, amount(row))
-    sum_same(
-      first,
-      item => if item == row { amount(item) } else { 0 },
-      item => if row == item { amount(row) } else { 0 },
-    )
   }
 
   by_keys(first, item => item, amount, second, row => row, amount)

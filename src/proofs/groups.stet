@@ -31,13 +31,11 @@ proof fn pools_hold_all_output(
 
 pub proof fn output_in(entries: [Entry], scope: Scope, measure: Measure) {
   claim due.measured(sum_in(entries, scope), measure)
-      == entries.sum(entry => if due.is_in(scope, entry.beamline_id, entry.field_id, entry.year) {
-        output_of(entry, measure)
-      } else {
-        0
-      }) by {
-    cases measure
-  }
+    == entries.sum(entry => if due.is_in(scope, entry.beamline_id, entry.field_id, entry.year) {
+      output_of(entry, measure)
+    } else {
+      0
+    })
 }
 
 // The order of the groups makes no difference, and nor does one that has no entries.
@@ -118,8 +116,6 @@ pub proof fn hold_all_output_of(
       } else {
         0
       })
-  } by {
-    output_in(entries, Scope { beamline_id, group }, measure)
   }
 
   output_in(entries, Scope { beamline_id }, measure)

@@ -33,8 +33,6 @@ proof fn lines_have_their_shares(
 
   claim is_shared_out(lines, lab, terms)
 
-  prove lines.sum(line => line.expected.units) == expectations.sum(own => own.expected.units)
-
   prove every at, line in lines {
     (line.expected.units, line.shifts_alone) == due_at(at, lab, terms)
   } by {
@@ -91,7 +89,6 @@ proof fn covered_entries_agree(booked: [Entry], lab: Records, terms: Terms) {
   listed = groups_in_range(lab.experiments, terms)
   prove every entry in booked { ledger.is_booked_to_one_of(entry, lab.experiments) }
   prove groups.lists_each_group_once(listed, covered)
-  prove every group in listed { terms.covers(group.year) }
   prove every group in listed {
     every beamline in lab.beamlines {
       ledger.sum_in(covered, Scope { beamline_id: beamline.id, group })
@@ -141,13 +138,6 @@ proof fn matching_is_due_its_output(covered: [Entry], lab: Records, terms: Terms
     shares.matching_is_exact(pool.output, pool.shifts, at, due.measured(own, terms.measure))
   }
 
-  sum_same(
-    listed,
-    group => due.share_of(due.pool(group, terms.measure, lab), at),
-    group => due.measured(ledger.sum_in(covered, Scope { beamline_id, group }), terms.measure),
-  )
-  prove due_at(at, lab, terms).0
-    == listed.sum(group => due.share_of(due.pool(group, terms.measure, lab), at))
   groups.hold_all_output_of(beamline_id, listed, covered, terms.measure)
 }
 
@@ -155,10 +145,6 @@ proof fn a_group_has_shifts(group: Group, lab: Records, terms: Terms) {
   require is_whole(lab) and any used in lab.experiments { due.group_of(used) == group }
 
   claim due.pool(group, terms.measure, lab).shifts.sum() > 0
-
-  prove every beamline in lab.beamlines {
-    due.output(Scope { beamline_id: beamline.id, group }, lab.experiments, lab.papers).shifts >= 0
-  }
 
   prove any beamline in lab.beamlines {
     due.output(Scope { beamline_id: beamline.id, group }, lab.experiments, lab.papers).shifts > 0
