@@ -1,6 +1,6 @@
 # Beamline Research Output
 
-An HTTP service on Postgres that credits published papers to the beamlines behind them. Staff record proposals and delivered shifts, and scientists link papers and citation counts to their experiments. Directors get the output of each beamline, a ranking by output per shift, and tables of how many experiments had published after each year. NOTES.md has the rules, and the choices made where SPEC.md is silent.
+An HTTP service on Postgres that credits published papers to the beamlines behind them. Staff record proposals and delivered shifts, and scientists link papers and citation counts to their experiments. Directors get the output of each beamline, a ranking by output per shift or against experiments of the same field and year, and tables of how many experiments had published after each year. NOTES.md has the rules, and the choices made where SPEC.md is silent.
 
 ## Running it
 With Postgres 14 or later installed, this serves it at http://127.0.0.1:8080 on a development database:
@@ -8,7 +8,7 @@ With Postgres 14 or later installed, this serves it at http://127.0.0.1:8080 on 
     export ADMIN_TOKEN=$(openssl rand -hex 16)
     stet run
 
-`stet release` builds it for production, where it also needs `DATABASE_URL`, and takes `HOST`, `PORT` and `HOSTS` (the names that it answers to). It makes its own tables. Stop the running build before you upgrade a database to this one, since that rewrites the table of papers, and since an older build adds no entries to `/changes`. Afterwards, an older build refuses to start.
+`stet release` builds it for production, where it also needs `DATABASE_URL`, and takes `HOST`, `PORT` and `HOSTS` (the names that it answers to). It makes its own tables. If the running build has no `/changes`, stop it before you upgrade, since that rewrites the table of papers, and since it adds no entries. Afterwards it refuses to start. A build that has `/changes` but no allowed times for fields still starts, and ranks as it used to.
 
 In another shell with the same `ADMIN_TOKEN`:
 
@@ -27,6 +27,21 @@ In another shell with the same `ADMIN_TOKEN`:
 
 Each beamline gets half of the paper, so ID1 ranks first with 0.125 per shift, and ID2 second with 0.05.
 
+## Ranking across slow and fast fields
+Output per shift favors old beamlines and fast fields, whose papers have had longer to appear. To compare like with like, put each proposal in a field, see how long that field takes to publish, give it that long, and rank by `relative`:
+
+    api /proposals/1 -X PATCH --json '{"field_id": 1}'
+    api '/reports/progress?field_id=1'
+    api /fields/1 -X PATCH --json '{"allowed_years": 4}'
+    api '/reports/ranking?rank_by=relative'
+
+An experiment is *mature* once it has had its field's allowed time, or three years if its proposal has no field. A *group* is the mature experiments of one field and year, on all beamlines, and its output is shared among them in proportion to their shifts. Every line of a ranking has these, from the groups in its range of years:
+- `expected` is the sum of the beamline's shares.
+- `relative` is its output over `expected`, so 1 is as good as its groups. It's null if `expected` is 0, and the line then has no rank by `relative`.
+- `shifts_alone` is its shifts in groups that have no other beamline.
+
+**A beamline that's alone in all its groups scores 1 if it has any output, however little,** since it's only compared with itself. That's so of both ID1 and ID2 here. The nearer a line's `shifts_alone` is to its `totals.shifts`, the less its `relative` says.
+
 ## Routes
 Every route but `GET /healthz` needs a bearer token. A `scientist` sees their own teams' proposals and experiments, and all papers. A `director` sees all of those, and the reports. `staff` can do everything, and `ADMIN_TOKEN` is staff.
 
@@ -35,9 +50,9 @@ Every route but `GET /healthz` needs a bearer token. A `scientist` sees their ow
 | `GET`, `POST /accounts` | staff | `name`, `role` |
 | `POST`, `DELETE /accounts/:id/token` | staff | Replaces or revokes the token. The admin's gets 409: restart with another `ADMIN_TOKEN` |
 | `GET /beamlines`, `/fields` | anyone | |
-| `POST /beamlines`, `/fields`; `PATCH …/:id` | staff | `name` |
+| `POST /beamlines`, `/fields`; `PATCH …/:id` | staff | `name`, and a field's `allowed_years` (1 to 100, or 3 for a new field that leaves it out) |
 | `GET /proposals`, `/proposals/:id` | team, directors | |
-| `POST /proposals`; `PATCH …/:id` | staff | `code`, `title`, `team` (account ids) |
+| `POST /proposals`; `PATCH …/:id` | staff | `code`, `title`, `team` (account ids), `field_id` (optional, and null clears it) |
 | `GET /experiments`, `/experiments/:id` | team, directors | `?proposal_id`, `?beamline_id` |
 | `POST /experiments`; `PATCH`, `DELETE …/:id` | staff | `proposal_id`, `beamline_id`, `ended_on`, `shifts` |
 | `GET /papers`, `/papers/:id` | anyone | `?doi`, `?experiment_id` |
@@ -47,10 +62,10 @@ Every route but `GET /healthz` needs a bearer token. A `scientist` sees their ow
 | `PUT`, `DELETE /papers/:id/experiments/:experiment_id` | team | Links or unlinks an experiment |
 | `GET /changes` | staff | `?paper_id`, `?account_id` |
 | `GET /reports/output` | directors | |
-| `GET /reports/ranking` | directors | `?measure` (`weighted_credit` or `credit`), `?allowed_years` (3), `?from_year`, `?to_year` |
-| `GET /reports/progress` | directors | `?beamline_id` |
+| `GET /reports/ranking` | directors | `?measure` (`weighted_credit` or `credit`), `?rank_by` (`per_shift` or `relative`), `?allowed_years` (overrides every experiment's own, and is null in the reply if it's left out), `?from_year`, `?to_year` |
+| `GET /reports/progress` | directors | `?beamline_id`, `?field_id` |
 
-A list returns `items`, up to 100, and a `next` to pass as `?after`. A failure is `{"error": …}`, with a `field` or a `code` where one helps. A write that's repeated with the same `idempotency-key` header gets its first reply, except that a token is always new, and that it gets 409 if what it made has since been deleted.
+A PATCH keeps whatever it leaves out. A list returns `items`, up to 100, and a `next` to pass as `?after`. A failure is `{"error": …}`, with a `field` or a `code` where one helps. A write that's repeated with the same `idempotency-key` header gets its first reply, except that a token is always new, and that it gets 409 if what it made has since been deleted.
 
 Two DOIs are the same paper if they differ only in case, in a `doi:` or a doi.org link around them, or in the full stops, commas, semicolons and slashes at their ends. Recording the second, or correcting another paper's DOI to it, gets 409 `doi_taken`. Any other difference makes another paper, so `10.5555/ice)` and `10.5555/ice?via=x` are each counted apart from `10.5555/ice`.
 
@@ -73,8 +88,12 @@ The first four parts hold of the calculations, for any records that they're give
 **A ranking**
 - Each beamline has one line, which holds those four totals for its mature experiments in the range of years. Papers are divided and compared as if no recent experiment had been run.
 - With no range of years, the lines' credits add up to the number of papers that have a mature experiment. This supposes that the records list each of the papers' beamlines, and none twice, as the database's keys ensure.
-- A score is the line's credit or weighted credit over its shifts, to the nearest millionth. A rank is one more than the number of lines with a higher score, and the lines are in order of rank. Those with no shifts have neither, and come last.
-- An experiment is recent until the anniversary on which its allowed time ends. Recording a recent experiment, linking it to a paper, or adding a paper that has only recent experiments changes no beamline's rank or score.
+- `per_shift` is the line's credit or weighted credit over its shifts, and `relative` is the same over `expected`, each to the nearest millionth, or null if it would divide by 0. A rank is one more than the number of lines with a higher score of the chosen kind, and the lines are in order of rank. Those without that score have no rank, and come last.
+- These three suppose that the records list every experiment and beamline that they refer to, and no beamline twice, as the database's keys ensure:
+  - `expected` is the sum of the beamline's shares of the groups in the range of years. A share is rounded down, and the spare billionths go one each to the first beamlines in the records whose shares were rounded. `shifts_alone` is its shifts in the groups where it has all of them.
+  - The lines' `expected` adds up to exactly their output by the chosen measure.
+  - A beamline that has output, and exactly matches the output per shift of each of its groups, has a `relative` of exactly 1.
+- An experiment is recent until the anniversary on which its allowed time ends. That's the time that was asked for, or else the one that was read with its field, or else three years. Recording a recent experiment, linking it to a paper, or adding a paper that has only recent experiments changes no line of either ranking.
 
 **The progress table**
 - Each year that has an experiment has one row, with a step for each number of years that has passed for all of that year, and no others. A step counts the experiments that had a paper by that anniversary, which for February 29 is the last day of February. Along a row, the count never falls.
@@ -83,16 +102,16 @@ The first four parts hold of the calculations, for any records that they're give
 **Changes to papers**
 - No route gets write access to papers or links from src/access.stet except inside one of two functions, and neither succeeds without calling the code that adds an entry. What the entry holds, and when none is due, are only tested.
 
-**Where the proofs stop.** Those of the calculations begin with the records and end with the report as a value. They cover the calculations that finish, and don't rule out a panic, such as a total that overflows, which would fail that request.
+**Where the proofs stop.** Those of the calculations begin with the records and end with the report as a value. They cover the calculations that finish, and don't rule out a panic, which would fail that request. A total that overflows would cause one, and so could records that refer to an experiment or a beamline that they don't list.
 
 **The database checks on every write** that a DOI is recorded once, that no paper is added or corrected to another's DOI with a different ending, that a paper has 1 to 500 experiments and an experiment at most 1,000 papers, that no paper was published before one of its experiments ended, and that no entry in `/changes` is altered or removed.
 
 **Only tested:**
-- Reading the records from the database, with each paper's experiments in the order that they were recorded, and writing the replies. So are today's date, what a route does with its query, a ranking's `recent_experiments`, and the order of the output report's lines and of a ranking's ties. src/model.tests compares the server with plain lists, after drawn changes from each kind of caller.
+- Reading the records from the database, with the beamlines in order of id, each experiment's field and that field's time, and each paper's experiments in the order that they were recorded, and writing the replies. So are today's date, what a route does with its query, a ranking's `recent_experiments`, and the order of the output report's lines and of a ranking's ties. src/model.tests compares the server with plain lists, after drawn changes from each kind of caller.
 - Who may see and change what. src/privacy.tests looks for any reply that tells a scientist about another team's proposal or shifts, or where and when its unpublished experiments ran.
 - That the spellings of a DOI are one paper (src/spellings.tests draws them), that the spellings of a name are one name, and writes that race or are retried.
 - That a paper's entries tell its whole story, and that only staff read them. src/model.tests expects one entry for each drawn change that shows, and src/changes.tests races writes and retries them after faults.
-- Size. test/large.py, which needs `psql`, runs the built server on 100,000 experiments and 60,000 papers, where a report takes about a second.
+- Size. test/large.py, which needs `psql`, runs the built server on 100,000 experiments and 60,000 papers in 50 fields, where a report takes under a second.
 
 ## The code
-In src/, `credit`, `impact`, `ledger`, `maturity`, `output`, `ranking` and `progress` are the calculations, on the plain values in `records`. `due` defines what a report's line should hold, for the claims, and `sums` and proofs/ have lemmas. `accounts`, `catalog`, `proposals`, `experiments`, `papers`, `changes` and `reports` have the routes. `access` says who reaches which rows, and `database` has the tables.
+In src/, `credit`, `impact`, `ledger`, `maturity`, `shares`, `groups`, `output`, `ranking` and `progress` are the calculations, on the plain values in `records`. `due` defines what a report's line should hold, for the claims, and `sums` and proofs/ have lemmas. `accounts`, `catalog`, `proposals`, `experiments`, `papers`, `changes` and `reports` have the routes. `access` says who reaches which rows, and `database` has the tables.
