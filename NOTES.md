@@ -1,7 +1,7 @@
 # Notes
 
 ## Open questions about the spec
-None.
+- Should the shifts of recent experiments count towards `min_shifts`? The ticket says shifts "delivered" in the range of years, but that clashes with rule 4 and SPEC.md: a recent experiment could lift a small beamline over the minimum, and so push the others down. So they don't count. A beamline with 2 mature shifts and 500 recent ones has no rank at `?min_shifts=20`, until those have had their time.
 
 ## Rules that must always hold
 1. A paper's credits add up to exactly one.
@@ -15,6 +15,8 @@ None.
 9. Only staff can read the entries, and nobody can alter or remove one.
 10. In every ranking, the lines' `expected` adds up to exactly their output by the chosen measure.
 11. A beamline that has output, and matches the output per shift of each of its groups, has a `relative` of exactly 1, however new it is or slow its field.
+12. A beamline that has delivered fewer than `min_shifts` shifts has no rank, and pushes no other beamline down.
+13. `min_shifts` changes the ranks and the order of the lines, and no other figure.
 
 ## Other rules
 - A paper is divided equally among the beamlines used, however many shifts each gave. A beamline's part is then divided equally among its experiments behind the paper, which decides the years that it goes to.
@@ -41,7 +43,8 @@ None.
 - Names of beamlines and fields, and codes of proposals, are unique whatever their case, and however an accent is typed. None of those can be deleted.
 - Credits have nine places. If a part can't be divided evenly, the spare billionths go to the experiments that were recorded first.
 - A paper's impact is 1 if it's alone in its field and year, or if no paper there has been cited.
-- A ranking goes by the score as it's shown, to six places, and equal scores share a rank, as in 1, 1, 3. Beamlines with no score are listed last, in order of id, with a null rank. There's no `per_shift` without shifts that count, and no `relative` if `expected` is 0.
+- A ranking goes by the score as it's shown, to six places, and equal scores share a rank, as in 1, 1, 3. Beamlines with no score or too few shifts are listed last, all in order of id, with a null rank. There's no `per_shift` without shifts that count, and no `relative` if `expected` is 0.
+- `min_shifts` is compared with a line's `totals.shifts`, which are those of its mature experiments in the range of years. Exactly that many is enough.
 - A ranking's range of years chooses which experiments' shifts and credits count. It doesn't change how a paper is divided, or which papers it's compared with.
 - The output report leaves out beamlines and years that have no experiments.
 - In the progress table, the experiments of 2024 get their one-year step on 2026-01-01, once all of them have had a year. `published_so_far` counts every one with a paper, however recent.
