@@ -13,6 +13,8 @@ part proofs/ranking
 pub type RankBy = per_shift | relative
 pub RankBy is Json
 
+pub type MinShifts = Int where 1 <= it <= 1_000_000
+
 // The years are those of the experiments, and both ends are included.
 pub data Terms {
   cutoff: Cutoff,
@@ -20,12 +22,14 @@ pub data Terms {
   rank_by: RankBy = :per_shift,
   from_year: Int? = none,
   to_year: Int? = none,
+  min_shifts: MinShifts? = none,
 }
 
 // It has fewer places than a credit, so that the spare billionth of a third seldom breaks a tie.
 pub type Score = Decimal(6)
 
-// A beamline without the score that's ranked by has no rank, which isn't the same as coming last.
+// A beamline with too few shifts, or without the score that's ranked by, has no rank. That isn't
+// the same as coming last.
 pub data Standing {
   rank: Int?,
   id: Int,
@@ -39,8 +43,11 @@ pub data Standing {
 
 pub Standing is Json { writes_null = true }
 
-fn Standing.score(self, rank_by: RankBy) -> Score? {
-  match rank_by {
+// The score that it competes with. Only mature shifts count towards the minimum, or a recent
+// experiment could give this beamline a rank, and so lower another's.
+fn Standing.score(self, terms: Terms) -> Score? {
+  if terms.min_shifts is some(least) and @totals.shifts < least { return none }
+  match terms.rank_by {
     :per_shift => @per_shift
     :relative => @relative
   }
@@ -59,7 +66,7 @@ pub fn standings(lab: Records, terms: Terms) -> List<Standing> {
 
   // Its score is that output over those shifts, and its rank and its place follow from the scores.
   claim every line in result {
-    has_its_score(line, terms.measure) and has_its_rank(line, result, terms.rank_by)
+    has_its_score(line, terms.measure) and has_its_rank(line, result, terms)
   }
 
   claim is_best_first(result)
@@ -178,9 +185,14 @@ spec fn is_ratio(relative: Score?, output: Int, expected: Int) -> Bool {
   -expected < 2 * (millionths * expected - output * 1_000_000) <= expected
 }
 
-spec fn has_its_rank(line: Standing, lines: [Standing], rank_by: RankBy) -> Bool {
-  own = chosen_score(line, rank_by) else return line.rank is none
-  line.rank is some(rank) and rank == 1 + lines.count(other => beats(other, own, rank_by))
+spec fn has_its_rank(line: Standing, lines: [Standing], terms: Terms) -> Bool {
+  if is_too_small(line, terms) { return line.rank is none }
+  own = chosen_score(line, terms.rank_by) else return line.rank is none
+  line.rank is some(rank) and rank == 1 + lines.count(other => beats(other, own, terms))
+}
+
+spec fn is_too_small(line: Standing, terms: Terms) -> Bool {
+  terms.min_shifts is some(least) and line.totals.shifts < least
 }
 
 spec fn chosen_score(line: Standing, rank_by: RankBy) -> Score? {
@@ -202,7 +214,7 @@ fn rank_all(lab: Records, terms: Terms) -> List<Standing> {
   }
 
   claim every line in result {
-    has_its_score(line, terms.measure) and has_its_rank(line, result, terms.rank_by)
+    has_its_score(line, terms.measure) and has_its_rank(line, result, terms)
   }
 
   claim is_best_first(result)
@@ -266,7 +278,7 @@ fn rank_all(lab: Records, terms: Terms) -> List<Standing> {
     lines_have_their_shares(scored, expectations, covered, lab, terms)
   }
 
-  in_order(scored, terms.rank_by)
+  in_order(scored, terms)
 }
 
 fn by_beamline(entries: [Entry]) -> Map<Int, List<Entry>> {
@@ -346,10 +358,10 @@ fn relative_score(output: Amount, expected: Amount) -> Score? {
 }
 
 // Equal scores share a rank, and the next is skipped, as in 1, 1, 3.
-fn in_order(scored: [Standing], rank_by: RankBy) -> List<Standing> {
+fn in_order(scored: [Standing], terms: Terms) -> List<Standing> {
   claim result.size == scored.size
   claim every line in result {
-    has_its_rank(line, scored, rank_by) and has_its_rank(line, result, rank_by)
+    has_its_rank(line, scored, terms) and has_its_rank(line, result, terms)
   }
 
   claim is_best_first(result)
@@ -368,15 +380,17 @@ fn in_order(scored: [Standing], rank_by: RankBy) -> List<Standing> {
 
   ranked = scored.map(standing => Standing {
     ..standing,
-    rank: standing.score(rank_by)
-      .map(own => 1 + scored.count(other => other.score(rank_by) is some(theirs) and theirs > own)),
+    rank: standing.score(terms)
+      .map(own => 1 + scored.count(other => other.score(terms) is some(theirs) and theirs > own)),
   })
 
   ranked.sorted_by(standing => (standing.rank is none, standing.rank else 0))
 }
 
-spec fn beats(standing: Standing, other: Score, rank_by: RankBy) -> Bool {
-  chosen_score(standing, rank_by) is some(own) and own > other
+spec fn beats(standing: Standing, other: Score, terms: Terms) -> Bool {
+  not is_too_small(standing, terms)
+    and chosen_score(standing, terms.rank_by) is some(own)
+    and own > other
 }
 
 // ## A recent experiment never lowers a rank

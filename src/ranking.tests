@@ -69,6 +69,34 @@ test "a beamline of which nothing is expected has no relative rank, even if it h
   expect ranks(lab, Terms { ..terms(), rank_by: :relative }) == "4:1 3:2 1:- 2:-"
 }
 
+test "lines with too few shifts and lines with no score come last together, in order of id" {
+  (idle, lucky) = (experiment(1, 1, "2020-01-01", 2), experiment(2, 3, "2020-01-01", 2))
+  large = experiment(3, 4, "2020-01-01", 3)
+  lab = lab_of([idle, lucky, large], [lucky, large].map(used => paper(1, "2021-01-01", 5, [used])))
+  expect ranks(lab, Terms { ..terms(), min_shifts: 2 }) == "3:1 4:2 1:3 2:-"
+  expect ranks(lab, Terms { ..terms(), min_shifts: 3 }) == "4:1 1:- 2:- 3:-"
+}
+
+test "a beamline with too few shifts still takes its part of a paper and of its group" {
+  (small, large) = (experiment(1, 1, "2020-01-01", 1), experiment(2, 2, "2020-01-01", 9))
+  lab = lab_of([small, large], [paper(1, "2021-01-01", 5, [small, large])])
+  lines = standings(lab, Terms { ..terms(), min_shifts: 2 })[..2]
+  expect lines.map(line => (line.id, line.rank)) == [(2, 1), (1, none)]
+  expect lines.map(line => line.totals.credit) == [0.5, 0.5]
+  expect lines.map(line => line.expected) == [0.9, 0.1]
+  expect lines.map(line => line.shifts_alone) == [0, 0]
+}
+
+test "a recent experiment doesn't lift a beamline over the minimum, and so lower another's rank" {
+  (large, lucky) = (experiment(1, 1, "2020-01-01", 20), experiment(2, 2, "2020-01-01", 2))
+  papers = [large, lucky].map(used => paper(1, "2021-01-01", 5, [used]))
+  for (ended_on, due) in [("2024-03-02", "1:1 2:- 3:- 4:-"), ("2024-03-01", "2:1 1:2 3:- 4:-")] {
+    latest = experiment(3, 2, ended_on, 18)
+    lab = lab_of([large, lucky, latest], papers + [paper(1, "2025-01-01", 5, [latest])])
+    expect ranks(lab, Terms { ..terms(), min_shifts: 20 }) == due
+  }
+}
+
 // ## A plain model, in floats, written from the words in NOTES.md
 
 type Few = Int where 0 <= it <= 3
@@ -176,5 +204,34 @@ test "scores match a plain model" (
       expect (F64(line.expected) - model.expected).abs() < 0.000001
       expect is_near(line.relative, F64(line.totals.output(measure)), F64(line.expected))
     }
+  }
+}
+
+// This is how directors did it by hand, starting from the ranking with no minimum.
+fn strike_out_and_renumber(lines: [Standing], is_small: fn(Int) -> Bool) -> List<Standing> {
+  kept = lines.filter(line => line.rank is not none and not is_small(line.id))
+  struck = lines.filter(line => not kept.has(line)).sorted_by(line => line.id)
+  kept.map(line => Standing {
+    ..line,
+    rank: kept.find_where(tied => tied.rank == line.rank).map(at => at + 1),
+  }) + struck.map(line => Standing { ..line, rank: none })
+}
+
+test "a minimum of shifts strikes out the small beamlines and renumbers the rest" (
+  runs: List<DrawnExperiment>,
+  drawn: List<DrawnPaper>,
+  skip: Few,
+  measure: Measure,
+  rank_by: RankBy,
+) {
+  lab = drawn_lab(runs, drawn)
+  plain = Terms { ..drawn_terms(measure, 2021 + skip), rank_by }
+  shifts =
+    Map.of(lab.beamlines, one => (one.id, model_line(lab, one.id, measure, 2021 + skip).shifts))
+
+  // Try each beamline with exactly enough shifts, and with one too few.
+  for least in shifts.values().flat_map(own => [own, own + 1]).filter(least => least > 0) {
+    expect standings(lab, Terms { ..plain, min_shifts: MinShifts(least) })
+      == strike_out_and_renumber(standings(lab, plain), id => shifts[id] < least)
   }
 }
