@@ -308,28 +308,34 @@ fn Model.expect_no_outsider_edits(self, clients: [TestClient]) {
   }
 }
 
+// A beamline has about this many shifts, so a minimum often falls between two of them.
+type FewShifts = Int where 1 <= it <= 12
+
 data Asked {
   measure: Measure,
   rank_by: RankBy,
   allowed_years: OneToThree?,
+  min_shifts: FewShifts?,
   first: OneToThree?,
   more: OneToThree?,
 }
 
 fn Model.expect_ranking(self, director: TestClient, asked: Asked) {
   lab = @records()
-  Asked { measure, rank_by, allowed_years, .. } = asked
+  Asked { measure, rank_by, allowed_years, min_shifts, .. } = asked
   from_year = asked.first.map(first => 2022 + first)
   to_year = asked.more.map(more => (from_year else 2023) + more - 1)
   var path = "/reports/ranking?measure={measure.name}&rank_by={rank_by.name}"
   if allowed_years is some(years) { path += "&allowed_years={years}" }
+  if min_shifts is some(least) { path += "&min_shifts={least}" }
   if from_year is some(year) { path += "&from_year={year}" }
   if to_year is some(year) { path += "&to_year={year}" }
 
   reply = director.get(path)
   expect reply.json_at("allowed_years") == json.encode(allowed_years)
+  expect reply.json_at("min_shifts") == json.encode(min_shifts)
   cutoff = Cutoff { today: date("2027-03-01"), allowed_years }
-  lines = ranking.standings(lab, Terms { cutoff, measure, rank_by, from_year, to_year })
+  lines = ranking.standings(lab, Terms { cutoff, measure, rank_by, from_year, to_year, min_shifts })
   expect reply.json_at("beamlines") == json.encode(lines)
 
   // Each experiment in the range is either in a line or counted as recent.

@@ -12,7 +12,7 @@ import ./ledger { Measure }
 import ./maturity { Cutoff }
 import ./output
 import ./progress
-import ./ranking { RankBy, Standing, Terms }
+import ./ranking { MinShifts, RankBy, Standing, Terms }
 import ./records { AllowedYears, Beamline, Citations, Experiment, Paper, Records }
 
 pub fn add_routes(edit router: http.Router<Text>) {
@@ -36,15 +36,16 @@ data RankingQuery is http.Query {
   to_year: Int? = none,
 }
 
-// This is apart from the rest of the query, so that an empty `allowed_years` gets 400.
-data TimeQuery { allowed_years: AllowedYears? = none }
-TimeQuery is http.Query { null_is_none = false }
+// These are apart from the rest of the query, so that an empty one gets 400.
+data StrictQuery { allowed_years: AllowedYears? = none, min_shifts: MinShifts? = none }
+StrictQuery is http.Query { null_is_none = false }
 
 data Ranking {
   as_of: Date,
   allowed_years: AllowedYears?,
   measure: Measure,
   rank_by: RankBy,
+  min_shifts: MinShifts?,
   recent_experiments: Int,  // Those in the range of years that were left out.
   beamlines: List<Standing>,
 }
@@ -55,22 +56,23 @@ fn show_ranking(
   _: Director,
   request: http.Request,
   query: RankingQuery,
-  asked: TimeQuery,
+  asked: StrictQuery,
 ) -> Ranking {
   RankingQuery { measure, rank_by, from_year, to_year } = query
-  TimeQuery { allowed_years } = asked
+  StrictQuery { allowed_years, min_shifts } = asked
   if from_year is some(first) and to_year is some(last) and first > last {
     fail inputs.invalid("to_year", "can't be before from_year")
   }
 
   cutoff = Cutoff { today: inputs.today(), allowed_years }
-  terms = Terms { cutoff, measure, rank_by, from_year, to_year }
+  terms = Terms { cutoff, measure, rank_by, from_year, to_year, min_shifts }
   rows = load(needs_fields: true)
   request.compute(() => Ranking {
     as_of: cutoff.today,
     allowed_years,
     measure,
     rank_by,
+    min_shifts,
     recent_experiments: rows.experiments.count(used => {
       terms.covers(used.ended_on.year) and not cutoff.is_mature(used)
     }),

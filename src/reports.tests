@@ -1,5 +1,6 @@
+import json
 import keys
-import server/scenarios { Reply, TestClient, anonymous, kill, start, wait }
+import server/scenarios { Reply, TestClient, anonymous, kill, move_clock, start, wait }
 import ./helpers {
   add_beamline, add_experiment, add_field, add_person, add_proposal, admin, created_id, paper_body,
   test_keys, with_server,
@@ -160,17 +161,19 @@ test "the reports put a paper's spare billionths where its own credits show them
 
 test "a recent experiment changes nothing in a ranking until its time is up" {
   with_laboratory(director => {
-    before = director.get("/reports/ranking").json_at("beamlines")
+    // ID2 has 8 shifts, and would pass ID1 if the recent ones gave it a rank.
+    paths = ["/reports/ranking", "/reports/ranking?min_shifts=10"]
+    before = paths.map(path => director.get(path).json_at("beamlines"))
     recent = add_experiment(1, 2, "2024-03-02", 500)
     expect admin().patch("/papers/4", `{"published_on":"2025-01-01"}`).status() == 200
     expect admin().put("/papers/4/experiments/{recent}", "").status() == 200
     add_paper("e", 2, "2025-01-01", 900, [recent])
-    expect director.get("/reports/ranking").json_at("beamlines") == before
+    expect paths.map(path => director.get(path).json_at("beamlines")) == before
 
     kill()
     wait(24h)
     start([])
-    expect order(director.get("/reports/ranking")) == "ID1:1 ID2:2 ID3:null"
+    for path in paths { expect order(director.get(path)) == "ID1:1 ID2:2 ID3:null" }
   })
 }
 
@@ -198,5 +201,94 @@ test "a field's progress is that of its proposals' experiments, whatever their p
 
     refused = director.get("/reports/progress?field_id=999999")
     expect refused.status() == 400 and refused.text_at("field") == "field_id"
+  })
+}
+
+// ## A minimum of shifts
+
+// B has a paper from just two shifts, and E has run nothing. The scene gets a director.
+fn with_lucky_beamline(scene: fn(TestClient)) {
+  with_server(() => {
+    move_clock(-53 * 24h)  // It's then 2027-01-07.
+    for name in ["A", "B", "C", "D", "E"] { _ = add_beamline(name) }
+    for (code, field) in [("PB", "Biology"), ("PN", "Nuclear")] {
+      body = json.object().put("field_id", add_field(field)).finish()
+      expect admin().patch("/proposals/{add_proposal(code, [])}", body).status() == 200
+    }
+
+    for (proposal, beamline, ended_on, shifts, papers) in [
+      (1, 1, "2020-05-04", 10, 1),
+      (1, 1, "2021-05-04", 10, 1),
+      (1, 2, "2020-05-04", 2, 1),
+      (1, 3, "2020-05-04", 40, 4),
+      (2, 4, "2020-05-04", 30, 1),
+    ] {
+      id = add_experiment(proposal, beamline, ended_on, shifts)
+      for n in 0..papers { add_paper("{id}-{n}", 1, "2024-03-01", 10, [id]) }
+    }
+
+    scene(add_person("dee", "director").client)
+  })
+}
+
+test "a beamline with too few shifts in the range of years has no rank, and is listed last" {
+  with_lucky_beamline(director => {
+    for (query, due) in [
+      ("", "B:1 A:2 C:2 D:4 E:null"),
+      ("min_shifts=1", "B:1 A:2 C:2 D:4 E:null"),
+      ("min_shifts=20", "A:1 C:1 D:3 B:null E:null"),
+      ("min_shifts=20&measure=credit", "A:1 C:1 D:3 B:null E:null"),
+      ("min_shifts=21", "C:1 D:2 A:null B:null E:null"),
+      ("min_shifts=41", "A:null B:null C:null D:null E:null"),
+      ("min_shifts=1000000", "A:null B:null C:null D:null E:null"),
+      ("rank_by=relative&min_shifts=20", "D:1 A:2 C:3 B:null E:null"),
+      ("min_shifts=20&from_year=2020&to_year=2020", "C:1 D:2 A:null B:null E:null"),
+      ("min_shifts=10&from_year=2021", "A:1 B:null C:null D:null E:null"),
+    ] {
+      expect order(director.get("/reports/ranking?{query}")) == due
+    }
+
+    expect admin().patch("/experiments/3", `{"shifts":20}`).status() == 200
+    expect order(director.get("/reports/ranking?min_shifts=20")) == "A:1 C:1 B:3 D:4 E:null"
+  })
+}
+
+fn lines_without_ranks(reply: Reply) -> Set<Text> {
+  Set.of(List.filled_by(reply.int_at("beamlines.size"), at => {
+    rank = reply.json_at("beamlines.{at}.rank")
+    reply.json_at("beamlines.{at}").replace("\"rank\":{rank},", "")
+  }))
+}
+
+test "a minimum of shifts changes no figure but the ranks" {
+  with_lucky_beamline(director => {
+    for measure in Measure.all {
+      reply = director.get("/reports/ranking?min_shifts=20&measure={measure.name}")
+      expect reply.text_at("beamlines.3.name") == "B"
+      expect ["per_shift", "relative", "totals.shifts"].map(
+        figure => reply.json_at("beamlines.3.{figure}")
+      ) == ["0.500000", "4.333333", "2"]
+    }
+
+    relative = director.get("/reports/ranking?rank_by=relative&min_shifts=20")
+    expect List.filled_by(3, at => relative.json_at("beamlines.{at}.relative"))
+      == ["1.000000", "0.928571", "0.866667"]
+    expect lines_without_ranks(relative) == lines_without_ranks(director.get("/reports/ranking"))
+  })
+}
+
+test "min_shifts is from 1 to 1,000,000, and the reply gives it" {
+  with_lucky_beamline(director => {
+    expect director.get("/reports/ranking").json_at("min_shifts") == "null"
+    for least in [1, 1_000_000] {
+      expect director.get("/reports/ranking?min_shifts={least}").int_at("min_shifts") == least
+    }
+
+    for value in ["0", "-1", "2.5", "1000001", "many", ""] {
+      refused = director.get("/reports/ranking?min_shifts={value}")
+      expect refused.status() == 400 and refused.text_at("field") == "min_shifts"
+    }
+
+    expect add_person("ann").client.get("/reports/ranking?min_shifts=20").status() == 403
   })
 }
