@@ -71,6 +71,13 @@ pub fn standings(lab: Records, terms: Terms) -> List<Standing> {
 
   claim is_best_first(result)
 
+  // A beamline with too few shifts has no rank, and only those with a rank push another down.
+  claim if terms.min_shifts is some(least) {
+    every line in result { line.totals.shifts >= least or line.rank is none }
+  }
+
+  claim leaves_no_gaps(result)
+
   // Over all years, each paper that has a mature experiment counts once across the lines.
   claim if is_for_all_years(terms) and lists_each_beamline_once(lab) {
     result.sum(line => line.totals.credit.units)
@@ -102,7 +109,7 @@ pub fn standings(lab: Records, terms: Terms) -> List<Standing> {
   }
 
   prove if is_whole(lab) { is_whole(mature) }
-  rank_all(maturity.mature_part(lab, terms.cutoff), terms)
+  in_order(score_all(maturity.mature_part(lab, terms.cutoff), terms), terms)
 }
 
 spec fn is_for_all_years(terms: Terms) -> Bool { terms.from_year is none and terms.to_year is none }
@@ -207,17 +214,23 @@ spec fn is_best_first(lines: [Standing]) -> Bool {
   }
 }
 
-fn rank_all(lab: Records, terms: Terms) -> List<Standing> {
-  claim is_permutation(result.map(line => beamline_of(line)), lab.beamlines)
+// Each place above a line is held by a line with a better rank.
+spec fn leaves_no_gaps(lines: [Standing]) -> Bool {
+  every line in lines {
+    if line.rank is some(own) {
+      own == 1 + lines.count(other => other.rank is some(theirs) and theirs < own)
+    }
+  }
+}
+
+// Every beamline's figures, with no ranks yet.
+fn score_all(lab: Records, terms: Terms) -> List<Standing> {
+  claim result.map(line => beamline_of(line)) == lab.beamlines
   claim every line in result {
     sums_of(line.totals) == due.output(scope_of(line.id, terms), lab.experiments, lab.papers)
   }
 
-  claim every line in result {
-    has_its_score(line, terms.measure) and has_its_rank(line, result, terms)
-  }
-
-  claim is_best_first(result)
+  claim every line in result { has_its_score(line, terms.measure) }
   claim if is_for_all_years(terms) and lists_each_beamline_once(lab) {
     result.sum(line => line.totals.credit.units) == 1_000_000_000 * lab.papers.size
   }
@@ -278,7 +291,7 @@ fn rank_all(lab: Records, terms: Terms) -> List<Standing> {
     lines_have_their_shares(scored, expectations, covered, lab, terms)
   }
 
-  in_order(scored, terms)
+  scored
 }
 
 fn by_beamline(entries: [Entry]) -> Map<Int, List<Entry>> {
@@ -365,8 +378,10 @@ fn in_order(scored: [Standing], terms: Terms) -> List<Standing> {
   }
 
   claim is_best_first(result)
+  claim leaves_no_gaps(result) by { ranks_follow_scores(result, terms) }
 
   // Nothing else about a line changes.
+  claim is_permutation(result.map(line => figures_of(line)), scored.map(line => figures_of(line)))
   claim result.sum(line => line.totals.credit.units) == scored.sum(line => line.totals.credit.units)
   claim result.sum(line => line.expected.units) == scored.sum(line => line.expected.units)
   claim every measure: Measure {
@@ -392,6 +407,23 @@ spec fn beats(standing: Standing, other: Score, terms: Terms) -> Bool {
     and chosen_score(standing, terms.rank_by) is some(own)
     and own > other
 }
+
+// ## A minimum of shifts changes no figure but the ranks
+
+pub proof fn asking_for_a_minimum(lab: Records, terms: Terms) {
+  spec with_minimum = standings(lab, terms)
+  spec without = standings(lab, Terms { ..terms, min_shifts: none })
+  claim is_permutation(
+    with_minimum.map(line => figures_of(line)),
+    without.map(line => figures_of(line)),
+  )
+
+  // The same lines are put in order.
+  mature = maturity.mature_part(lab, terms.cutoff)
+  prove score_all(mature, terms) == score_all(mature, Terms { ..terms, min_shifts: none })
+}
+
+spec fn figures_of(line: Standing) -> Standing { Standing { ..line, rank: none } }
 
 // ## A recent experiment never lowers a rank
 // It can enter the records in three ways, and none changes the standings at all.
