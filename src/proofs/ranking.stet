@@ -198,27 +198,7 @@ proof fn ranks_follow_scores(lines: [Standing], terms: Terms) {
     if line.rank is some(own) and chosen_score(line, terms.rank_by) is some(score) {
       prove every other in lines {
         (other.rank is some(theirs) and theirs < own) == beats(other, score, terms)
-      } by {
-        if chosen_score(other, terms.rank_by) is some(their_score) {
-          fewer_beat_a_higher_score(lines, score, their_score, terms)
-          fewer_beat_a_higher_score(lines, their_score, score, terms)
-        }
       }
-
-      count_same(
-        lines,
-        other => other.rank is some(theirs) and theirs < own,
-        other => beats(other, score, terms),
-      )
     }
-  }
-}
-
-proof fn fewer_beat_a_higher_score(lines: [Standing], low: Score, high: Score, terms: Terms) {
-  spec above_low = lines.count(line => beats(line, low, terms))
-  spec above_high = lines.count(line => beats(line, high, terms))
-  claim if low <= high { above_high <= above_low }
-  claim if any line in lines { beats(line, low, terms) and not beats(line, high, terms) } {
-    above_high < above_low
   }
 }
