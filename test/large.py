@@ -118,6 +118,20 @@ def check_reports():
         credited = sum(line["totals"][ranking["measure"]] for line in lines)
         assert sum(line["expected"] for line in lines) == credited
 
+    for path, ranking in zip(paths, rankings):
+        check_minimums(path, ranking["beamlines"])
+
+
+def check_minimums(path, lines):
+    """One minimum leaves about half of the beamlines without a rank, and the largest leaves all."""
+    for least in [sorted(line["totals"]["shifts"] for line in lines)[BEAMLINES // 2], 1_000_000]:
+        kept = [line for line in lines if line["totals"]["shifts"] >= least]
+        struck = sorted((line for line in lines if line not in kept), key=lambda line: line["id"])
+        ranks = [line["rank"] for line in kept]
+        due = [{**line, "rank": ranks.index(line["rank"]) + 1} for line in kept]
+        due += [{**line, "rank": None} for line in struck]
+        assert struck and ok("GET", f"{path}&min_shifts={least}")["beamlines"] == due
+
 
 def check_largest_entries(paper):
     """Sixteen writers change the largest paper at once, which fills more than a page of entries."""
