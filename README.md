@@ -42,6 +42,15 @@ An experiment is *mature* once it has had its field's allowed time, or three yea
 
 **A beamline that's alone in all its groups scores 1 if it has any output, however little,** since it's only compared with itself. That's so of both ID1 and ID2 here. The nearer a line's `shifts_alone` is to its `totals.shifts`, the less its `relative` says.
 
+## Keeping small beamlines out of the ranks
+One lucky paper can put a barely used beamline at the top. To rank only those with enough shifts, by either `rank_by` and either `measure`:
+
+    api '/reports/ranking?min_shifts=10'
+
+ID2 has exactly 10 shifts, which is enough, so it now ranks first. ID1 has 4, so it gets a null rank, and is listed last with any other lines that have none, in order of id. It keeps its scores, its half of the paper and its place in its groups.
+
+The shifts that count are the line's `totals.shifts`, from its mature experiments in the range of years. **Recent shifts don't count,** since a recent experiment could then give one beamline a rank, and lower another's.
+
 ## Routes
 Every route but `GET /healthz` needs a bearer token. A `scientist` sees their own teams' proposals and experiments, and all papers. A `director` sees all of those, and the reports. `staff` can do everything, and `ADMIN_TOKEN` is staff.
 
@@ -62,7 +71,7 @@ Every route but `GET /healthz` needs a bearer token. A `scientist` sees their ow
 | `PUT`, `DELETE /papers/:id/experiments/:experiment_id` | team | Links or unlinks an experiment |
 | `GET /changes` | staff | `?paper_id`, `?account_id` |
 | `GET /reports/output` | directors | |
-| `GET /reports/ranking` | directors | `?measure` (`weighted_credit` or `credit`), `?rank_by` (`per_shift` or `relative`), `?allowed_years` (overrides every experiment's own, and is null in the reply if it's left out), `?from_year`, `?to_year` |
+| `GET /reports/ranking` | directors | `?measure` (`weighted_credit` or `credit`), `?rank_by` (`per_shift` or `relative`), `?allowed_years` (overrides every experiment's own, and is null in the reply if it's left out), `?min_shifts` (1 to 1,000,000, and also null if it's left out), `?from_year`, `?to_year` |
 | `GET /reports/progress` | directors | `?beamline_id`, `?field_id` |
 
 A PATCH keeps whatever it leaves out. A list returns `items`, up to 100, and a `next` to pass as `?after`. A failure is `{"error": …}`, with a `field` or a `code` where one helps. A write that's repeated with the same `idempotency-key` header gets its first reply, except that a token is always new, and that it gets 409 if what it made has since been deleted.
@@ -88,12 +97,14 @@ The first four parts hold of the calculations, for any records that they're give
 **A ranking**
 - Each beamline has one line, which holds those four totals for its mature experiments in the range of years. Papers are divided and compared as if no recent experiment had been run.
 - With no range of years, the lines' credits add up to the number of papers that have a mature experiment. This supposes that the records list each of the papers' beamlines, and none twice, as the database's keys ensure.
-- `per_shift` is the line's credit or weighted credit over its shifts, and `relative` is the same over `expected`, each to the nearest millionth, or null if it would divide by 0. A rank is one more than the number of lines with a higher score of the chosen kind, and the lines are in order of rank. Those without that score have no rank, and come last.
+- `per_shift` is the line's credit or weighted credit over its shifts, and `relative` is the same over `expected`, each to the nearest millionth, or null if it would divide by 0.
+- A line has a rank just if it has a score of the chosen kind, and at least `min_shifts` shifts if that's given. Its rank is one more than the number of such lines with a higher score, so a line with no rank pushes no other down. The lines are in order of rank, and those with none come last.
+- With `min_shifts` or without it, a ranking has the same lines, apart from their ranks and their order.
 - These three suppose that the records list every experiment and beamline that they refer to, and no beamline twice, as the database's keys ensure:
   - `expected` is the sum of the beamline's shares of the groups in the range of years. A share is rounded down, and the spare billionths go one each to the first beamlines in the records whose shares were rounded. `shifts_alone` is its shifts in the groups where it has all of them.
   - The lines' `expected` adds up to exactly their output by the chosen measure.
   - A beamline that has output, and exactly matches the output per shift of each of its groups, has a `relative` of exactly 1.
-- An experiment is recent until the anniversary on which its allowed time ends. That's the time that was asked for, or else the one that was read with its field, or else three years. Recording a recent experiment, linking it to a paper, or adding a paper that has only recent experiments changes no line of either ranking.
+- An experiment is recent until the anniversary on which its allowed time ends. That's the time that was asked for, or else the one that was read with its field, or else three years. Recording a recent experiment, linking it to a paper, or adding a paper that has only recent experiments changes no line of either ranking, whatever `min_shifts` is.
 
 **The progress table**
 - Each year that has an experiment has one row, with a step for each number of years that has passed for all of that year, and no others. A step counts the experiments that had a paper by that anniversary, which for February 29 is the last day of February. Along a row, the count never falls.
@@ -107,7 +118,7 @@ The first four parts hold of the calculations, for any records that they're give
 **The database checks on every write** that a DOI is recorded once, that no paper is added or corrected to another's DOI with a different ending, that a paper has 1 to 500 experiments and an experiment at most 1,000 papers, that no paper was published before one of its experiments ended, and that no entry in `/changes` is altered or removed.
 
 **Only tested:**
-- Reading the records from the database, with the beamlines in order of id, each experiment's field and that field's time, and each paper's experiments in the order that they were recorded, and writing the replies. So are today's date, what a route does with its query, a ranking's `recent_experiments`, and the order of the output report's lines and of a ranking's ties. src/model.tests compares the server with plain lists, after drawn changes from each kind of caller.
+- Reading the records from the database, with the beamlines in order of id, each experiment's field and that field's time, and each paper's experiments in the order that they were recorded, and writing the replies. So are today's date, what a route does with its query, a ranking's `recent_experiments`, and the order of the output report's lines and of a ranking's lines that tie or have no rank. src/model.tests compares the server with plain lists, after drawn changes from each kind of caller.
 - Who may see and change what. src/privacy.tests looks for any reply that tells a scientist about another team's proposal or shifts, or where and when its unpublished experiments ran.
 - That the spellings of a DOI are one paper (src/spellings.tests draws them), that the spellings of a name are one name, and writes that race or are retried.
 - That a paper's entries tell its whole story, and that only staff read them. src/model.tests expects one entry for each drawn change that shows, and src/changes.tests races writes and retries them after faults.
