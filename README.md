@@ -83,7 +83,7 @@ Two DOIs are the same paper if they differ only in case, in a `doi:` or a doi.or
 In the reports, `credit` is papers or fractions of them. `weighted_credit` multiplies each by the paper's *impact*: its citations over the average for its field and year. In the progress table, `{"years": 2, "experiments": 40, "published": 25}` means that 25 of 40 experiments had a paper within two years of their end.
 
 ## What's proved
-The first four parts hold of the calculations, for any records that they're given.
+The rules for a paper and for the three reports are proved of the calculations. Reading the request and the records, and writing the reply, are only tested. Some of the proofs suppose that the records list every experiment and beamline that they refer to, and no beamline twice, as the database's keys ensure.
 
 **A paper**
 - Its credits add up to exactly one, none is negative, and they go only to its own experiments. Each of its beamlines gets an equal part, to within a billionth, which is divided equally among that beamline's experiments. The spare billionths go to those that come first in the paper's list.
@@ -95,32 +95,38 @@ The first four parts hold of the calculations, for any records that they're give
 - Every experiment's beamline and year has one line. A line holds the count, shifts, credit and weighted credit of its own experiments and no others, by the year in which they ended.
 
 **A ranking**
-- Each beamline has one line, which holds those four totals for its mature experiments in the range of years. Papers are divided and compared as if no recent experiment had been run.
-- With no range of years, the lines' credits add up to the number of papers that have a mature experiment. This supposes that the records list each of the papers' beamlines, and none twice, as the database's keys ensure.
-- `per_shift` is the line's credit or weighted credit over its shifts, and `relative` is the same over `expected`, each to the nearest millionth, or null if it would divide by 0.
-- A line has a rank just if it has a score of the chosen kind, and at least `min_shifts` shifts if that's given. Its rank is one more than the number of such lines with a higher score, so a line with no rank pushes no other down. The lines are in order of rank, and those with none come last.
-- With `min_shifts` or without it, a ranking has the same lines, apart from their ranks and their order.
-- These three suppose that the records list every experiment and beamline that they refer to, and no beamline twice, as the database's keys ensure:
-  - `expected` is the sum of the beamline's shares of the groups in the range of years. A share is rounded down, and the spare billionths go one each to the first beamlines in the records whose shares were rounded. `shifts_alone` is its shifts in the groups where it has all of them.
-  - The lines' `expected` adds up to exactly their output by the chosen measure.
-  - A beamline that has output, and exactly matches the output per shift of each of its groups, has a `relative` of exactly 1.
-- An experiment is recent until the anniversary on which its allowed time ends. That's the time that was asked for, or else the one that was read with its field, or else three years. Recording a recent experiment, linking it to a paper, or adding a paper that has only recent experiments changes no line of either ranking, whatever `min_shifts` is.
+- An experiment is recent until the anniversary on which its allowed time ends, and mature from then on. That time is the one that the director asked for, or else its field's, or else three years.
+- Recording a recent experiment, linking it to a paper, or adding a paper that has only recent experiments changes no line, whatever the ranking's options.
+- Each beamline has one line, with the count, shifts, credit and weighted credit of its mature experiments in the range of years. Papers are divided and compared as if no recent experiment had been run.
+- With no range of years, the lines' credits add up to the number of papers that have a mature experiment.
+- A line's output is its credit or its weighted credit, as `measure` says. `per_shift` is that over its shifts, and `relative` is that over `expected`. Each is to the nearest millionth, or null if it would divide by 0.
+- `expected` is the sum of the beamline's shares of the groups in the range of years. A share is rounded down, and the spare billionths go one each to the first beamlines whose shares were rounded. `shifts_alone` is its shifts in the groups that have no other beamline.
+- The lines' `expected` adds up to exactly their output.
+- A beamline that has output, and exactly matches the output per shift of each of its groups, has a `relative` of exactly 1.
+- A line has no rank if the score that's ranked by is null, or if it has fewer than `min_shifts` mature shifts in the range of years. Every other line's rank is one more than the number of ranked lines with a higher score, so a line with no rank pushes no other down.
+- The lines are in order of rank, and those with none come last.
+- `min_shifts` changes nothing about the lines but their ranks and their order.
+
+These rules go by the rounded credits, shares and scores. So two beamlines that did exactly as well can differ in a score's last places, and then don't share a rank. REVIEWS.md has examples.
 
 **The progress table**
-- Each year that has an experiment has one row, with a step for each number of years that has passed for all of that year, and no others. A step counts the experiments that had a paper by that anniversary, which for February 29 is the last day of February. Along a row, the count never falls.
+- Each year that has an experiment has one row. It has steps for one year, two years and so on, up to the number of whole calendar years that have passed since that year ended.
+- A step counts the experiments that had a paper by that anniversary of their end, which for February 29 is the last day of February. Along a row, the count never falls.
 - An overall step counts the experiments of just the years that have reached it.
 
 **Changes to papers**
-- No route gets write access to papers or links from src/access.stet except inside one of two functions, and neither succeeds without calling the code that adds an entry. What the entry holds, and when none is due, are only tested.
+- Routes can only write papers and links through two functions, and neither succeeds without calling the code that adds an entry to `/changes`. That this code stores the right entry, and none if nothing changed, is only tested. The proof covers the write access that src/access.stet gives today, and wouldn't notice a new kind.
 
-**Where the proofs stop.** Those of the calculations begin with the records and end with the report as a value. They cover the calculations that finish, and don't rule out a panic, which would fail that request. A total that overflows would cause one, and so could records that refer to an experiment or a beamline that they don't list.
+**It isn't proved that a report always gives an answer.** A total that overflows would fail that request, and so could records that refer to an experiment or a beamline that they don't list.
 
 **The database checks on every write** that a DOI is recorded once, that no paper is added or corrected to another's DOI with a different ending, that a paper has 1 to 500 experiments and an experiment at most 1,000 papers, that no paper was published before one of its experiments ended, and that no entry in `/changes` is altered or removed.
 
 **Only tested:**
-- Reading the records from the database, with the beamlines in order of id, each experiment's field and that field's time, and each paper's experiments in the order that they were recorded, and writing the replies. So are today's date, what a route does with its query, a ranking's `recent_experiments`, and the order of the output report's lines and of a ranking's lines that tie or have no rank. src/model.tests compares the server with plain lists, after drawn changes from each kind of caller.
+- Reading the records and writing the replies. That includes finding each experiment's field and its allowed time, and putting beamlines and a paper's experiments in order of id. src/model.tests compares the server with plain lists, after drawn changes from each kind of caller.
+- Today's date, what a route does with its query, and a ranking's `recent_experiments`.
+- The order of the output report's lines, and of a ranking's lines that tie or have no rank.
 - Who may see and change what. src/privacy.tests looks for any reply that tells a scientist about another team's proposal or shifts, or where and when its unpublished experiments ran.
-- That the spellings of a DOI are one paper (src/spellings.tests draws them), that the spellings of a name are one name, and writes that race or are retried.
+- That the spellings of a DOI are one paper (src/spellings.tests draws them), that the spellings of a name are one name, and writes that race or are retried. A name that an early build stored can still be recorded in a second spelling (REVIEWS.md).
 - That a paper's entries tell its whole story, and that only staff read them. src/model.tests expects one entry for each drawn change that shows, and src/changes.tests races writes and retries them after faults.
 - Size. test/large.py, which needs `psql`, runs the built server on 100,000 experiments and 60,000 papers in 50 fields, where a report takes under a second.
 
