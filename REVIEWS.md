@@ -34,3 +34,37 @@ Each was seen, and none breaks a rule in NOTES.md.
 5. **Should it show corrections to experiments?** Staff move an experiment to another beamline, which moves its papers' credit and changes the ranks, with no entry.
 6. **Should `min_shifts` also apply to the shifts that a beamline is compared with?** A beamline with 900 shifts and one paper, alone in its group, ranks 1 by `relative`, and its `shifts_alone` of 900 warns of that. One shift on another beamline in that group takes `shifts_alone` to 0, while `relative` is 1.001111 and still says almost nothing. That's so even when the other is too small to be ranked.
 7. **Should names with invisible characters be refused?** `"Caf\u200bé"` is accepted beside `"Café"`, and so is a name that's only `"\u200b"`.
+
+## 2027-01-08, second review, at 0076f6b
+One bug, in a new database: paging through `/changes` during writes can skip an entry. The two bugs above are still open, since no code has changed.
+
+### What was tried
+This looked where the first review didn't. It went over HTTP, to `stet run` and to built copies on its Postgres.
+- Paging through `/changes` with a page that ends amid writes, of both large papers and small ones.
+- Two copies of the server on one database, with 100 rounds of each race: two spellings of a DOI, two corrections to one DOI, one idempotency key, two PATCHes of a proposal or an experiment, two new tokens, and deleting an experiment against linking it. All came out right.
+- Crashing Postgres three times amid 1,200 keyed writes, which were sent again after a 503. Each paper and its entry was stored once.
+- ac5a86e running beside today's build. Its PATCHes kept fields' allowed times and proposals' fields.
+- Up to 40 scientists writing their own papers at once, with no request refused.
+- 500,000 experiments on 500 beamlines in 250 fields, where a report took 2 s at most. With 48 reports at once, all were answered, and a write waited up to 5 s. A scientist on 50,000 teams waited half a second at most.
+- The right to edit as experiments move and links go, probing for another team's dates, one key used by two accounts, empty and repeated query options, and more spellings of DOIs.
+
+### Bug
+1. **Paging through `GET /changes` can skip an entry, with no warning, if a page is read during writes.**
+   - Input: Ann's team has 500 experiments, and Bob's has one.
+     1. Bob records paper 1 and corrects its citations 98 times, which makes 99 entries.
+     2. Ann sends `POST /papers` with all 500 experiments, which will be paper 2.
+     3. About 6 ms later, before she has her reply, Bob corrects his citations twice more, and then staff read `GET /changes`.
+     4. Ann gets 201, and then corrects her paper's citations.
+     5. Staff read `GET /changes?after=…`, with the first page's `next`.
+   - Right answer: the two pages hold all 103 entries, with paper 2's `recorded` before its `corrected`. README.md says that the list has every change, oldest first. Rule 8 in NOTES.md says that a paper's entries tell its whole story, even when writes race.
+   - What it did: the first page ended with the ids 98, 99 and 101, and the second had 102 and 103, and no `next`. Entry 100, Ann's `recorded`, was on neither. So paper 2's story begins with a correction, and doesn't say who recorded it. The entry is stored, and reading again from the start or by `?paper_id=2` shows it. But anyone who exports the list, or carries on from their last `next`, never gets it.
+   - How often: in 4 of 10 new databases, with delays of 6 to 14 ms. In a like test with drawn delays, 29 of 50 tries lost the entry of a paper with 500 experiments, and 8 of 50 with 100. It's rare with small papers: a reader that kept up with 3 to 8 writers of papers with 1 to 20 experiments missed 2 entries in about 140,000.
+
+### For the owner to decide
+Each was seen. They're numbered on from the first review's.
+
+8. **Should one citation be able to turn the default ranking over?** A and B each have 10 mature shifts. A has nine papers and B one, all in one field, four days old and uncited. A ranks 1 with 0.900000, and B 2 with 0.100000. B's paper gets one citation, and now B ranks 1 with 1.000000, while A has 0.000000. A's team then moves an uncited paper to a field that has no others that year, and A rises to 0.100000. That all follows NOTES.md, but it can happen in any year's first months, or in a small field.
+9. **Should the right to edit a paper go with an experiment that staff move?** Ann records a paper on experiments 1 and 2. Staff move experiment 2 to Bob's proposal, and he can now set the paper's citations to 0. If he links an experiment of his own before they move it back, he keeps that right, though the paper wasn't recorded with his team and staff didn't make that link. No reply shows who has the right.
+10. **Should a team keep that right while it still has a link?** Bob links experiments 3 and 4 to Ann's paper, and staff PUT the link to 3, which lets him edit. He removes that link alone, and his next PATCH gets 403.
+11. **Should an empty filter get 400?** It's taken as no filter, though an empty `min_shifts` or `rank_by` is refused. `/papers?doi=` lists every paper, so a script that looks up a blank DOI and links to the first result takes credit from a stranger's paper. `/reports/progress?field_id=` gives the table for all fields, and doesn't say so.
+12. **Should an idempotency key last more than a day?** README.md gives no limit, but the server library's is a day. With the stored key made 25 hours older in the database, the same `POST /accounts` made a second account.
