@@ -104,3 +104,17 @@ pub fn paper_body(
     .put("experiment_ids", experiments)
     .finish()
 }
+
+// The beamlines are A and B, and the fields Biology and Physics. Ann's proposal PA has experiments
+// 1 and 2, and Bob's PB has 3. She has recorded paper 1 with both of hers, and paper 2 with 2.
+pub fn with_two_papers(scene: fn(Person, Person)) {
+  with_server(() => {
+    (ann, bob) = (add_person("ann"), add_person("bob"))
+    _ = (add_beamline("A"), add_beamline("B"), add_field("Biology"), add_field("Physics"))
+    (hers, his) = (add_proposal("PA", [ann.id]), add_proposal("PB", [bob.id]))
+    for at, proposal in [hers, hers, his] { _ = add_experiment(proposal, 1, "2020-05-0{at + 1}") }
+    _ = created_id(ann.client.post("/papers", paper_body("10.5555/1", 1, "2022-03-01", 4, [1, 2])))
+    _ = created_id(ann.client.post("/papers", paper_body("10.5555/2", 1, "2022-03-01", 4, [2])))
+    scene(ann, bob)
+  })
+}
