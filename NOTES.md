@@ -17,6 +17,7 @@
 11. A beamline that has output, and matches the output per shift of each of its groups, has a `relative` of exactly 1, however new it is or slow its field.
 12. A beamline that has delivered fewer than `min_shifts` shifts has no rank, and pushes no other beamline down.
 13. `min_shifts` changes the ranks and the order of the lines, and no other figure.
+14. A list or a report never answers 200 while ignoring an option that it was sent.
 
 ## Other rules
 - A paper is divided equally among the beamlines used, however many shifts each gave. A beamline's part is then divided equally among its experiments behind the paper, which decides the years that it goes to.

@@ -74,7 +74,9 @@ Every route but `GET /healthz` needs a bearer token. A `scientist` sees their ow
 | `GET /reports/ranking` | directors | `?measure` (`weighted_credit` or `credit`), `?rank_by` (`per_shift` or `relative`), `?allowed_years` (overrides every experiment's own, and is null in the reply if it's left out), `?min_shifts` (1 to 1,000,000, and also null if it's left out), `?from_year`, `?to_year` |
 | `GET /reports/progress` | directors | `?beamline_id`, `?field_id` |
 
-A PATCH keeps whatever it leaves out. A list returns `items`, up to 100, and a `next` to pass as `?after`. A failure is `{"error": …}`, with a `field` or a `code` where one helps. A write that's repeated with the same `idempotency-key` header gets its first reply, except that a token is always new, and that it gets 409 if what it made has since been deleted.
+A PATCH keeps whatever it leaves out. A list returns `items`, up to 100 or a smaller `?limit`, and a `next` to pass as `?after`. A failure is `{"error": …}`, with a `field` or a `code` where one helps. A write that's repeated with the same `idempotency-key` header gets its first reply, except that a token is always new, and that it gets 409 if what it made has since been deleted.
+
+On a list or a report, an option that the route doesn't have, or an empty value, gets 400 with that option as the `field`. The exception is a list's empty `after`, which gives the first page. A 401 or a 403 comes first.
 
 Two DOIs are the same paper if they differ only in case, in a `doi:` or a doi.org link around them, or in the full stops, commas, semicolons and slashes at their ends. Recording the second, or correcting another paper's DOI to it, gets 409 `doi_taken`. Any other difference makes another paper, so `10.5555/ice)` and `10.5555/ice?via=x` are each counted apart from `10.5555/ice`.
 
@@ -123,7 +125,7 @@ These rules go by the rounded credits, shares and scores. So two beamlines that 
 
 **Only tested:**
 - Reading the records and writing the replies. That includes finding each experiment's field and its allowed time, and putting beamlines and a paper's experiments in order of id. src/model.tests compares the server with plain lists, after drawn changes from each kind of caller.
-- Today's date, what a route does with its query, and a ranking's `recent_experiments`.
+- Today's date, what a route does with its query, and a ranking's `recent_experiments`. src/options.tests finds every list and report, and sends each the options that it should refuse.
 - The order of the output report's lines, and of a ranking's lines that tie or have no rank.
 - Who may see and change what. src/privacy.tests looks for any reply that tells a scientist about another team's proposal or shifts, or where and when its unpublished experiments ran.
 - That the spellings of a DOI are one paper (src/spellings.tests draws them), that the spellings of a name are one name, and writes that race or are retried. A name that an early build stored can still be recorded in a second spelling (REVIEWS.md).

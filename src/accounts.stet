@@ -8,7 +8,7 @@ import server/http { Created, Staff }
 import server/row
 import server/verbs { Verbs }
 import ./access { Role }
-import ./inputs { Name, Paging }
+import ./inputs { Name, Only, Paging }
 
 pub fn add_routes(edit router: http.Router<Text>) {
   router.read("GET /accounts", list_accounts)
@@ -21,7 +21,7 @@ pub fn add_routes(edit router: http.Router<Text>) {
 
 data Account is Json, Row { id: Int, name: Text, role: Role }
 
-fn list_accounts(staff: Staff<Text>, paging: Paging) -> Page<Account> {
+fn list_accounts(staff: Staff<Text>, paging: Paging, _: Only<Paging>) -> Page<Account> {
   db.page<Account>(access.accounts_for_staff(staff), "id", paging.page())
 }
 

@@ -9,7 +9,7 @@ import server/http { Created, SignedIn, Staff }
 import server/row_ids { Id }
 import server/verbs { Verbs }
 import ./access { Beamlines, Fields }
-import ./inputs { Name, Paging }
+import ./inputs { Name, Only, Paging }
 import ./maturity
 import ./records { AllowedYears }
 
@@ -25,7 +25,7 @@ pub fn add_routes(edit router: http.Router<Text>) {
 data Named is Json { name: Name }
 data Beamline is Json, Row { id: Id<Beamlines>, name: Text }
 
-fn list_beamlines(_: SignedIn<Text>, paging: Paging) -> Page<Beamline> {
+fn list_beamlines(_: SignedIn<Text>, paging: Paging, _: Only<Paging>) -> Page<Beamline> {
   db.page<Beamline>(access.beamlines(), "id", paging.page())
 }
 
@@ -47,7 +47,7 @@ fn rename_beamline(staff: Staff<Text>, edit tx: Tx, id: Int, new: Named) -> Beam
 data NewField is Json { name: Name, allowed_years: AllowedYears = maturity.usual_years }
 data Field is Json, Row { id: Id<Fields>, name: Text, allowed_years: AllowedYears }
 
-fn list_fields(_: SignedIn<Text>, paging: Paging) -> Page<Field> {
+fn list_fields(_: SignedIn<Text>, paging: Paging, _: Only<Paging>) -> Page<Field> {
   db.page<Field>(access.fields(), "id", paging.page())
 }
 

@@ -5,7 +5,7 @@ import server/db { Page, Tx }
 import server/http { SignedIn, Staff }
 import server/verbs { Verbs }
 import ./access
-import ./inputs { Paging }
+import ./inputs { Only, Paging }
 
 pub fn add_routes(edit router: http.Router<Text>) { router.read("GET /changes", list_changes) }
 
@@ -29,7 +29,12 @@ data Entry is Json, Row {
 
 data Filter is http.Query { paper_id: Int? = none, account_id: Int? = none }
 
-fn list_changes(staff: Staff<Text>, filter: Filter, paging: Paging) -> Page<Entry> {
+fn list_changes(
+  staff: Staff<Text>,
+  filter: Filter,
+  paging: Paging,
+  _: Only<Filter, Paging>,
+) -> Page<Entry> {
   var rows = access.changes_for_staff(staff)
   if filter.paper_id is some(id) { rows = rows.where("paper_id = {id}") }
   if filter.account_id is some(id) { rows = rows.where("account_id = {id}") }

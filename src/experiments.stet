@@ -9,7 +9,7 @@ import server/http { Created, SignedIn, Staff }
 import server/row_ids { Id }
 import server/verbs { Verbs }
 import ./access { Experiments }
-import ./inputs { Paging }
+import ./inputs { Only, Paging }
 import ./records { Experiment, Shifts }
 
 pub fn add_routes(edit router: http.Router<Text>) {
@@ -25,7 +25,12 @@ data Stored is Json, Row { id: Id<Experiments>, details: format.Flat<Details> }
 
 data Filter is http.Query { proposal_id: Int? = none, beamline_id: Int? = none }
 
-fn list_experiments(user: SignedIn<Text>, filter: Filter, paging: Paging) -> Page<Stored> {
+fn list_experiments(
+  user: SignedIn<Text>,
+  filter: Filter,
+  paging: Paging,
+  _: Only<Filter, Paging>,
+) -> Page<Stored> {
   var rows = access.experiments_seen_by(user)
   if filter.proposal_id is some(id) { rows = rows.where("proposal_id = {id}") }
   if filter.beamline_id is some(id) { rows = rows.where("beamline_id = {id}") }

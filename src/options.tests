@@ -141,7 +141,12 @@ test "an unknown option gets 400, whatever is sent with it" (
         if is_first { 0 } else { pairs.size },
         "{name.percent_encode()}={value.percent_encode()}",
       )
-      expect refused_option("{path}?{pairs.join("&")}") == name
+      sent = "{path}?{pairs.join("&")}"
+      if name.is_empty() {
+        expect admin().get(sent).status() == 400  // There's no name to give as the field.
+      } else {
+        expect refused_option(sent) == name
+      }
     }
   })
 }

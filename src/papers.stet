@@ -15,7 +15,7 @@ import ./changes { Action }
 import ./credit
 import ./doi
 import ./experiments
-import ./inputs { Paging, Title }
+import ./inputs { Only, Paging, Title }
 import ./records { Amount, Citations, Experiment }
 
 pub fn add_routes(edit router: http.Router<Text>) {
@@ -50,7 +50,12 @@ fn with_links(papers: sql.Rows<Papers>) -> sql.Rows<Paper> {
 
 data Filter is http.Query { doi: Text? = none, experiment_id: Int? = none }
 
-fn list_papers(_: SignedIn<Text>, filter: Filter, paging: Paging) -> Page<Paper> {
+fn list_papers(
+  _: SignedIn<Text>,
+  filter: Filter,
+  paging: Paging,
+  _: Only<Filter, Paging>,
+) -> Page<Paper> {
   var rows = access.papers()
   if filter.doi is some(written) { rows = rows.where("doi_key = {doi.key(read_doi(written))}") }
   if filter.experiment_id is some(id) {

@@ -9,7 +9,7 @@ import server/row_ids { Id }
 import server/verbs { Verbs }
 import ./access { Proposals }
 import ./catalog
-import ./inputs { Name, Paging, Title }
+import ./inputs { Name, Only, Paging, Title }
 
 pub fn add_routes(edit router: http.Router<Text>) {
   router.read("GET /proposals", list_proposals)
@@ -33,7 +33,7 @@ fn seen_by(user: SignedIn<Text>) -> sql.Rows<Proposal> {
     """
 }
 
-fn list_proposals(user: SignedIn<Text>, paging: Paging) -> Page<Proposal> {
+fn list_proposals(user: SignedIn<Text>, paging: Paging, _: Only<Paging>) -> Page<Proposal> {
   db.page<Proposal>(seen_by(user), "id", paging.page())
 }
 

@@ -7,7 +7,7 @@ import server/http
 import server/verbs { Verbs }
 import ./access { Director }
 import ./experiments
-import ./inputs
+import ./inputs { NoOptions, Only }
 import ./ledger { Measure }
 import ./maturity { Cutoff }
 import ./output
@@ -24,7 +24,7 @@ pub fn add_routes(edit router: http.Router<Text>) {
   })
 }
 
-fn show_output(_: Director, request: http.Request) -> output.Report {
+fn show_output(_: Director, request: http.Request, _: Only<NoOptions>) -> output.Report {
   rows = load(needs_fields: false)
   request.compute(() => output.report(rows.records()))
 }
@@ -34,11 +34,9 @@ data RankingQuery is http.Query {
   rank_by: RankBy = :per_shift,
   from_year: Int? = none,
   to_year: Int? = none,
+  allowed_years: AllowedYears? = none,
+  min_shifts: MinShifts? = none,
 }
-
-// These are apart from the rest of the query, so that an empty one gets 400.
-data StrictQuery { allowed_years: AllowedYears? = none, min_shifts: MinShifts? = none }
-StrictQuery is http.Query { null_is_none = false }
 
 data Ranking {
   as_of: Date,
@@ -56,10 +54,9 @@ fn show_ranking(
   _: Director,
   request: http.Request,
   query: RankingQuery,
-  asked: StrictQuery,
+  _: Only<RankingQuery>,
 ) -> Ranking {
-  RankingQuery { measure, rank_by, from_year, to_year } = query
-  StrictQuery { allowed_years, min_shifts } = asked
+  RankingQuery { measure, rank_by, from_year, to_year, allowed_years, min_shifts } = query
   if from_year is some(first) and to_year is some(last) and first > last {
     fail inputs.invalid("to_year", "can't be before from_year")
   }
@@ -82,7 +79,12 @@ fn show_ranking(
 
 data ProgressQuery is http.Query { beamline_id: Int? = none, field_id: Int? = none }
 
-fn show_progress(_: Director, request: http.Request, query: ProgressQuery) -> progress.Table {
+fn show_progress(
+  _: Director,
+  request: http.Request,
+  query: ProgressQuery,
+  _: Only<ProgressQuery>,
+) -> progress.Table {
   rows = load(needs_fields: query.field_id is not none)
   if query.beamline_id is some(id) and not rows.beamlines.any(beamline => beamline.id == id) {
     fail inputs.invalid("beamline_id", "names an unknown beamline")
