@@ -3,7 +3,7 @@ import tasks
 import server/scenarios
 import ./helpers {
   Person, add_beamline, add_experiment, add_field, add_person, add_proposal, admin, created_id,
-  paper_body, test_keys, with_old_papers, with_server,
+  paper_body, test_keys, with_old_papers, with_server, with_two_papers,
 }
 
 with scenarios
@@ -181,6 +181,56 @@ test "a team still edits its paper after moving the link to another of its exper
     expect ann.client.put("{path}/experiments/{other}", "").status() == 200
     expect ann.client.delete("{path}/experiments/1").status() == 204
     expect ann.client.patch(path, `{"citations":5}`).status() == 200
+  })
+}
+
+// The statuses of an edit of paper 1, and of paper 2.
+fn edits_by(person: Person) -> List<Int> {
+  [1, 2].map(id => person.client.patch("/papers/{id}", `{"citations":0}`).status())
+}
+
+fn move_experiment(id: Int, proposal: Int) {
+  expect admin().patch("/experiments/{id}", "\{\"proposal_id\":{proposal}}").status() == 200
+}
+
+test "moving an experiment gives no right to edit, and moving it back restores the old team's" {
+  with_two_papers((ann, bob) => {
+    move_experiment(2, proposal: 2)
+    expect edits_by(bob) == [403, 403]
+    expect bob.client.put("/papers/1/experiments/3", "").status() == 200
+    expect edits_by(bob) == [403, 403] and edits_by(ann) == [200, 403]
+
+    move_experiment(2, proposal: 1)
+    expect edits_by(bob) == [403, 403] and edits_by(ann) == [200, 200]
+  })
+}
+
+test "staff give a moved experiment's new team the right to edit, one paper at a time" {
+  with_two_papers((ann, bob) => {
+    move_experiment(2, proposal: 2)
+    expect admin().put("/papers/2/experiments/2", "").status() == 200
+    expect edits_by(bob) == [403, 200]
+    expect admin().patch("/experiments/2", `{"shifts":7}`).status() == 200
+    expect edits_by(bob) == [403, 200]
+
+    // That link was last given to Bob's team, so it gives Ann's nothing when it comes back.
+    move_experiment(2, proposal: 1)
+    expect edits_by(bob) == [403, 403] and edits_by(ann) == [200, 403]
+  })
+}
+
+test "a team gets no right to edit by linking as an experiment moves" {
+  with_two_papers((_, bob) => {
+    tasks.each_index(3, i => {
+      if i == 0 {
+        move_experiment(2, proposal: 2)
+      } else {
+        _ = bob.client.put("/papers/1/experiments/{i + 1}", "")
+      }
+    })
+
+    expect admin().get("/papers/1").json_at("experiment_ids") == "[1,2,3]"
+    expect edits_by(bob) == [403, 403]
   })
 }
 
