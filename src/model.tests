@@ -20,7 +20,7 @@ import ./samples { date, experiment }
 with scenarios
 with keys.Keys, keys.KeyChecks = test_keys()
 
-// Cy is on both Ann's team and Bo's.
+// Cy is on both Ann's team and Bo's. The director is on a third, which starts with no experiments.
 table Caller | account_id: Int {
   ann        | 2
   bo         | 3
@@ -52,21 +52,26 @@ type Change =
   | link(OneToThree, ExperimentId)
   | unlink(OneToThree, ExperimentId)
   | move(ExperimentId, OneToThree, Day)
+  | reassign(ExperimentId, OneToThree)
   | classify(ProposalId, OneToThree?)
   | allow(OneToThree, OneToThree)
 
 type Changes = List<(Caller, Change)> where it.size <= 24
 
-data Link { experiment_id: Int, may_edit: Bool }
+// `given_to` is the proposal that this link last gave the right to edit.
+data Link { experiment_id: Int, given_to: Int? }
 
 // `entitled` has the proposals that the paper was recorded with, or that staff have ever linked.
 data Kept { id: Int, details: Details, links: List<Link>, entitled: Set<Int> }
 
 data Entry { account_id: Int, paper_id: Int, action: Text, before: Text, after: Text }
 
+// `owners` has each experiment's proposal: at first Ann's has the odd ones, and Bo's the even ones.
 // `shown` has the JSON of each paper, as the server last listed it.
 data Model {
   experiments: List<Experiment>,
+  owners: List<Int> = [1, 2, 1, 2, 1, 2],
+  proposal_fields: List<Int?> = [none, none, none],
   field_years: Map<Int, AllowedYears> = Map.of_pairs([(1, 3), (2, 3), (3, 3)]),
   papers: List<Kept> = [],
   sent: Int = 0,
@@ -74,17 +79,25 @@ data Model {
   entries: List<Entry> = [],
 }
 
-// Ann's proposal has the odd experiments, and Bo's the even ones.
-fn proposal_of(experiment_id: Int) -> Int { 2 - experiment_id % 2 }
+fn Model.proposal_of(self, experiment_id: Int) -> Int { @owners[experiment_id - 1] }
 
-fn Caller.is_on(self, proposal: Int) -> Bool { self is :cy or Int(self) + 1 == proposal }
-
-fn Caller.may_link(self, experiment_id: Int) -> Bool {
-  self is :staff or @is_on(proposal_of(experiment_id))
+fn Caller.is_on(self, proposal: Int) -> Bool {
+  (self, proposal) is (:ann | :cy, 1) | (:bo | :cy, 2) | (:director, 3)
 }
 
-fn Caller.may_edit(self, kept: Kept) -> Bool {
-  self is :staff or kept.links.any(link => link.may_edit and @may_link(link.experiment_id))
+fn Model.may_link(self, who: Caller, experiment_id: Int) -> Bool {
+  who is :staff or who.is_on(@proposal_of(experiment_id))
+}
+
+// The proposals that a link was last given to, and that still have its experiment.
+fn Model.editors(self, kept: Kept) -> List<Int> {
+  kept.links
+    .filter(link => link.given_to == @proposal_of(link.experiment_id))
+    .filter_map(link => link.given_to)
+}
+
+fn Model.may_edit(self, who: Caller, kept: Kept) -> Bool {
+  who is :staff or @editors(kept).any(proposal => who.is_on(proposal))
 }
 
 fn Model.is_possible(self) -> Bool {
@@ -104,77 +117,89 @@ fn Model.send(edit self, who: Caller, client: TestClient, change: Change) -> (Re
       Details { field_id, day, citations } = details
       reply =
         client.post("/papers", paper_body("10.5555/{@sent}", field_id, day.text, citations, wanted))
-      if not wanted.all(id => who.may_link(id)) { return (reply, 403) }
+      if not wanted.all(id => @may_link(who, id)) { return (reply, 403) }
 
       id = if reply.status() == 201 { reply.int_at("id") } else { 0 }
-      links = wanted.map(experiment_id => Link { experiment_id, may_edit: true })
-      @papers.push(Kept { id, details, links, entitled: Set.of(wanted.map(proposal_of)) })
+      links =
+        wanted.map(experiment_id => Link { experiment_id, given_to: @proposal_of(experiment_id) })
+      @papers.push(Kept {
+        id,
+        details,
+        links,
+        entitled: Set.of(links.filter_map(link => link.given_to)),
+      })
+
       (reply, 201)
     }
     :correct(place, details) => {
-      edit kept = @papers.get(place - 1) else return none
+      kept = try @papers.get(place - 1)
       body = json.object()
         .put("field_id", details.field_id)
         .put("published_on", details.day.text)
         .put("citations", details.citations)
       reply = client.patch("/papers/{kept.id}", body.finish())
-      if not who.may_edit(kept) { return (reply, 403) }
+      if not @may_edit(who, kept) { return (reply, 403) }
 
-      kept.details = details
+      @papers[place - 1].details = details
       (reply, 200)
     }
     :delete(place) => {
       kept = try @papers.get(place - 1)
       reply = client.delete("/papers/{kept.id}")
-      if not kept.links.all(link => who.may_link(link.experiment_id)) { return (reply, 403) }
+      if not kept.links.all(link => @may_link(who, link.experiment_id)) { return (reply, 403) }
 
       _ = @papers.remove(place - 1)
       (reply, 204)
     }
     :link(place, id) => {
-      edit kept = @papers.get(place - 1) else return none
+      kept = try @papers.get(place - 1)
       reply = client.put("/papers/{kept.id}/experiments/{id}", "")
-      if not who.may_link(id) {
+      if not @may_link(who, id) {
         // A director can see the experiment, and changes nothing by asking for a link that's there.
         if who is not :director { return (reply, 404) }
         return (reply, if kept.links.any(link => link.experiment_id == id) { 200 } else { 403 })
       }
 
-      if who is :staff { kept.entitled.add(proposal_of(id)) }
-      may_edit = who is :staff
-        or kept.links.any(
-          link => link.may_edit and proposal_of(link.experiment_id) == proposal_of(id)
-        )
-      kept.links.retain(link => link.experiment_id != id)
-      kept.links.push(Link { experiment_id: id, may_edit })
+      proposal = @proposal_of(id)
+      var given_to = kept.links.first_where(link => link.experiment_id == id)?.given_to
+      if who is :staff or @editors(kept).has(proposal) { given_to = proposal }
+
+      edit linked = @papers[place - 1]
+      if who is :staff { linked.entitled.add(proposal) }
+      linked.links.retain(link => link.experiment_id != id)
+      linked.links.push(Link { experiment_id: id, given_to })
       (reply, 200)
     }
     :unlink(place, id) => {
-      edit kept = @papers.get(place - 1) else return none
+      kept = try @papers.get(place - 1)
       reply = client.delete("/papers/{kept.id}/experiments/{id}")
-      if not who.may_link(id) or not kept.links.any(link => link.experiment_id == id) {
+      if not @may_link(who, id) or not kept.links.any(link => link.experiment_id == id) {
         return (reply, 404)
       }
 
-      kept.links.retain(link => link.experiment_id != id)
+      @papers[place - 1].links.retain(link => link.experiment_id != id)
       (reply, 204)
     }
     :move(id, beamline, day) => {
       reply =
-        client.patch("/experiments/{id}", experiment_body(proposal_of(id), beamline, day.text, 7))
+        client.patch("/experiments/{id}", experiment_body(@proposal_of(id), beamline, day.text, 7))
       if who is not :staff { return (reply, 403) }
 
-      @experiments[id - 1] = experiment(id, beamline, day.text, 7, @experiments[id - 1].field_id)
+      @experiments[id - 1] = experiment(id, beamline, day.text, 7)
+      (reply, 200)
+    }
+    :reassign(id, proposal) => {
+      reply = client.patch("/experiments/{id}", "\{\"proposal_id\":{proposal}}")
+      if who is not :staff { return (reply, 403) }
+
+      @owners[id - 1] = proposal
       (reply, 200)
     }
     :classify(proposal, field_id) => {
       reply = client.patch("/proposals/{proposal}", "\{\"field_id\":{json.encode(field_id)}}")
       if who is not :staff { return (reply, 403) }
 
-      for edit used in @experiments {
-        if proposal_of(used.id) == proposal { used.field_id = field_id }
-      }
-
+      @proposal_fields[proposal - 1] = field_id
       (reply, 200)
     }
     :allow(field_id, years) => {
@@ -188,7 +213,7 @@ fn Model.send(edit self, who: Caller, client: TestClient, change: Change) -> (Re
 }
 
 fn Model.has_a_visit_twice(self) -> Bool {
-  visits = @experiments.map(used => (proposal_of(used.id), used.beamline_id, used.ended_on))
+  visits = @experiments.map(used => (@proposal_of(used.id), used.beamline_id, used.ended_on))
   Set.of(visits).size < visits.size
 }
 
@@ -221,7 +246,8 @@ fn Model.note_what_changed(edit self, who: Caller, change: Change) {
     :delete(_) => "deleted"
     :link(_, _) => "linked"
     :unlink(_, _) => "unlinked"
-    :move(_, _, _) | :classify(_, _) | :allow(_, _) => "no action, since no paper shows this"
+    :move(_, _, _) | :reassign(_, _) | :classify(_, _) | :allow(_, _) =>
+      "no action, since no paper shows this"
   }
 
   for paper_id in Set.of(@shown.keys() + shown.keys()) {
@@ -249,7 +275,8 @@ fn Model.expect_entries(self) {
 
 fn Model.records(self) -> Records {
   experiments = @experiments.map(used => {
-    Experiment { ..used, field_years: used.field_id.map(id => @field_years[id]) }
+    field_id = @proposal_fields[@proposal_of(used.id) - 1]
+    Experiment { ..used, field_id, field_years: field_id.map(id => @field_years[id]) }
   })
 
   papers = @papers.map(kept => Paper {
@@ -268,6 +295,7 @@ fn set_up() -> (Model, List<TestClient>) {
   (ann, bo, cy) = (add_person("ann"), add_person("bo"), add_person("cy"))
   dee = add_person("dee", "director")
   _ = (add_proposal("P-1", [ann.id, cy.id]), add_proposal("P-2", [bo.id, cy.id]))
+  _ = add_proposal("P-3", [dee.id])
   for n in 1..=3 { _ = (add_beamline("ID{n}"), add_field("Field {n}")) }
 
   days: List<Day> = [:year_end, :leap_day, :day_short, :year_end, :leap_day, :two_years]
@@ -279,7 +307,7 @@ fn set_up() -> (Model, List<TestClient>) {
   }
 
   for used in model.experiments {
-    _ = add_experiment(proposal_of(used.id), used.beamline_id, "{used.ended_on}", used.shifts)
+    _ = add_experiment(model.proposal_of(used.id), used.beamline_id, "{used.ended_on}", used.shifts)
   }
 
   clients: List<TestClient> = [ann.client, bo.client, cy.client, dee.client, admin()]
@@ -306,6 +334,39 @@ fn Model.expect_no_outsider_edits(self, clients: [TestClient]) {
       expect clients[Int(who)].patch("/papers/{kept.id}", `{"citations":0}`).status() == 403
     }
   }
+}
+
+// These are drawn by themselves, since few of the changes above are a move that staff send.
+type Handover =
+  | reassign(ExperimentId, OneToThree)
+  | link(Caller, OneToThree, ExperimentId)
+  | unlink(Caller, OneToThree, ExperimentId)
+
+type Handovers = List<Handover> where it.size <= 24
+
+test "only a paper's own teams can edit it, however experiments move" (handovers: Handovers) {
+  set_time_limit(3m)
+  with_server(() => {
+    (start, clients) = set_up()
+    var model = start
+    for handover in handovers {
+      (who, change) = match handover {
+        :reassign(id, proposal) => (Caller.staff, Change.reassign(id, proposal))
+        :link(sender, place, id) => (sender, Change.link(place, id))
+        :unlink(sender, place, id) => (sender, Change.unlink(place, id))
+      }
+
+      model.apply(who, clients[Int(who)], change)
+    }
+
+    model.expect_no_outsider_edits(clients)
+    for kept in model.papers {
+      for who in Caller.all {
+        status = clients[Int(who)].patch("/papers/{kept.id}", `{}`).status()
+        expect status == if model.may_edit(who, kept) { 200 } else { 403 }
+      }
+    }
+  })
 }
 
 // A beamline has about this many shifts, so a minimum often falls between two of them.
