@@ -18,6 +18,7 @@
 12. A beamline that has delivered fewer than `min_shifts` shifts has no rank, and pushes no other beamline down.
 13. `min_shifts` changes the ranks and the order of the lines, and no other figure.
 14. A list or a report never answers 200 while ignoring an option that it was sent.
+15. Only the teams that a paper was recorded with, or that staff have linked to it, can edit it, however experiments move.
 
 ## Other rules
 - A paper is divided equally among the beamlines used, however many shifts each gave. A beamline's part is then divided equally among its experiments behind the paper, which decides the years that it goes to.
@@ -29,7 +30,9 @@
 - A paper's citations are compared with the laboratory's own papers of the same field and year of publication, itself included. A ranking leaves out papers that have only recent experiments, since they could move the average and lower a rank.
 - Papers, links and citation counts need no approval, and take effect at once. Anyone on a proposal's team can link its experiments to any paper, and whoever records a DOI first keeps its details. Staff undo what's false.
 - Every request that changes what `GET /papers/:id` shows adds exactly one entry to `GET /changes`, whoever sends it. One that's refused, is answered again by its idempotency key, or leaves the paper showing what it did adds none. Entries outlast their paper, and there's no limit on how many there are.
-- Only the teams that a paper was recorded with, or that staff have linked to it, can change its citations or its other details. A team is one proposal's, so someone who is on two can't pass that right between them. A team that removes its links needs staff to get it back.
+- A link gives the right to edit a paper only to the team that it was last given to, and only while the experiment is theirs. So a move gives the new team no such right until staff link them, and moving back restores the old team's. An upgrade leaves each team the rights that it has, including any that it got from an earlier move.
+- A link is given to its experiment's team when the paper is recorded with it, when staff PUT it, or when that team PUTs it while they can edit the paper. A team is one proposal's, so someone who is on two can't pass the right between them. A team that removes the links that it was given needs staff to get it back.
+- Linking, unlinking and deleting go by whose the experiments are now. So if all of a paper's experiments are moved to another team, they can delete it, though they can't edit it.
 - An experiment's proposal, field and shifts are private to its team. Once it has a paper, everyone sees its beamline and year, and that paper's editors may work out the day on which its latest experiment ended. Any scientist can tell which ids of experiments exist.
 - An experiment is one proposal's visit to one beamline, and its year is the year in which it ended. A proposal has at most one on a beamline that ends on a given day.
 - Shifts are whole, from 1 to 10,000 for an experiment. A visit that got no beam isn't recorded.

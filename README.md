@@ -8,7 +8,7 @@ With Postgres 14 or later installed, this serves it at http://127.0.0.1:8080 on 
     export ADMIN_TOKEN=$(openssl rand -hex 16)
     stet run
 
-`stet release` builds it for production, where it also needs `DATABASE_URL`, and takes `HOST`, `PORT` and `HOSTS` (the names that it answers to). It makes its own tables. If the running build has no `/changes`, stop it before you upgrade, since that rewrites the table of papers, and since it adds no entries. Afterwards it refuses to start. A build that has `/changes` but no allowed times for fields still starts, and ranks as it used to.
+`stet release` builds it for production, where it also needs `DATABASE_URL`, and takes `HOST`, `PORT` and `HOSTS` (the names that it answers to). It makes its own tables. Stop any older build before you upgrade, since it can't write papers in today's tables. Afterwards it refuses to start.
 
 In another shell with the same `ADMIN_TOKEN`:
 
@@ -127,7 +127,7 @@ These rules go by the rounded credits, shares and scores. So two beamlines that 
 - Reading the records and writing the replies. That includes finding each experiment's field and its allowed time, and putting beamlines and a paper's experiments in order of id. src/model.tests compares the server with plain lists, after drawn changes from each kind of caller.
 - Today's date, what a route does with its query, and a ranking's `recent_experiments`. src/options.tests finds every list and report, and sends each the options that it should refuse.
 - The order of the output report's lines, and of a ranking's lines that tie or have no rank.
-- Who may see and change what. src/privacy.tests looks for any reply that tells a scientist about another team's proposal or shifts, or where and when its unpublished experiments ran.
+- Who may see and change what. src/privacy.tests looks for any reply that tells a scientist about another team's proposal or shifts, or where and when its unpublished experiments ran. src/model.tests has every caller edit every paper, after drawn links and moves of experiments.
 - That the spellings of a DOI are one paper (src/spellings.tests draws them), that the spellings of a name are one name, and writes that race or are retried. A name that an early build stored can still be recorded in a second spelling (REVIEWS.md).
 - That a paper's entries tell its whole story, and that only staff read them. src/model.tests expects one entry for each drawn change that shows, and src/changes.tests races writes and retries them after faults.
 - Size. test/large.py, which needs `psql`, runs the built server on 100,000 experiments and 60,000 papers in 50 fields, where a report takes under a second.

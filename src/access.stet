@@ -161,7 +161,11 @@ pub fn papers() -> sql.Rows<Papers> { Papers.rows().read_only() }
 // the database only keeps it if they also link it.
 pub fn papers_changed_by(user: SignedIn<Text>) -> sql.Writable<Papers, sql.Everyone> {
   if changes_everything(user) { return Papers.rows() }
-  Papers.rows().where("id in (select paper_id from {links_changed_by(user)} where may_edit)")
+  Papers.rows().where("""
+    id in (
+      select paper_id from {editors()}
+      where proposal_id in (select proposal_id from {places_of(user)}))
+    """)
 }
 
 // Those that have no other team's experiment, so that nobody can take away another's output.
@@ -180,6 +184,17 @@ Links is tables.Shared { name = "link" }
 
 pub fn links() -> sql.Rows<Links> { Links.rows().read_only() }
 
+data Editor is Row { paper_id: Int, proposal_id: Int }
+
+// A link lets the team that it was last given to edit its paper, while the experiment is theirs.
+fn editors() -> sql.Rows<Editor> {
+  """
+    select link.paper_id, experiment.proposal_id
+    from {links()} join {experiments()} on experiment.id = link.experiment_id
+    where link.given_to = experiment.proposal_id
+    """
+}
+
 // Adding a link to another team's experiment fails with 403.
 pub fn links_changed_by(user: SignedIn<Text>) -> sql.Writable<Links, sql.Everyone> {
   if changes_everything(user) { return Links.rows() }
@@ -192,10 +207,9 @@ pub fn links_vouched_for_by(user: SignedIn<Text>) -> sql.Writable<Links, sql.Eve
   if changes_everything(user) { return Links.rows() }
   links_changed_by(user).where("""
     exists (
-      select 1 from {links()} held
-      join {experiments()} earlier on earlier.id = held.experiment_id
-      join {experiments()} added on added.proposal_id = earlier.proposal_id
-      where held.paper_id = link.paper_id and held.may_edit and added.id = link.experiment_id)
+      select 1 from {editors()} editor
+      join {experiments()} added on added.proposal_id = editor.proposal_id
+      where editor.paper_id = link.paper_id and added.id = link.experiment_id)
     """)
 }
 

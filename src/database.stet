@@ -199,5 +199,16 @@ pub Migrations is db.Schema {
       "add_proposal_field",
       "alter table proposal add column field_id bigint references field",
     ),
+    // The proposal whose team a link last gave the right to edit, if any. An older build would let
+    // that right follow an experiment that's moved, so it must not start.
+    db.step(
+      "give_links_to_proposals",
+      """
+        alter table link add column given_to bigint;
+        update link set given_to = experiment.proposal_id
+        from experiment where experiment.id = link.experiment_id and link.may_edit;
+        alter table link drop column may_edit, add foreign key (given_to) references proposal
+        """,
+    ).block_rollback(),
   ]
 }

@@ -134,3 +134,29 @@ test "an upgrade keeps names that were recorded twice, and ends the admin's stor
     expect with_token("admin", "a second token").get("/fields").status() == 401
   })
 }
+
+test "an upgrade leaves each team its right to edit, which no longer follows a move" {
+  // Each team has one experiment. Ann's and Cy's links let them edit the paper, and Bob's doesn't.
+  rows: Sql = """
+    insert into account (name, role) select unnest(array['ann', 'bob', 'cy']), 'scientist';
+    insert into beamline (name) values ('ID1');
+    insert into field (name) values ('Physics');
+    insert into proposal (code, title) values ('PA', 'Ice'), ('PB', 'Ice'), ('PC', 'Ice');
+    insert into team_member (proposal_id, account_id) select id, id + 1 from proposal;
+    insert into experiment (proposal_id, beamline_id, ended_on, shifts)
+    values (3, 1, '2020-05-01', 1), (2, 1, '2020-05-02', 1), (1, 1, '2020-05-03', 1);
+    with added as (
+      insert into paper (doi, title, field_id, published_on, citations)
+      values ('10.5555/ice', 'Ice', 1, '2022-03-01', 4))
+    insert into link (paper_id, experiment_id, may_edit) select 1, id, id <> 2 from experiment
+    """
+  test_db.run(main.main, database.Migrations.steps[..24], inserts: [rows], () => {
+    teams = [2, 3, 4].map(id => {
+      with_token("team {id}", admin().post("/accounts/{id}/token", "").text_at("token"))
+    })
+
+    expect teams.map(team => team.patch("/papers/1", `{}`).status()) == [200, 403, 200]
+    expect admin().patch("/experiments/1", `{"proposal_id":2}`).status() == 200
+    expect teams.map(team => team.patch("/papers/1", `{}`).status()) == [200, 403, 403]
+  })
+}

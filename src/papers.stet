@@ -108,14 +108,17 @@ fn Paper.details(self) -> Details {
 type ExperimentIds = List<Int> where 1 <= it.size <= 500, "must name 1 to 500 experiments"
 
 data NewPaper is Json { details: format.Flat<Details>, experiment_ids: ExperimentIds }
+data Used is Row { id: Int, proposal_id: Int }
 
 fn create_paper(user: SignedIn<Text>, edit tx: Tx, body: NewPaper) -> Created<Paper> {
   claim if succeeds { changes.add called }
 
   check_details(edit tx, body.details.value)
   new = Details { ..body.details.value, doi: read_doi(body.details.value.doi) }
-  known = tx.all<Int>("select id from {access.experiments()} where id = any({body.experiment_ids})")
-  if not body.experiment_ids.all(id => known.has(id)) {
+  known = tx.all<Used>(
+    "select id, proposal_id from {access.experiments()} where id = any({body.experiment_ids})"
+  )
+  if not body.experiment_ids.all(id => known.any(used => used.id == id)) {
     fail inputs.invalid("experiment_ids", "names an unknown experiment")
   }
 
@@ -127,7 +130,7 @@ fn create_paper(user: SignedIn<Text>, edit tx: Tx, body: NewPaper) -> Created<Pa
     """)
   paper_id = added else fail doi_taken()
 
-  links = known.map(experiment_id => Link { paper_id, experiment_id, may_edit: true })
+  links = known.map(used => Link { paper_id, experiment_id: used.id, given_to: used.proposal_id })
   _ = tx.insert_all(access.links_changed_by(user), links)
   paper = show_paper(user, edit tx, paper_id)
   changes.add(user, edit tx, :recorded, paper_id, none, some(paper))
@@ -190,19 +193,21 @@ fn delete_paper(user: SignedIn<Text>, edit tx: Tx, id: Int) {
   })
 }
 
-data Link is Row { paper_id: Int, experiment_id: Int, may_edit: Bool }
+data Link is Row { paper_id: Int, experiment_id: Int, given_to: Int }
 
 fn link_experiment(user: SignedIn<Text>, edit tx: Tx, id: Int, experiment_id: Int) -> Paper {
   row.required(with_entry(user, edit tx, :linked, id, (same, _) => {
-    _ = error.found(
-      same.one<Int>("select id from {access.experiments_seen_by(user)} where id = {experiment_id}")
+    proposal_id = error.found(
+      same.one<Int>(
+        "select proposal_id from {access.experiments_seen_by(user)} where id = {experiment_id}"
+      )
     )
     same.execute("""
       insert into {access.links_changed_by(user)} (paper_id, experiment_id)
       values ({id}, {experiment_id}) on conflict do nothing
       """)
     same.execute("""
-      update {access.links_vouched_for_by(user)} set may_edit = true
+      update {access.links_vouched_for_by(user)} set given_to = {proposal_id}
       where paper_id = {id} and experiment_id = {experiment_id}
       """)
   }))
