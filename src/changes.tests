@@ -1,7 +1,10 @@
+import json
 import keys
 import tasks
 import time
+import server/db
 import server/scenarios { Reply, anonymous, wait }
+import server/test_db
 import ./helpers {
   Person, add_beamline, add_experiment, add_field, add_person, add_proposal, admin, created_id,
   paper_body, test_keys, with_old_papers, with_server,
@@ -122,6 +125,64 @@ test "entries come a page at a time, oldest first" {
     _ = bob.client.post("/papers", paper("10.5555/hail", 2))
     expect story("?limit=2") == ["recorded by {ann.id}", "recorded by {ann.id}"]
     expect story("?after={entries("?limit=2").text_at("next")}") == ["recorded by {bob.id}"]
+  })
+}
+
+// Follows `next`. The page that had none is read again, and replaces its earlier copy.
+data Reader { query: Text, next: Text = "", earlier: List<Text> = [] }
+
+// Reads as far as the pages go, and returns the JSON of all the entries that it then holds.
+fn Reader.follow(edit self) -> List<Text> {
+  loop {
+    page = entries("?{@query}&after={@next}")
+    items = List.filled_by(page.int_at("items.size"), at => page.json_at("items.{at}"))
+    @next = json.parse(page.body).at("next").opt_text() else return @earlier + items
+    @earlier += items
+  }
+}
+
+fn fresh_reading(query: Str) -> List<Text> {
+  var reader = Reader { query }
+  reader.follow()
+}
+
+// For this long, a write of theirs stops with its entry numbered but not committed, since the
+// entry's foreign key waits for their account's row.
+fn hold_up(person: Person, time: Duration) {
+  with db.Pool = db.new_pool(), db.Db = test_db.of_scene() {
+    db.transaction_no_retry(tx => {
+      _ = tx.one<Int>(db.unchecked("select id from account where id = {person.id} for update"))
+      _ = tasks.sleep(time)
+    })
+  }
+}
+
+fn cite(person: Person, paper_id: Int, citations: Int) {
+  expect person.client.patch("/papers/{paper_id}", "\{\"citations\":{citations}}").status() == 200
+}
+
+test "a reader gets the entry of a slow write, though later ones were saved first" {
+  with_rivals((ann, bob) => {
+    his = created_id(bob.client.post("/papers", paper("10.5555/snow", 2)))
+    var reader = Reader { query: "limit=1" }
+    _ = tasks.all(
+      () => {
+        _ = tasks.sleep(400ms)
+        for citations in 1..=2 { cite(bob, his, citations) }
+        _ = reader.follow()
+      },
+      () => tasks.all(
+        () => hold_up(ann, 1s),
+        () => {
+          _ = tasks.sleep(200ms)
+          created_id(ann.client.post("/papers", paper("10.5555/ice", 1)))
+        },
+      ),
+    )
+
+    held = reader.follow()
+    expect held.size == 4
+    expect held == fresh_reading("limit=100")
   })
 }
 
