@@ -186,6 +186,69 @@ test "a reader gets the entry of a slow write, though later ones were saved firs
   })
 }
 
+type Tenths = Int where 0 <= it <= 9
+data Event { starts: Tenths, is_anns: Bool, is_new_paper: Bool }
+type Events = List<Event> where 4 <= it.size <= 12
+type PageSize = Int where 1 <= it <= 3
+
+table Among   | query: Str {
+  all         | ""
+  anns        | "account_id=2"
+  first_paper | "paper_id=1"
+}
+
+// Ann has paper 1, and Bob paper 2. Returns when the write was answered, if its entry is among
+// those.
+fn Event.run(self, n: Int, ann: Person, bob: Person, among: Among) -> Moment? {
+  (person, own) = if @is_anns { (ann, 1) } else { (bob, 2) }
+  _ = tasks.sleep(100ms * @starts)
+  if @is_new_paper {
+    _ = created_id(person.client.post("/papers", paper("10.5555/{n}", own)))
+  } else {
+    cite(person, own, 100 + n)
+  }
+
+  is_listed = among is :all or (@is_anns and (among is :anns or not @is_new_paper))
+  if is_listed { Clock.now() } else { none }
+}
+
+test "a reader gets each entry once and in order, whatever is written as they page" (
+  events: Events,
+  among: Among,
+  limit: PageSize,
+  held_from: Tenths,
+) {
+  set_time_limit(3m)
+  with_rivals((ann, bob) => {
+    _ = created_id(ann.client.post("/papers", paper("10.5555/ice", 1)))
+    _ = created_id(bob.client.post("/papers", paper("10.5555/snow", 2)))
+    at_first = fresh_reading(among.query).size
+
+    var reader = Reader { query: "{among.query}&limit={limit}" }
+    (readings, (answers, _)) = tasks.all(
+      () => List.filled_by(6, _ => {
+        _ = tasks.sleep(200ms)
+        (Clock.now(), reader.follow())
+      }),
+      () => tasks.all(
+        () => tasks.map_index(events.size, n => events[n].run(n, ann, bob, among)),
+        () => {
+          _ = tasks.sleep(50ms * held_from)
+          hold_up(ann, 800ms)
+        },
+      ),
+    )
+
+    (whole, answered) = (fresh_reading(among.query), answers.filter_map(at => at))
+    expect whole.size == at_first + answered.size
+    expect reader.follow() == whole
+    for (asked_at, held) in readings {
+      expect held == whole.first_items(held.size)
+      expect held.size >= at_first + answered.count(at => at < asked_at)
+    }
+  })
+}
+
 test "when two teams send one paper at once, it has one entry" {
   with_rivals((ann, bob) => {
     tries = [(ann, paper("10.5555/snow", 1)), (bob, paper("10.5555/snow/", 2))]
