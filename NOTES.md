@@ -19,6 +19,7 @@
 13. `min_shifts` changes the ranks and the order of the lines, and no other figure.
 14. A list or a report never answers 200 while ignoring an option that it was sent.
 15. Only the teams that a paper was recorded with, or that staff have linked to it, can edit it, however experiments move.
+16. Paging through `GET /changes` never skips or repeats an entry, even during writes on several copies of the server. The pages have every change that was answered before the last was asked for, in the order that a later reading shows.
 
 ## Other rules
 - A paper is divided equally among the beamlines used, however many shifts each gave. A beamline's part is then divided equally among its experiments behind the paper, which decides the years that it goes to.

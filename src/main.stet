@@ -25,6 +25,9 @@ claim before access.papers_deleted_by(_) inside papers.with_entry { true }
 claim before access.links_changed_by(_) inside papers.create_paper, papers.with_entry { true }
 claim before access.links_vouched_for_by(_) inside papers.with_entry { true }
 
+// Nor can it add an entry by itself, without the lock that keeps a reader from skipping it.
+claim before access.changes_added_by(_) inside changes.add { true }
+
 fn add_routes(edit router: http.Router<Text>) {
   accounts.add_routes(edit router)
   catalog.add_routes(edit router)
