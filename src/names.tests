@@ -1,0 +1,98 @@
+// The names of beamlines and fields and the codes of proposals, in a database from an early build.
+import json
+import keys
+import sql
+import server/db { Schema }
+import server/scenarios { Reply }
+import server/test_db
+import ./database
+import ./helpers { add_beamline, admin, test_keys, with_two_papers }
+import ./main
+
+with scenarios
+with keys.Keys, keys.KeyChecks = test_keys()
+
+table Route | path: Str    | member: Str | code: Str {
+  beamlines | "/beamlines" | "name"      | "name_taken"
+  fields    | "/fields"    | "name"      | "name_taken"
+  proposals | "/proposals" | "code"      | "code_taken"
+}
+
+fn Route.add(self, name: Str) -> Reply {
+  var body = json.object().put(@member, name)
+  if self is :proposals { body = body.put("title", "Ice").put("team", List<Int>()) }
+  admin().post(@path, body.finish())
+}
+
+fn Route.rename(self, id: Int, name: Str) -> Reply {
+  admin().patch("{@path}/{id}", json.object().put(@member, name).finish())
+}
+
+fn Route.listed(self) -> List<Text> {
+  page = admin().get(@path)
+  List.filled_by(page.int_at("items.size"), at => page.text_at("items.{at}.{@member}"))
+}
+
+fn Route.says_taken(self, reply: Reply) -> Bool {
+  reply.status() == 409 and reply.text_at("code") == @code
+}
+
+// An early build stored a beamline, a field and a proposal with each name. If a later one has run
+// since, it gave them the keys that `lower` makes.
+fn with_old_names(old: [Text], has_run_since: Bool, scene: fn()) {
+  var inserts: List<Sql> = [
+    "insert into beamline (name) select unnest({old}::text[])",
+    "insert into field (name) select unnest({old}::text[])",
+    "insert into proposal (code, title) select unnest({old}::text[]), 'Ice'",
+  ]
+  if has_run_since {
+    inserts.push("""
+      update beamline set name_key = lower(name);
+      update field set name_key = lower(name);
+      update proposal set code_key = lower(code)
+      """)
+  }
+
+  steps = database.Migrations.steps[..if has_run_since { 24 } else { 13 }]
+  test_db.run(main.main, steps, inserts: inserts, scene)
+}
+
+test "a name that an early build stored can't be recorded again" {
+  old: List<Text> = ["Mo\u{308}ssbauer", "Straße", "\u{c9}", "E\u{301}"]
+  with_old_names(old, has_run_since: each(false, true), () => {
+    for route in Route.all {
+      for name in ["M\u{f6}ssbauer", "STRASSE"] {
+        expect route.says_taken(route.add(name))
+        expect route.says_taken(route.rename(3, name))
+      }
+
+      expect route.rename(4, "E\u{301}").status() == 200
+      expect route.listed() == old
+    }
+  })
+}
+
+test "a rename to another's name says that it's taken" {
+  with_two_papers((_, _) => {
+    for (route, name) in [(Route.beamlines, "a"), (:fields, "biology"), (:proposals, "pa")] {
+      expect route.says_taken(route.rename(2, name))
+      expect route.rename(99, name).status() == 404
+    }
+
+    expect Route.beamlines.rename(2, "b").text_at("name") == "b"
+  })
+}
+
+test "an old proposal can be corrected, though another has its code in another spelling" {
+  old: List<Text> = ["\u{c9}-1", "E\u{301}-1", "Straße"]
+  with_old_names(old, has_run_since: each(false, true), () => {
+    for id in [2, 1] {
+      expect admin().patch("/proposals/{id}", `{"field_id":1}`).status() == 200
+      expect admin().patch("/proposals/{id}", `{"team":[1]}`).status() == 200
+      expect Route.proposals.rename(id, old[id - 1]).status() == 200
+    }
+
+    expect Route.proposals.says_taken(Route.proposals.rename(2, "\u{c9}-1"))
+    expect Route.proposals.listed() == old
+  })
+}
