@@ -2,6 +2,7 @@
 import json
 import keys
 import sql
+import tasks
 import server/db { Schema }
 import server/scenarios { Reply }
 import server/test_db
@@ -94,5 +95,83 @@ test "an old proposal can be corrected, though another has its code in another s
 
     expect Route.proposals.says_taken(Route.proposals.rename(2, "\u{c9}-1"))
     expect Route.proposals.listed() == old
+  })
+}
+
+// Each says which name it spells, so this doesn't depend on how the server compares them. An early
+// build could store all those that `may_be_old` side by side.
+table Spelling | text: Str    | spells: Str | may_be_old: Bool {
+  sharp_s      | "Straße"     | "street"    | true
+  double_s     | "STRASSE"    | "street"    | true
+  small_s      | "strasse"    | "street"    | false
+  composed     | "\u{c9}"     | "e"         | true
+  combining    | "E\u{301}"   | "e"         | true
+  small_e      | "\u{e9}"     | "e"         | false
+  micro        | "\u{b5}XAS"  | "xas"       | true
+  mu           | "\u{3bc}xas" | "xas"       | true
+  ascii        | "Ice"        | "ice"       | true
+  capitals     | "ICE"        | "ice"       | false
+}
+
+type Place = Int where 0 <= it <= 6
+type Step = add(Spelling) | rename(Place, Spelling)
+type Steps = List<Step> where it.size <= 12
+
+test "a name is refused just when it's new to its record and another has it" (
+  route: Route,
+  drawn: Set<Spelling>,
+  has_run_since: Bool,
+  steps: Steps,
+) {
+  set_time_limit(3m)
+  old = drawn.keys().filter(name => name.may_be_old)
+  with_old_names(old.map(name => copy name.text), has_run_since, () => {
+    var stored = copy old
+    for step in steps {
+      (place, name, reply, status) = match step {
+        :add(new) => (stored.size, new, route.add(new.text), 201)
+        :rename(at, new) if at < stored.size => (at, new, route.rename(at + 1, new.text), 200)
+        :rename(_, _) => continue
+      }
+
+      var others = copy stored
+      if place < others.size { _ = others.remove(place) }
+      if stored.get(place) != name and others.any(other => other.spells == name.spells) {
+        expect route.says_taken(reply)
+      } else {
+        expect reply.status() == status
+        others.insert(place, name)
+        stored = others
+      }
+    }
+
+    // Each name is still taken, and its record can be corrected. A beamline has nothing but a name.
+    for place, name in stored {
+      for other in Spelling.all {
+        if other.spells == name.spells { expect route.says_taken(route.add(other.text)) }
+      }
+
+      expect route.rename(place + 1, name.text).status() == 200
+      if route is not :beamlines {
+        expect admin().patch("{route.path}/{place + 1}", `{}`).status() == 200
+      }
+    }
+
+    expect route.listed() == stored.map(name => copy name.text)
+  })
+}
+
+test "when a name is added and renamed to at once, only one record gets it" {
+  route = each(Route.all)
+  names = each(["Straße", "STRASSE", "Straſſe"], ["Ice", "Ice", "Ice"])
+  with_two_papers((_, _) => {
+    replies = tasks.map_index(3, at => if at == 0 {
+      route.add(names[at])
+    } else {
+      route.rename(at, names[at])
+    })
+
+    expect replies.count(reply => route.says_taken(reply)) == 2
+    expect route.listed().count(name => names.has(name)) == 1
   })
 }
