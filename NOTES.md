@@ -46,6 +46,7 @@
 - A director who asks for another team's link gets 403, or 200 if the link is already there. Neither changes anything.
 - A paper's last link can't be removed, nor an experiment that has a paper. A scientist can delete a paper only if all of its experiments are theirs.
 - Names of beamlines and fields, and codes of proposals, are unique whatever their case, and however an accent is typed. None of those can be deleted.
+- Names and codes that an early build stored twice stay. Either record can be corrected, or given a new name, but changing it to another spelling of the name that they share gets 409.
 - Credits have nine places. If a part can't be divided evenly, the spare billionths go to the experiments that were recorded first.
 - A paper's impact is 1 if it's alone in its field and year, or if no paper there has been cited.
 - A ranking goes by the score as it's shown, to six places, and equal scores share a rank, as in 1, 1, 3. Beamlines with no score or too few shifts are listed last, all in order of id, with a null rank. There's no `per_shift` without shifts that count, and no `relative` if `expected` is 0.

@@ -78,6 +78,8 @@ A PATCH keeps whatever it leaves out. A list returns `items`, up to 100 or a sma
 
 On a list or a report, an option that the route doesn't have, or an empty value, gets 400 with that option as the `field`. The exception is a list's empty `after`, which gives the first page. A 401 or a 403 comes first.
 
+Adding a beamline or a field with another's name, or renaming one to it, gets 409 `name_taken`, and a proposal's code likewise gets `code_taken`. That's so in any case, and however an accent is typed. A PATCH that leaves the name or code out, or sends it exactly as stored, is never refused as a duplicate.
+
 Two DOIs are the same paper if they differ only in case, in a `doi:` or a doi.org link around them, or in the full stops, commas, semicolons and slashes at their ends. Recording the second, or correcting another paper's DOI to it, gets 409 `doi_taken`. Any other difference makes another paper, so `10.5555/ice)` and `10.5555/ice?via=x` are each counted apart from `10.5555/ice`.
 
 `GET /changes` lists every change to a paper, oldest first. An entry has its `id`, the time `at` in UTC, the caller's `account_id`, the `paper_id`, and an `action`: `recorded`, `corrected`, `linked`, `unlinked` or `deleted`. Its `before` and `after` are the paper as `GET /papers/:id` showed it, or null where it didn't exist. Following `next` gives every entry once, even during writes, since a page first waits for any entries that are being committed. To pick up later changes, ask again with your last `next`.
@@ -121,17 +123,17 @@ These rules go by the rounded credits, shares and scores. So two beamlines that 
 
 **It isn't proved that a report always gives an answer.** A total that overflows would fail that request, and so could records that refer to an experiment or a beamline that they don't list.
 
-**The database checks on every write** that a DOI is recorded once, that no paper is added or corrected to another's DOI with a different ending, that a paper has 1 to 500 experiments and an experiment at most 1,000 papers, that no paper was published before one of its experiments ended, and that no entry in `/changes` is altered or removed.
+**The database checks on every write** that a DOI is recorded once, that no paper is added or corrected to another's DOI with a different ending, that no beamline, field or proposal is added or renamed with the key that the server gave another's name, that a paper has 1 to 500 experiments and an experiment at most 1,000 papers, that no paper was published before one of its experiments ended, and that no entry in `/changes` is altered or removed.
 
 **Only tested:**
 - Reading the records and writing the replies. That includes finding each experiment's field and its allowed time, and putting beamlines and a paper's experiments in order of id. src/model.tests compares the server with plain lists, after drawn changes from each kind of caller.
 - Today's date, what a route does with its query, and a ranking's `recent_experiments`. src/options.tests finds every list and report, and sends each the options that it should refuse.
 - The order of the output report's lines, and of a ranking's lines that tie or have no rank.
 - Who may see and change what. src/privacy.tests looks for any reply that tells a scientist about another team's proposal or shifts, or where and when its unpublished experiments ran. src/model.tests has every caller edit every paper, after drawn links and moves of experiments.
-- That the spellings of a DOI are one paper (src/spellings.tests draws them), that the spellings of a name are one name, and writes that race or are retried. A name that an early build stored can still be recorded in a second spelling (REVIEWS.md).
+- That the spellings of a DOI are one paper (src/spellings.tests draws them), that the spellings of a name are one name, even if an early build stored it (src/names.tests draws those), and writes that race or are retried.
 - That a paper's entries tell its whole story, and that only staff read them. src/model.tests expects one entry for each drawn change that shows, and src/changes.tests races writes and retries them after faults.
 - That paging through the entries skips none. src/changes.tests pages during drawn writes, some of them slow, and test/paging.py does so on two copies of the built server.
 - Size. test/large.py, which needs `psql`, runs the built server on 100,000 experiments and 60,000 papers in 50 fields, where a report takes under a second.
 
 ## The code
-In src/, `credit`, `impact`, `ledger`, `maturity`, `shares`, `groups`, `output`, `ranking` and `progress` are the calculations, on the plain values in `records`. `due` defines what a report's line should hold, for the claims, and `sums` and proofs/ have lemmas. `accounts`, `catalog`, `proposals`, `experiments`, `papers`, `changes` and `reports` have the routes. `access` says who reaches which rows, and `database` has the tables.
+In src/, `credit`, `impact`, `ledger`, `maturity`, `shares`, `groups`, `output`, `ranking` and `progress` are the calculations, on the plain values in `records`. `due` defines what a report's line should hold, for the claims, and `sums` and proofs/ have lemmas. `accounts`, `catalog`, `proposals`, `experiments`, `papers`, `changes` and `reports` have the routes. `access` says who reaches which rows, `names` which names are taken, and `database` has the tables.

@@ -76,6 +76,11 @@ pub fn beamlines_for_staff(_: Staff<Text>) -> sql.Writable<Beamlines, sql.Everyo
   Beamlines.rows()
 }
 
+// This and its like for fields and proposals are for startup, which has no caller.
+pub fn beamlines_without_keys() -> sql.Writable<Beamlines, sql.Everyone> {
+  Beamlines.rows().where("name_key is null")
+}
+
 pub type Fields {}
 Fields is tables.Shared { name = "field" }
 
@@ -87,6 +92,10 @@ pub Fields is row_ids.Table {
 pub fn fields() -> sql.Rows<Fields> { Fields.rows().read_only() }
 
 pub fn fields_for_staff(_: Staff<Text>) -> sql.Writable<Fields, sql.Everyone> { Fields.rows() }
+
+pub fn fields_without_keys() -> sql.Writable<Fields, sql.Everyone> {
+  Fields.rows().where("name_key is null")
+}
 
 pub type Proposals {}
 Proposals is tables.Shared { name = "proposal" }
@@ -107,6 +116,10 @@ pub fn proposals_seen_by(user: SignedIn<Text>) -> sql.Rows<Proposals> {
 
 pub fn proposals_for_staff(_: Staff<Text>) -> sql.Writable<Proposals, sql.Everyone> {
   Proposals.rows()
+}
+
+pub fn proposals_without_keys() -> sql.Writable<Proposals, sql.Everyone> {
+  Proposals.rows().where("code_key is null")
 }
 
 pub type TeamMembers {}

@@ -6,11 +6,13 @@ import sql { Row }
 import unicode { name_key }
 import server/db { Page, Tx }
 import server/http { Created, SignedIn, Staff }
+import server/row
 import server/row_ids { Id }
 import server/verbs { Verbs }
 import ./access { Beamlines, Fields }
 import ./inputs { Name, Only, Paging }
 import ./maturity
+import ./names
 import ./records { AllowedYears }
 
 pub fn add_routes(edit router: http.Router<Text>) {
@@ -30,14 +32,16 @@ fn list_beamlines(_: SignedIn<Text>, paging: Paging, _: Only<Paging>) -> Page<Be
 }
 
 fn create_beamline(staff: Staff<Text>, edit tx: Tx, new: Named) -> Created<Beamline> {
+  names.check_free(edit tx, :beamline, new.name)
   added = tx.execute_one<Beamline>("""
     insert into {access.beamlines_for_staff(staff)} (name, name_key)
-    values ({new.name}, {name_key(new.name)}) on conflict do nothing returning *
+    values ({new.name}, {name_key(new.name)}) returning *
     """)
-  Created(added else fail error.conflict("a beamline has that name", code: "name_taken"))
+  Created(row.required(added))
 }
 
 fn rename_beamline(staff: Staff<Text>, edit tx: Tx, id: Int, new: Named) -> Beamline {
+  names.check_rename(edit tx, :beamline, id, new.name)
   error.found(tx.execute_one<Beamline>("""
     update {access.beamlines_for_staff(staff)}
     set name = {new.name}, name_key = {name_key(new.name)} where id = {id} returning *
@@ -52,19 +56,19 @@ fn list_fields(_: SignedIn<Text>, paging: Paging, _: Only<Paging>) -> Page<Field
 }
 
 fn create_field(staff: Staff<Text>, edit tx: Tx, new: NewField) -> Created<Field> {
+  names.check_free(edit tx, :field, new.name)
   added = tx.execute_one<Field>("""
     insert into {access.fields_for_staff(staff)} (name, name_key, allowed_years)
-    values ({new.name}, {name_key(new.name)}, {new.allowed_years})
-    on conflict do nothing returning *
+    values ({new.name}, {name_key(new.name)}, {new.allowed_years}) returning *
     """)
-  Created(added else fail error.conflict("a field has that name", code: "name_taken"))
+  Created(row.required(added))
 }
 
 data FieldChanges { name: Name? = none, allowed_years: AllowedYears? = none }
 FieldChanges is Json { null_is_none = false }
 
-// A name that's left out keeps its key too, since an old one may be refused as a duplicate today.
 fn change_field(staff: Staff<Text>, edit tx: Tx, id: Int, new: FieldChanges) -> Field {
+  if new.name is some(name) { names.check_rename(edit tx, :field, id, name) }
   key = new.name.map(name => name_key(name))
   error.found(tx.execute_one<Field>("""
     update {access.fields_for_staff(staff)}

@@ -210,5 +210,89 @@ pub Migrations is db.Schema {
         alter table link drop column may_edit, add foreign key (given_to) references proposal
         """,
     ).block_rollback(),
+    // Names that an early build stored twice stay, so as with DOIs, a key can't be unique, and two
+    // rules refuse any new duplicate. `lower` is only sure to have given the right key to an ASCII
+    // name, so the others' are cleared, for `names.add_missing_keys`.
+    db.step(
+      "clear_old_beamline_keys",
+      """
+        alter table beamline drop constraint beamline_name_key_key;
+        update beamline set name_key = null
+        where octet_length(name) > length(name) or name_key <> lower(name collate "C");
+        create index beamline_by_name_key on beamline (name_key)
+        """,
+    ),
+    db_rules.on_insert(
+      "new_beamline_has_own_name",
+      "beamline",
+      """
+        not exists (
+          select 1 from beamline other where other.name_key = new.name_key and other.id <> new.id)
+        """,
+      message: "a beamline has that name",
+    ),
+    db_rules.on_update(
+      "renamed_beamline_has_own_name",
+      "beamline",
+      """
+        new.name = old.name or not exists (
+          select 1 from beamline other where other.name_key = new.name_key and other.id <> new.id)
+        """,
+      message: "a beamline has that name",
+    ),
+    db.step(
+      "clear_old_field_keys",
+      """
+        alter table field drop constraint field_name_key_key;
+        update field set name_key = null
+        where octet_length(name) > length(name) or name_key <> lower(name collate "C");
+        create index field_by_name_key on field (name_key)
+        """,
+    ),
+    db_rules.on_insert(
+      "new_field_has_own_name",
+      "field",
+      """
+        not exists (
+          select 1 from field other where other.name_key = new.name_key and other.id <> new.id)
+        """,
+      message: "a field has that name",
+    ),
+    db_rules.on_update(
+      "renamed_field_has_own_name",
+      "field",
+      """
+        new.name = old.name or not exists (
+          select 1 from field other where other.name_key = new.name_key and other.id <> new.id)
+        """,
+      message: "a field has that name",
+    ),
+    db.step(
+      "clear_old_proposal_keys",
+      """
+        alter table proposal drop constraint proposal_code_key_key;
+        update proposal set code_key = null
+        where octet_length(code) > length(code) or code_key <> lower(code collate "C");
+        create index proposal_by_code_key on proposal (code_key)
+        """,
+    ),
+    db_rules.on_insert(
+      "new_proposal_has_own_code",
+      "proposal",
+      """
+        not exists (
+          select 1 from proposal other where other.code_key = new.code_key and other.id <> new.id)
+        """,
+      message: "a proposal has that code",
+    ),
+    db_rules.on_update(
+      "renamed_proposal_has_own_code",
+      "proposal",
+      """
+        new.code = old.code or not exists (
+          select 1 from proposal other where other.code_key = new.code_key and other.id <> new.id)
+        """,
+      message: "a proposal has that code",
+    ),
   ]
 }

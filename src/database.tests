@@ -114,6 +114,30 @@ test "no write records a paper again under another ending" {
   })
 }
 
+test "no write gives a beamline, a field or a proposal another's key" {
+  with_paper(() => {
+    _ = (add_beamline("ID2"), add_field("Biology"), add_proposal("P-2", []))
+    writes: List<(Sql, Sql, Str)> = [
+      (
+        "insert into beamline (name, name_key) values ('x', 'id1')",
+        "update beamline set name = 'x', name_key = 'id1' where id = 2",
+        "a beamline has that name",
+      ),
+      (
+        "insert into field (name, name_key) values ('x', 'physics')",
+        "update field set name = 'x', name_key = 'physics' where id = 2",
+        "a field has that name",
+      ),
+      (
+        "insert into proposal (code, code_key, title) values ('x', 'p-1', 'Ice')",
+        "update proposal set code = 'x', code_key = 'p-1' where id = 2",
+        "a proposal has that code",
+      ),
+    ]
+    for (add, rename, why) in writes { expect refusal(add) == why and refusal(rename) == why }
+  })
+}
+
 test "an experiment can have its thousandth paper, and no more" {
   with_paper(() => {
     expect refusal(numbered_papers(1000, "10.5555/snow")) is none

@@ -13,6 +13,7 @@ import ./accounts
 import ./catalog
 import ./changes
 import ./database
+import ./names
 import ./reports
 import ./papers
 import ./experiments
@@ -58,6 +59,7 @@ fn main() {
   // handler has checked is still true when it commits.
   var opened = db.open_from_settings(db.all_serializable())
   opened.migrate<database.Migrations>()
+  with Db = opened { names.add_missing_keys() }
 
   // Up to four cores serve requests. They share what's created above, and the database's
   // connections. Each has its own copy of anything that's created inside this call

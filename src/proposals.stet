@@ -5,11 +5,13 @@ import sql { Row }
 import unicode { name_key }
 import server/db { Page, Tx }
 import server/http { Created, SignedIn, Staff }
+import server/row
 import server/row_ids { Id }
 import server/verbs { Verbs }
 import ./access { Proposals }
 import ./catalog
 import ./inputs { Name, Only, Paging, Title }
+import ./names
 
 pub fn add_routes(edit router: http.Router<Text>) {
   router.read("GET /proposals", list_proposals)
@@ -43,12 +45,12 @@ fn show_proposal(user: SignedIn<Text>, edit tx: Tx, id: Int) -> Proposal {
 
 fn create_proposal(staff: Staff<Text>, edit tx: Tx, new: Details) -> Created<Proposal> {
   if new.field_id is some(field) { catalog.check_field(edit tx, field) }
+  names.check_free(edit tx, :proposal, new.code)
   added = tx.execute_one<Int>("""
     insert into {access.proposals_for_staff(staff)} (code, code_key, title, field_id)
-    values ({new.code}, {name_key(new.code)}, {new.title}, {new.field_id})
-    on conflict do nothing returning id
+    values ({new.code}, {name_key(new.code)}, {new.title}, {new.field_id}) returning id
     """)
-  id = added else fail error.conflict("a proposal has that code", code: "code_taken")
+  id = row.required(added)
   set_team(staff, edit tx, id, new.team)
   Created(show_proposal(http.caller_of_staff(staff), edit tx, id))
 }
@@ -63,6 +65,7 @@ fn change_proposal(
   Proposal { code, title, team, field_id, .. } = show_proposal(user, edit tx, id)
   changed = patch.applied_to(Details { code, title, team, field_id })
   if changed.field_id is some(field) { catalog.check_field(edit tx, field) }
+  names.check_rename(edit tx, :proposal, id, changed.code)
   tx.must_change("""
     update {access.proposals_for_staff(staff)}
     set code = {changed.code}, code_key = {name_key(changed.code)}, title = {changed.title},
