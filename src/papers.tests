@@ -117,6 +117,25 @@ test "an old paper whose DOI is only an ending can still be corrected" {
   })
 }
 
+test "a DOI with a stray full stop before its slash is refused, but an old paper keeps one" {
+  with_old_papers(["10../old"], () => {
+    for doi in ["10../x", "10.5555./x", "10.55..55/x"] {
+      for refused in [
+        admin().post("/papers", paper_body(doi, 1, "2022-01-01", 4, [1])),
+        admin().patch("/papers/1", "\{\"doi\":\"{doi}\"}"),
+        admin().get("/papers?doi={doi}"),
+      ] {
+        expect refused.status() == 400 and refused.text_at("field") == "doi"
+      }
+    }
+
+    _ = created_id(admin().post("/papers", paper_body("10.5555.1/x", 1, "2022-01-01", 4, [1])))
+    for body in [`{"citations":5}`, `{"doi":"10../old","title":"Snow"}`] {
+      expect admin().patch("/papers/1", body).text_at("doi") == "10../old"
+    }
+  })
+}
+
 test "a paper is refused if it can't be credited" {
   with_teams((ann, _) => {
     for (field, body) in [
