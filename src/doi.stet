@@ -66,6 +66,19 @@ expect normalize(each("", "ice", "10.5555", "10.5555/", "10./a", "10.x/a", "10.1
 expect normalize(each("10.5555/.", "10.5555//", "10.5555/;,", "https://doi.org/10.5555/%2E"))
   is none
 
+// None is a group with no digits, which leaves a stray full stop.
+type Group = u16?
+
+test "only groups of digits, with single full stops between them, come before the slash" (
+  groups: List<Group>,
+) {
+  registrant = groups.map(group => group.map(number => "{number}") else "").join(".")
+  is_whole = not groups.is_empty() and not groups.has(none)
+  doi = "10.{registrant}/a..b/c"
+  expect normalize(each("", "doi:", "https://doi.org/") + doi)
+    == if is_whole { some(doi) } else { none }
+}
+
 test "a stored DOI finds itself" (suffix: Text) {
   if normalize("https://doi.org/10.5555/{suffix}") is some(doi) { expect normalize(doi) == doi }
 }
