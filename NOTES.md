@@ -39,6 +39,7 @@
 - Shifts are whole, from 1 to 10,000 for an experiment. A visit that got no beam isn't recorded.
 - Dates run from 1900 to today, and today is in UTC. February 29's anniversary in other years is March 1 for the allowed time, and in the progress table a paper has to be out by February 28.
 - A paper needs a DOI, of up to 300 ASCII characters. Case is ignored, and so is a `doi:` or a doi.org link around it, with that link's `?query` or `#fragment`. But a `#` straight after `;2-` is kept, since some old DOIs end that way. A second team gets 409 for the same DOI, and links to the paper instead.
+- Before its first slash, a DOI has `10.` and then groups of digits, with single full stops between them. Anything else gets 400, even in `?doi=`, though an old paper keeps such a DOI through other corrections.
 - A DOI is stored and shown with its ending, and a paper's DOI may be corrected to another spelling of itself. One that has only an ending after its first slash gets 400, though an old paper that has such a DOI keeps it through other corrections.
 - Old duplicates can be corrected or deleted, and `?doi=` lists them all. Each counts as a paper until it's deleted. Correcting one to exactly the other's DOI gets 409.
 - A paper has one field, from the list that staff keep, and up to 10,000,000 citations. Its count is 0 if it's left out.

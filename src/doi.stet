@@ -14,8 +14,8 @@ pub fn key(doi: Str) -> Str { doi.trim_end_chars(endings) }
 pub fn normalize(written: Str) -> Text? {
   doi = (try unwrap(written.trim().lower_ascii())).lower_ascii()
   (registrant, suffix) = (try doi.strip_prefix("10.")).cut('/')
-  if registrant.is_empty() or not registrant.bytes.all(b => b.is_digit() or b == '.') {
-    return none
+  for group in registrant.split('.') {
+    if group.is_empty() or not group.bytes.all(b => b.is_digit()) { return none }
   }
 
   if key(try suffix).is_empty() or doi.size > max_size { return none }
@@ -76,7 +76,7 @@ test "only groups of digits, with single full stops between them, come before th
   is_whole = not groups.is_empty() and not groups.has(none)
   doi = "10.{registrant}/a..b/c"
   expect normalize(each("", "doi:", "https://doi.org/") + doi)
-    == if is_whole { some(doi) } else { none }
+    == if is_whole and doi.size <= 300 { some(doi) } else { none }
 }
 
 test "a stored DOI finds itself" (suffix: Text) {
