@@ -1,7 +1,7 @@
 # Notes
 
 ## Open questions about the spec
-- Should the shifts of recent experiments count towards `min_shifts`? The ticket says shifts "delivered" in the range of years, but that clashes with rule 4 and SPEC.md: a recent experiment could lift a small beamline over the minimum, and so push the others down. So they don't count. A beamline with 2 mature shifts and 500 recent ones has no rank at `?min_shifts=20`, until those have had their time.
+None.
 
 ## Rules that must always hold
 1. A paper's credits add up to exactly one.
@@ -15,7 +15,7 @@
 9. Only staff can read the entries, and nobody can alter or remove one.
 10. In every ranking, the lines' `expected` adds up to exactly their output by the chosen measure.
 11. A beamline that has output, and matches the output per shift of each of its groups, has a `relative` of exactly 1, however new it is or slow its field.
-12. A beamline that has delivered fewer than `min_shifts` shifts has no rank, and pushes no other beamline down.
+12. A beamline that has fewer than `min_shifts` mature shifts has no rank, and pushes no other beamline down. Recent shifts don't count towards it.
 13. `min_shifts` changes the ranks and the order of the lines, and no other figure.
 14. A list or a report never answers 200 while ignoring an option that it was sent.
 15. Only the teams that a paper was recorded with, or that staff have linked to it, can edit it, however experiments move.

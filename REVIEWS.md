@@ -1,4 +1,5 @@
 # Reviews
+Each is about the commit that it names. Their three bugs have since been mended, and the owner has answered their questions: the options in 3 and 11 now get 400, the right in 9 stays with the team that it was given to, and the rest stay as they were.
 
 ## 2027-01-08, at af8a331
 Two small bugs, both only in a database that was written before ddd2b87. None was found in a new database.
