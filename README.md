@@ -8,7 +8,7 @@ With Postgres 14 or later installed, this serves it at http://127.0.0.1:8080 on 
     export ADMIN_TOKEN=$(openssl rand -hex 16)
     stet run
 
-`stet release` builds it for production, where it also needs `DATABASE_URL`, and takes `HOST`, `PORT` and `HOSTS` (the names that it answers to). It makes its own tables. Stop any older build before you upgrade, since it can't write papers in today's tables. Afterwards it refuses to start.
+`stet release` builds it for production, where it also needs `DATABASE_URL`, and takes `HOST`, `PORT` and `HOSTS` (the names that it answers to). It makes its own tables. Stop any older build before you upgrade, since most of its writes to papers would fail on today's tables. Afterwards it refuses to start. With 100,000 proposals and 180,000 links, the upgrade takes up to about 15 seconds.
 
 In another shell with the same `ADMIN_TOKEN`:
 
