@@ -6,23 +6,12 @@ import server/db
 import server/scenarios { Reply, anonymous, wait }
 import server/test_db
 import ./helpers {
-  Person, add_beamline, add_experiment, add_field, add_person, add_proposal, admin, created_id,
-  paper_body, test_keys, with_old_papers, with_server,
+  Person, add_person, admin, created_id, paper_body, test_keys, with_old_papers,
+  with_two_experiments,
 }
 
 with scenarios
 with keys.Keys, keys.KeyChecks = test_keys()
-
-// Ann has experiment 1 on beamline 1, and Bob has experiment 2 on beamline 2. Each had 10 shifts.
-fn with_rivals(scene: fn(Person, Person)) {
-  with_server(() => {
-    (ann, bob) = (add_person("ann"), add_person("bob"))
-    _ = add_field("Physics")
-    _ = add_experiment(add_proposal("P-1", [ann.id]), add_beamline("A"), "2020-05-04", 10)
-    _ = add_experiment(add_proposal("P-2", [bob.id]), add_beamline("B"), "2020-05-04", 10)
-    scene(ann, bob)
-  })
-}
 
 fn paper(doi: Str, experiment: Int, citations: Int = 10) -> Text {
   paper_body(doi, 1, "2022-03-01", citations, [experiment])
@@ -39,7 +28,7 @@ fn story(query: Str = "") -> List<Text> {
 }
 
 test "staff see who recorded a paper and when, and nobody else does" {
-  with_rivals((ann, _) => {
+  with_two_experiments((ann, _) => {
     wait(1h)
     sent_at = Clock.now()
     recorded = ann.client.post("/papers", paper("10.5555/ice", 1))
@@ -62,7 +51,7 @@ test "staff see who recorded a paper and when, and nobody else does" {
 }
 
 test "a false link can be traced after it's removed, and only real changes have entries" {
-  with_rivals((ann, bob) => {
+  with_two_experiments((ann, bob) => {
     id = created_id(ann.client.post("/papers", paper("10.5555/ice", 1)))
     path = "/papers/{id}"
     for _ in 0..2 {
@@ -95,7 +84,7 @@ test "a false link can be traced after it's removed, and only real changes have 
 }
 
 test "a repeat adds no entry, and a deleted paper keeps those that it had" {
-  with_rivals((ann, bob) => {
+  with_two_experiments((ann, bob) => {
     ice = created_id(ann.client.post("/papers", paper("10.5555/ice", 1)))
     retrying = bob.client.with_header("idempotency-key", "big")
     replies = List.filled_by(2, _ => retrying.post("/papers", paper("10.5555/big.", 2, 10_000_000)))
@@ -120,7 +109,7 @@ test "a repeat adds no entry, and a deleted paper keeps those that it had" {
 }
 
 test "entries come a page at a time, oldest first" {
-  with_rivals((ann, bob) => {
+  with_two_experiments((ann, bob) => {
     for doi in ["10.5555/ice", "10.5555/snow"] { _ = ann.client.post("/papers", paper(doi, 1)) }
     _ = bob.client.post("/papers", paper("10.5555/hail", 2))
     expect story("?limit=2") == ["recorded by {ann.id}", "recorded by {ann.id}"]
@@ -162,7 +151,7 @@ fn cite(person: Person, paper_id: Int, citations: Int) {
 }
 
 test "a reader gets the entry of a slow write, though later ones were saved first" {
-  with_rivals((ann, bob) => {
+  with_two_experiments((ann, bob) => {
     his = created_id(bob.client.post("/papers", paper("10.5555/snow", 2)))
     var reader = Reader { query: "limit=1" }
     _ = tasks.all(
@@ -219,7 +208,7 @@ test "a reader gets each entry once and in order, whatever is written as they pa
   held_from: Tenths,
 ) {
   set_time_limit(3m)
-  with_rivals((ann, bob) => {
+  with_two_experiments((ann, bob) => {
     _ = created_id(ann.client.post("/papers", paper("10.5555/ice", 1)))
     _ = created_id(bob.client.post("/papers", paper("10.5555/snow", 2)))
     at_first = fresh_reading(among.query).size
@@ -250,7 +239,7 @@ test "a reader gets each entry once and in order, whatever is written as they pa
 }
 
 test "when two teams send one paper at once, it has one entry" {
-  with_rivals((ann, bob) => {
+  with_two_experiments((ann, bob) => {
     tries = [(ann, paper("10.5555/snow", 1)), (bob, paper("10.5555/snow/", 2))]
     statuses = tasks.map_index(2, i => tries[i].0.client.post("/papers", tries[i].1).status())
     expect statuses.sorted() == [201, 409]
@@ -290,7 +279,7 @@ fn Write.send(self, n: Int, ann: Person, bob: Person) -> Reply {
 
 test "a paper's entries tell its whole story when writes race" (writes: Writes) {
   set_time_limit(2m)
-  with_rivals((ann, bob) => {
+  with_two_experiments((ann, bob) => {
     expect created_id(ann.client.post("/papers", paper("10.5555/ice", 1))) == 1
     statuses = tasks.map_index(writes.size, n => writes[n].send(n, ann, bob).status())
     expect statuses.all(status => status < 500)
@@ -300,7 +289,7 @@ test "a paper's entries tell its whole story when writes race" (writes: Writes) 
 
 test "each change has one entry, whatever fails and is sent again" {
   set_time_limit(3m)
-  with_rivals((ann, bob) => {
+  with_two_experiments((ann, bob) => {
     expect created_id(ann.client.post("/papers", paper("10.5555/ice", 1))) == 1
     writes: List<Write> = [:cite, :cite, :link]
     simulate(() => {

@@ -11,13 +11,13 @@ with keys.Keys, keys.KeyChecks = test_keys()
 
 test "staff record, correct and delete shifts, and only the team sees them" {
   with_server(() => {
-    (ann, bo) = (add_person("ann"), add_person("bo"))
+    (ann, bob) = (add_person("ann"), add_person("bob"))
     (proposal, beamline) = (add_proposal("P-1", [ann.id]), add_beamline("ID1"))
     path = "/experiments/{add_experiment(proposal, beamline, "2021-05-04", 6)}"
     expect ann.client.get(path).body
       == `{"id":1,"proposal_id":1,"beamline_id":1,"ended_on":"2021-05-04","shifts":6}`
-    expect bo.client.get(path).status() == 404
-    expect bo.client.get("/experiments").int_at("items.size") == 0
+    expect bob.client.get(path).status() == 404
+    expect bob.client.get("/experiments").int_at("items.size") == 0
 
     expect ann.client.patch(path, `{"shifts":1}`).status() == 403
     expect admin().patch(path, `{"shifts":9}`).status() == 200

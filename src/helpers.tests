@@ -105,16 +105,41 @@ pub fn paper_body(
     .finish()
 }
 
-// The beamlines are A and B, and the fields Biology and Physics. Ann's proposal PA has experiments
-// 1 and 2, and Bob's PB has 3. She has recorded paper 1 with both of hers, and paper 2 with 2.
-pub fn with_two_papers(scene: fn(Person, Person)) {
+// Asks to give the paper a citation count that it doesn't have yet, and returns the status.
+pub fn Person.edit_paper(self, id: Int) -> Int {
+  citations = @client.get("/papers/{id}").int_at("citations") + 1
+  @client.patch("/papers/{id}", json.object().put("citations", citations).finish()).status()
+}
+
+// ## Two teams
+
+// Ann is the team of proposal PA, and Bob of PB. The beamlines are A, B and C, and the field is
+// Biology.
+pub fn with_teams(scene: fn(Person, Person)) {
   with_server(() => {
     (ann, bob) = (add_person("ann"), add_person("bob"))
-    _ = (add_beamline("A"), add_beamline("B"), add_field("Biology"), add_field("Physics"))
-    (hers, his) = (add_proposal("PA", [ann.id]), add_proposal("PB", [bob.id]))
-    for at, proposal in [hers, hers, his] { _ = add_experiment(proposal, 1, "2020-05-0{at + 1}") }
-    _ = created_id(ann.client.post("/papers", paper_body("10.5555/1", 1, "2022-03-01", 4, [1, 2])))
-    _ = created_id(ann.client.post("/papers", paper_body("10.5555/2", 1, "2022-03-01", 4, [2])))
+    for name in ["A", "B", "C"] { _ = add_beamline(name) }
+    _ = add_field("Biology")
+    _ = (add_proposal("PA", [ann.id]), add_proposal("PB", [bob.id]))
+    scene(ann, bob)
+  })
+}
+
+// Ann ran experiment 1 on A in 2020, and Bob experiment 2 on B in 2021. Each had 10 shifts.
+pub fn with_two_experiments(scene: fn(Person, Person)) {
+  with_teams((ann, bob) => {
+    _ = (add_experiment(1, 1, "2020-05-04", 10), add_experiment(2, 2, "2021-05-04", 10))
+    scene(ann, bob)
+  })
+}
+
+// Ann has experiments 1 and 2, and Bob 3 and 4. They ran on A, and ended on 2020-05-01 to
+// 2020-05-04. She has recorded paper 1 with both of hers, and paper 2 with experiment 2.
+pub fn with_two_papers(scene: fn(Person, Person)) {
+  with_teams((ann, bob) => {
+    for at, proposal in [1, 1, 2, 2] { _ = add_experiment(proposal, 1, "2020-05-0{at + 1}") }
+    _ = created_id(ann.client.post("/papers", paper_body("10.5555/1", 1, "2022-03-01", 0, [1, 2])))
+    _ = created_id(ann.client.post("/papers", paper_body("10.5555/2", 1, "2022-03-01", 0, [2])))
     scene(ann, bob)
   })
 }

@@ -20,10 +20,10 @@ import ./samples { date, experiment }
 with scenarios
 with keys.Keys, keys.KeyChecks = test_keys()
 
-// Cy is on both Ann's team and Bo's. The director is on a third, which starts with no experiments.
+// Cy is on both Ann's team and Bob's. The director is on a third, which starts with no experiments.
 table Caller | account_id: Int {
   ann        | 2
-  bo         | 3
+  bob        | 3
   cy         | 4
   director   | 5
   staff      | 1
@@ -66,8 +66,8 @@ data Kept { id: Int, details: Details, links: List<Link>, entitled: Set<Int> }
 
 data Entry { account_id: Int, paper_id: Int, action: Text, before: Text, after: Text }
 
-// `owners` has each experiment's proposal: at first Ann's has the odd ones, and Bo's the even ones.
-// `shown` has the JSON of each paper, as the server last listed it.
+// `owners` has each experiment's proposal: at first Ann's has the odd ones, and Bob's the even
+// ones. `shown` has the JSON of each paper, as the server last listed it.
 data Model {
   experiments: List<Experiment>,
   owners: List<Int> = [1, 2, 1, 2, 1, 2],
@@ -82,7 +82,7 @@ data Model {
 fn Model.proposal_of(self, experiment_id: Int) -> Int { @owners[experiment_id - 1] }
 
 fn Caller.is_on(self, proposal: Int) -> Bool {
-  (self, proposal) is (:ann | :cy, 1) | (:bo | :cy, 2) | (:director, 3)
+  (self, proposal) is (:ann | :cy, 1) | (:bob | :cy, 2) | (:director, 3)
 }
 
 fn Model.may_link(self, who: Caller, experiment_id: Int) -> Bool {
@@ -290,11 +290,11 @@ fn Model.records(self) -> Records {
   Records { beamlines, experiments, papers }
 }
 
-// There are three papers to begin with, so that most changes find one. Bo's field is a fast one.
+// There are three papers to begin with, so that most changes find one. Bob's field is a fast one.
 fn set_up() -> (Model, List<TestClient>) {
-  (ann, bo, cy) = (add_person("ann"), add_person("bo"), add_person("cy"))
+  (ann, bob, cy) = (add_person("ann"), add_person("bob"), add_person("cy"))
   dee = add_person("dee", "director")
-  _ = (add_proposal("P-1", [ann.id, cy.id]), add_proposal("P-2", [bo.id, cy.id]))
+  _ = (add_proposal("P-1", [ann.id, cy.id]), add_proposal("P-2", [bob.id, cy.id]))
   _ = add_proposal("P-3", [dee.id])
   for n in 1..=3 { _ = (add_beamline("ID{n}"), add_field("Field {n}")) }
 
@@ -310,13 +310,13 @@ fn set_up() -> (Model, List<TestClient>) {
     _ = add_experiment(model.proposal_of(used.id), used.beamline_id, "{used.ended_on}", used.shifts)
   }
 
-  clients: List<TestClient> = [ann.client, bo.client, cy.client, dee.client, admin()]
+  clients: List<TestClient> = [ann.client, bob.client, cy.client, dee.client, admin()]
   for (who, change) in [
     (Caller.staff, Change.record(Details { field_id: 1, day: :late, citations: 1 }, [3, 2])),
     (:ann, :link(1, 1)),
     (:ann, :record(Details { field_id: 1, day: :late, citations: 2 }, [5, 1])),
-    (:bo, :link(2, 6)),
-    (:bo, :record(Details { field_id: 1, day: :two_years, citations: 3 }, [4, 4])),
+    (:bob, :link(2, 6)),
+    (:bob, :record(Details { field_id: 1, day: :two_years, citations: 3 }, [4, 4])),
     (:staff, :classify(2, 2)),
     (:staff, :allow(2, 2)),
   ] {

@@ -7,7 +7,7 @@ import server/db { Schema }
 import server/scenarios { Reply }
 import server/test_db
 import ./database
-import ./helpers { add_beamline, admin, test_keys, with_two_papers }
+import ./helpers { add_field, admin, test_keys, with_teams }
 import ./main
 
 with scenarios
@@ -74,7 +74,8 @@ test "a name that an early build stored can't be recorded again" {
 }
 
 test "a rename to another's name says that it's taken" {
-  with_two_papers((_, _) => {
+  with_teams((_, _) => {
+    _ = add_field("Physics")
     for (route, name) in [(Route.beamlines, "a"), (:fields, "biology"), (:proposals, "pa")] {
       expect route.says_taken(route.rename(2, name))
       expect route.rename(99, name).status() == 404
@@ -164,7 +165,8 @@ test "a name is refused just when it's new to its record and another has it" (
 test "when a name is added and renamed to at once, only one record gets it" {
   route = each(Route.all)
   names = each(["Straße", "STRASSE", "Straſſe"], ["Ice", "Ice", "Ice"])
-  with_two_papers((_, _) => {
+  with_teams((_, _) => {
+    _ = add_field("Physics")
     replies = tasks.map_index(3, at => if at == 0 {
       route.add(names[at])
     } else {

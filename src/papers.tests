@@ -2,41 +2,30 @@ import keys
 import tasks
 import server/scenarios
 import ./helpers {
-  Person, add_beamline, add_experiment, add_field, add_person, add_proposal, admin, created_id,
-  paper_body, test_keys, with_old_papers, with_server, with_two_papers,
+  Person, add_experiment, add_person, admin, created_id, paper_body, test_keys, with_old_papers,
+  with_two_experiments, with_two_papers,
 }
 
 with scenarios
 with keys.Keys, keys.KeyChecks = test_keys()
-
-// Ann has experiment 1 on beamline 1, and Bo has experiment 2 on beamline 2. There is one field.
-fn with_teams(scene: fn(Person, Person)) {
-  with_server(() => {
-    (ann, bo) = (add_person("ann"), add_person("bo"))
-    _ = add_field("Physics")
-    _ = add_experiment(add_proposal("P-1", [ann.id]), add_beamline("ID1"), "2020-05-04")
-    _ = add_experiment(add_proposal("P-2", [bo.id]), add_beamline("ID2"), "2021-05-04")
-    scene(ann, bo)
-  })
-}
 
 fn ice(experiments: [Int], published_on: Str = "2022-01-01") -> Text {
   paper_body("10.5555/ICE", 1, published_on, 4, experiments)
 }
 
 test "a scientist records a paper, and anyone can find it" {
-  with_teams((ann, bo) => {
+  with_two_experiments((ann, bob) => {
     id = created_id(ann.client.post("/papers", ice([1, 1])))
-    shown = bo.client.get("/papers/{id}")
+    shown = bob.client.get("/papers/{id}")
     expect shown.text_at("doi") == "10.5555/ice" and shown.json_at("experiment_ids") == "[1]"
-    expect bo.client.get("/papers?doi=doi:10.5555/Ice").int_at("items.0.id") == id
-    expect bo.client.get("/papers?experiment_id=1").int_at("items.0.citations") == 4
-    expect bo.client.get("/papers?experiment_id=2").int_at("items.size") == 0
+    expect bob.client.get("/papers?doi=doi:10.5555/Ice").int_at("items.0.id") == id
+    expect bob.client.get("/papers?experiment_id=1").int_at("items.0.citations") == 4
+    expect bob.client.get("/papers?experiment_id=2").int_at("items.size") == 0
   })
 }
 
 test "only staff can record a paper with another team's experiment" {
-  with_teams((ann, _) => {
+  with_two_experiments((ann, _) => {
     expect ann.client.post("/papers", ice([1, 2])).status() == 403
     expect add_person("dee", "director").client.post("/papers", ice([1])).status() == 403
     expect admin().post("/papers", ice([1, 2])).json_at("experiment_ids") == "[1,2]"
@@ -45,8 +34,8 @@ test "only staff can record a paper with another team's experiment" {
 
 test "when two teams record the same paper at once, it's kept once" {
   pasted = each("https://doi.org/10.5555/ice", "10.5555/ice/")
-  with_teams((ann, bo) => {
-    tries = [(ann, ice([1])), (bo, paper_body(pasted, 1, "2022-01-01", 4, [2]))]
+  with_two_experiments((ann, bob) => {
+    tries = [(ann, ice([1])), (bob, paper_body(pasted, 1, "2022-01-01", 4, [2]))]
     statuses = tasks.map_index(2, i => tries[i].0.client.post("/papers", tries[i].1).status())
     expect statuses.sorted() == [201, 409]
     expect admin().get("/papers").int_at("items.size") == 1
@@ -61,9 +50,9 @@ test "a paper isn't recorded again under a link to it" {
     "dx.doi.org/10.5555/ice",
     "DOI: https://doi.org/10.5555/ice",
   )
-  with_teams((ann, bo) => {
+  with_two_experiments((ann, bob) => {
     _ = created_id(ann.client.post("/papers", ice([1])))
-    expect bo.client.post("/papers", paper_body(link, 1, "2022-01-01", 4, [2])).status() == 409
+    expect bob.client.post("/papers", paper_body(link, 1, "2022-01-01", 4, [2])).status() == 409
   })
 }
 
@@ -74,24 +63,24 @@ test "a paper isn't recorded again with a stray last character" {
     "https://doi.org/10.5555/ice/",
     "https://doi.org/10.5555/ice./?utm=x",
   )
-  with_teams((ann, bo) => {
+  with_two_experiments((ann, bob) => {
     id = created_id(ann.client.post("/papers", ice([1])))
-    reply = bo.client.post("/papers", paper_body(pasted, 1, "2022-01-01", 4, [2]))
+    reply = bob.client.post("/papers", paper_body(pasted, 1, "2022-01-01", 4, [2]))
     expect reply.status() == 409 and reply.text_at("code") == "doi_taken"
-    expect bo.client.get("/papers?doi={pasted.percent_encode()}").int_at("items.0.id") == id
+    expect bob.client.get("/papers?doi={pasted.percent_encode()}").int_at("items.0.id") == id
     expect admin().get("/reports/output").int_at("papers") == 1
   })
 }
 
 test "when one team records a paper as another corrects a DOI to it, it's kept once" {
-  with_teams((ann, bo) => {
+  with_two_experiments((ann, bob) => {
     path = "/papers/{created_id(ann.client.post("/papers", ice([1])))}"
     snow = paper_body("10.5555/snow/", 1, "2022-01-01", 4, [2])
     replies = tasks.map_index(2, i => {
       if i == 0 {
         ann.client.patch(path, `{"doi":"10.5555/snow."}`)
       } else {
-        bo.client.post("/papers", snow)
+        bob.client.post("/papers", snow)
       }
     })
 
@@ -101,10 +90,10 @@ test "when one team records a paper as another corrects a DOI to it, it's kept o
 }
 
 test "a team that can't edit a paper gets 403, even for a DOI that's taken" {
-  with_teams((ann, bo) => {
+  with_two_experiments((ann, bob) => {
     path = "/papers/{created_id(ann.client.post("/papers", ice([1])))}"
-    _ = created_id(bo.client.post("/papers", paper_body("10.5555/snow", 1, "2022-01-01", 4, [2])))
-    expect bo.client.patch(path, `{"doi":"10.5555/snow."}`).status() == 403
+    _ = created_id(bob.client.post("/papers", paper_body("10.5555/snow", 1, "2022-01-01", 4, [2])))
+    expect bob.client.patch(path, `{"doi":"10.5555/snow."}`).status() == 403
   })
 }
 
@@ -137,7 +126,7 @@ test "a DOI with a stray full stop before its slash is refused, but an old paper
 }
 
 test "a paper is refused if it can't be credited" {
-  with_teams((ann, _) => {
+  with_two_experiments((ann, _) => {
     for (field, body) in [
       ("experiment_ids", ice([])),
       ("experiment_ids", ice([1, 99])),
@@ -153,7 +142,7 @@ test "a paper is refused if it can't be credited" {
 }
 
 test "no paper comes before its experiment, and a linked experiment can't be deleted" {
-  with_teams((ann, _) => {
+  with_two_experiments((ann, _) => {
     expect ann.client.post("/papers", ice([1], "2020-05-03")).status() == 409
     expect ann.client.post("/papers", ice([1], "2020-05-04")).status() == 201
     expect admin().patch("/experiments/1", `{"ended_on":"2020-05-05"}`).status() == 409
@@ -162,30 +151,30 @@ test "no paper comes before its experiment, and a linked experiment can't be del
 }
 
 test "a second team links its own experiment, but can only edit the paper once staff link it too" {
-  with_teams((ann, bo) => {
+  with_two_experiments((ann, bob) => {
     path = "/papers/{created_id(ann.client.post("/papers", ice([1])))}"
     expect ann.client.put("{path}/experiments/2", "").status() == 404
-    expect bo.client.patch(path, `{"citations":9}`).status() == 403
+    expect bob.client.patch(path, `{"citations":9}`).status() == 403
 
     for _ in 0..2 {
-      expect bo.client.put("{path}/experiments/2", "").json_at("experiment_ids") == "[1,2]"
+      expect bob.client.put("{path}/experiments/2", "").json_at("experiment_ids") == "[1,2]"
     }
 
-    expect bo.client.patch(path, `{"citations":0}`).status() == 403
+    expect bob.client.patch(path, `{"citations":0}`).status() == 403
     expect ann.client.patch(path, `{"citations":5}`).int_at("citations") == 5
 
     expect admin().put("{path}/experiments/2", "").status() == 200
-    expect bo.client.patch(path, `{"citations":9}`).int_at("citations") == 9
-    expect bo.client.patch(path, `{"title":"Ice"}`).int_at("citations") == 9
+    expect bob.client.patch(path, `{"citations":9}`).int_at("citations") == 9
+    expect bob.client.patch(path, `{"title":"Ice"}`).int_at("citations") == 9
   })
 }
 
 test "someone on two teams can't give one the right to edit the other's paper" {
-  with_teams((ann, bo) => {
-    expect admin().patch("/proposals/2", "\{\"team\":[{ann.id},{bo.id}]}").status() == 200
+  with_two_experiments((ann, bob) => {
+    expect admin().patch("/proposals/2", "\{\"team\":[{ann.id},{bob.id}]}").status() == 200
     path = "/papers/{created_id(ann.client.post("/papers", ice([1])))}"
     expect ann.client.put("{path}/experiments/2", "").status() == 200
-    expect bo.client.patch(path, `{"citations":0}`).status() == 403
+    expect bob.client.patch(path, `{"citations":0}`).status() == 403
 
     // Nor does she keep it through the second team, once she has left the first.
     expect admin().patch("/proposals/1", `{"team":[]}`).status() == 200
@@ -194,7 +183,7 @@ test "someone on two teams can't give one the right to edit the other's paper" {
 }
 
 test "a team still edits its paper after moving the link to another of its experiments" {
-  with_teams((ann, _) => {
+  with_two_experiments((ann, _) => {
     path = "/papers/{created_id(ann.client.post("/papers", ice([1])))}"
     other = add_experiment(1, 2, "2020-06-01")
     expect ann.client.put("{path}/experiments/{other}", "").status() == 200
@@ -204,9 +193,7 @@ test "a team still edits its paper after moving the link to another of its exper
 }
 
 // The statuses of an edit of paper 1, and of paper 2.
-fn edits_by(person: Person) -> List<Int> {
-  [1, 2].map(id => person.client.patch("/papers/{id}", `{"citations":0}`).status())
-}
+fn edits_by(person: Person) -> List<Int> { [1, 2].map(id => person.edit_paper(id)) }
 
 fn move_experiment(id: Int, proposal: Int) {
   expect admin().patch("/experiments/{id}", "\{\"proposal_id\":{proposal}}").status() == 200
@@ -254,7 +241,7 @@ test "a team gets no right to edit by linking as an experiment moves" {
 }
 
 test "a correction is held to the same rules as a new paper" {
-  with_teams((ann, _) => {
+  with_two_experiments((ann, _) => {
     _ = created_id(ann.client.post("/papers", ice([1])))
     id = created_id(ann.client.post("/papers", paper_body("10.5555/snow", 1, "2020-06-01", 0, [1])))
     expect ann.client.patch("/papers/{id}", `{"doi":"DOI:10.5555/Ice"}`).status() == 409
@@ -265,21 +252,21 @@ test "a correction is held to the same rules as a new paper" {
 }
 
 test "one team can't take a paper away from another" {
-  with_teams((ann, bo) => {
+  with_two_experiments((ann, bob) => {
     path = "/papers/{created_id(admin().post("/papers", ice([1, 2])))}"
     expect ann.client.delete("{path}/experiments/2").status() == 404
     expect ann.client.delete(path).status() == 403
-    expect bo.client.delete("{path}/experiments/2").status() == 204
-    expect bo.client.delete(path).status() == 403
+    expect bob.client.delete("{path}/experiments/2").status() == 204
+    expect bob.client.delete(path).status() == 403
     expect ann.client.delete(path).status() == 204
     expect ann.client.get(path).status() == 404
   })
 }
 
 test "when both teams unlink at once, the paper keeps one experiment" {
-  with_teams((ann, bo) => {
+  with_two_experiments((ann, bob) => {
     path = "/papers/{created_id(admin().post("/papers", ice([1, 2])))}"
-    teams = [ann, bo]
+    teams = [ann, bob]
     statuses =
       tasks.map_index(2, i => teams[i].client.delete("{path}/experiments/{i + 1}").status())
     expect statuses.sorted() == [204, 409]
@@ -288,7 +275,7 @@ test "when both teams unlink at once, the paper keeps one experiment" {
 }
 
 test "leaving a team ends the right to change its papers" {
-  with_teams((ann, _) => {
+  with_two_experiments((ann, _) => {
     path = "/papers/{created_id(ann.client.post("/papers", ice([1])))}"
     expect admin().patch("/proposals/1", `{"team":[]}`).status() == 200
     expect ann.client.patch(path, `{"citations":9}`).status() == 403
@@ -297,12 +284,12 @@ test "leaving a team ends the right to change its papers" {
 }
 
 test "a paper's credits follow its links" {
-  with_teams((ann, bo) => {
+  with_two_experiments((ann, bob) => {
     path = "/papers/{created_id(ann.client.post("/papers", ice([1])))}"
     expect ann.client.get("{path}/credits").json_at("credits")
       == `[{"experiment_id":1,"beamline_id":1,"year":2020,"credit":1.000000000}]`
 
-    expect bo.client.put("{path}/experiments/2", "").status() == 200
+    expect bob.client.put("{path}/experiments/2", "").status() == 200
     reply = ann.client.get("{path}/credits")
     expect reply.json_at("credits.0.credit") == "0.500000000"
     expect reply.json_at("credits.1")

@@ -9,24 +9,24 @@ with keys.Keys, keys.KeyChecks = test_keys()
 
 test "a scientist sees only their own proposals, and a director all of them" {
   with_server(() => {
-    (ann, bo, dee) = (add_person("ann"), add_person("bo"), add_person("dee", "director"))
+    (ann, bob, dee) = (add_person("ann"), add_person("bob"), add_person("dee", "director"))
     id = add_proposal("P-1", [ann.id])
     expect ann.client.get("/proposals/{id}").json_at("team") == "[{ann.id}]"
-    expect bo.client.get("/proposals/{id}").status() == 404
-    expect bo.client.get("/proposals").int_at("items.size") == 0
+    expect bob.client.get("/proposals/{id}").status() == 404
+    expect bob.client.get("/proposals").int_at("items.size") == 0
     expect dee.client.get("/proposals").text_at("items.0.code") == "P-1"
   })
 }
 
 test "only staff change a team, and whoever leaves it loses the proposal" {
   with_server(() => {
-    (ann, bo) = (add_person("ann"), add_person("bo"))
+    (ann, bob) = (add_person("ann"), add_person("bob"))
     path = "/proposals/{add_proposal("P-1", [ann.id])}"
-    body = "\{\"team\":[{bo.id},{bo.id}]}"
+    body = "\{\"team\":[{bob.id},{bob.id}]}"
     expect ann.client.patch(path, body).status() == 403
-    expect admin().patch(path, body).json_at("team") == "[{bo.id}]"
+    expect admin().patch(path, body).json_at("team") == "[{bob.id}]"
     expect ann.client.get(path).status() == 404
-    expect bo.client.get(path).text_at("code") == "P-1"
+    expect bob.client.get(path).text_at("code") == "P-1"
   })
 }
 
