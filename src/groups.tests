@@ -1,60 +1,31 @@
 // One laboratory with a fast field and a slow one, followed through its changes on the real server.
-import json
 import keys
 import sql
 import server/db { Schema }
-import server/scenarios { Reply, TestClient, move_clock }
+import server/scenarios { TestClient }
 import server/test_db
 import ./database
 import ./helpers {
-  add_beamline, add_experiment, add_field, add_person, add_proposal, admin, created_id, paper_body,
-  test_keys, with_server,
+  Visit, add_experiment, add_paper, admin, get_ranking, lines_of, test_keys, with_five_beamlines,
 }
 import ./main
 
 with scenarios
 with keys.Keys, keys.KeyChecks = test_keys()
 
-fn get_ranking(query: Str = "") -> Reply { admin().get("/reports/ranking?{query}") }
-
-// Each line's name and those of its figures, in the ranking's order.
-fn lines_of(reply: Reply, figures: [Str]) -> List<Text> {
-  List.filled_by(reply.int_at("beamlines.size"), at => {
-    shown = figures.map(figure => reply.json_at("beamlines.{at}.{figure}")).join(" ")
-    "{reply.text_at("beamlines.{at}.name")} {shown}"
-  })
-}
-
 const all_figures: [Str] = ["rank", "per_shift", "expected", "relative", "shifts_alone"]
 
-fn add_paper(name: Str, experiment: Int, citations: Int = 10) {
-  body = paper_body("10.5555/{name}", 1, "2024-03-01", citations, [experiment])
-  _ = created_id(admin().post("/papers", body))
-}
+// D's paper is 7, and C's recent experiment is 5.
+const visits: [Visit] = [
+  (1, 1, "2020-05-04", 10, 2),
+  (1, 2, "2020-05-04", 20, 3),
+  (2, 3, "2020-05-04", 10, 1),
+  (2, 4, "2020-05-04", 30, 1),
+  (2, 3, "2023-05-04", 40, 0),
+  (3, 5, "2020-05-04", 10, 0),
+]
 
-// Biology is field 1 and Nuclear is 2. PB, PN and PX are proposals 1 to 3, and D's paper is 7.
-fn set_up(scientist_id: Int) {
-  for name in ["A", "B", "C", "D", "E"] { _ = add_beamline(name) }
-  _ = add_field("Biology")
-  _ = created_id(admin().post("/fields", `{"name":"Nuclear","allowed_years":6}`))
-  for (code, field) in [("PB", 1), ("PN", 2)] {
-    body = json.object().put("code", code).put("title", "Ice").put("team", [scientist_id])
-    _ = created_id(admin().post("/proposals", body.put("field_id", field).finish()))
-  }
-
-  _ = add_proposal("PX", [])
-  for (proposal, beamline, ended_on, shifts, papers) in [
-    (1, 1, "2020-05-04", 10, 2),
-    (1, 2, "2020-05-04", 20, 3),
-    (2, 3, "2020-05-04", 10, 1),
-    (2, 4, "2020-05-04", 30, 1),
-    (2, 3, "2023-05-04", 40, 0),
-    (3, 5, "2020-05-04", 10, 0),
-  ] {
-    id = add_experiment(proposal, beamline, ended_on, shifts)
-    for n in 0..papers { add_paper("{id}-{n}", id) }
-  }
-
+fn expect_defaults() {
   expect admin().get("/fields").int_at("items.0.allowed_years") == 3
   expect admin().get("/proposals/3").json_at("field_id") == "null"
 }
@@ -94,7 +65,7 @@ fn expect_slow_progress() {
 
 fn publish_from_the_recent_experiment() {
   expect admin().put("/papers/7/experiments/5", "").status() == 200
-  add_paper("early", 5, 90)
+  add_paper("early", 1, "2024-03-01", 90, [5])
   expect_first_rankings()
 
   hurried = get_ranking("rank_by=relative&allowed_years=3")
@@ -147,7 +118,7 @@ fn move_proposals_between_fields() {
 
 fn share_a_year_that_leaves_spare_billionths() {
   for beamline in [4, 3, 2] { _ = add_experiment(1, beamline, "2021-05-04", 1) }
-  add_paper("sixths", add_experiment(1, 1, "2021-05-04", 3))
+  add_paper("sixths", 1, "2024-03-01", 10, [add_experiment(1, 1, "2021-05-04", 3)])
   reply = get_ranking("rank_by=relative&measure=credit&from_year=2021&to_year=2021")
   expect lines_of(reply, ["rank", "expected", "relative"]) == [
     "A 1 0.500000000 2.000000",
@@ -175,10 +146,8 @@ fn expect_refusals(outsiders: [TestClient]) {
 }
 
 test "beamlines are compared within their fields and years, as those change" {
-  with_server(() => {
-    move_clock(-53 * 24h)  // It's then 2027-01-07.
-    (ann, dee) = (add_person("ann"), add_person("dee", "director"))
-    set_up(ann.id)
+  with_five_beamlines(visits, (ann, director) => {
+    expect_defaults()
     expect_first_rankings()
     expect_slow_progress()
     publish_from_the_recent_experiment()
@@ -186,7 +155,7 @@ test "beamlines are compared within their fields and years, as those change" {
     give_the_slow_field_longer()
     move_proposals_between_fields()
     share_a_year_that_leaves_spare_billionths()
-    expect_refusals([ann.client, dee.client])
+    expect_refusals([ann, director])
   })
 }
 

@@ -4,7 +4,7 @@ import json
 import keys { FakeKeys }
 import sql
 import server/db { Schema }
-import server/scenarios { Reply, TestClient, as_user }
+import server/scenarios { Reply, TestClient, as_user, move_clock }
 import server/test_db
 import ./database
 import ./main
@@ -105,6 +105,12 @@ pub fn paper_body(
     .finish()
 }
 
+// Staff record it, with the DOI 10.5555/name.
+pub fn add_paper(name: Str, field: Int, published_on: Str, citations: Int, experiments: [Int]) {
+  body = paper_body("10.5555/{name}", field, published_on, citations, experiments)
+  _ = created_id(admin().post("/papers", body))
+}
+
 // Asks to give the paper a citation count that it doesn't have yet, and returns the status.
 pub fn Person.edit_paper(self, id: Int) -> Int {
   citations = @client.get("/papers/{id}").int_at("citations") + 1
@@ -141,5 +147,45 @@ pub fn with_two_papers(scene: fn(Person, Person)) {
     _ = created_id(ann.client.post("/papers", paper_body("10.5555/1", 1, "2022-03-01", 0, [1, 2])))
     _ = created_id(ann.client.post("/papers", paper_body("10.5555/2", 1, "2022-03-01", 0, [2])))
     scene(ann, bob)
+  })
+}
+
+// ## Rankings
+
+// An experiment's proposal, beamline, last day and shifts, and how many papers it has.
+pub type Visit = (Int, Int, Str, Int, Int)
+
+// It's 2027-01-07, and the beamlines are A to E. Ann's proposal 1 is in Biology, and her proposal 2
+// in Nuclear, which is allowed six years. Proposal 3 has no field. Every paper is in Biology, came
+// out on 2024-03-01 and has 10 citations. The scene gets Ann and a director.
+pub fn with_five_beamlines(visits: [Visit], scene: fn(TestClient, TestClient)) {
+  with_server(() => {
+    move_clock(-53 * 24h)
+    (ann, dee) = (add_person("ann"), add_person("dee", "director"))
+    for name in ["A", "B", "C", "D", "E"] { _ = add_beamline(name) }
+    _ = add_field("Biology")
+    _ = created_id(admin().post("/fields", `{"name":"Nuclear","allowed_years":6}`))
+    for (code, field) in [("PB", 1), ("PN", 2)] {
+      body = json.object().put("code", code).put("title", "Ice").put("team", [ann.id])
+      _ = created_id(admin().post("/proposals", body.put("field_id", field).finish()))
+    }
+
+    _ = add_proposal("PX", [])
+    for (proposal, beamline, ended_on, shifts, papers) in visits {
+      id = add_experiment(proposal, beamline, ended_on, shifts)
+      for n in 0..papers { add_paper("{id}-{n}", 1, "2024-03-01", 10, [id]) }
+    }
+
+    scene(ann.client, dee.client)
+  })
+}
+
+pub fn get_ranking(query: Str = "") -> Reply { admin().get("/reports/ranking?{query}") }
+
+// Each line's name and those of its figures, in the ranking's order.
+pub fn lines_of(reply: Reply, figures: [Str] = ["rank"]) -> List<Text> {
+  List.filled_by(reply.int_at("beamlines.size"), at => {
+    shown = figures.map(figure => reply.json_at("beamlines.{at}.{figure}")).join(" ")
+    "{reply.text_at("beamlines.{at}.name")} {shown}"
   })
 }

@@ -1,18 +1,12 @@
-import json
 import keys
-import server/scenarios { Reply, TestClient, anonymous, kill, move_clock, start, wait }
+import server/scenarios { Reply, TestClient, anonymous, kill, start, wait }
 import ./helpers {
-  add_beamline, add_experiment, add_field, add_person, add_proposal, admin, created_id, paper_body,
-  test_keys, with_server,
+  Visit, add_beamline, add_experiment, add_field, add_paper, add_person, add_proposal, admin,
+  lines_of, test_keys, with_five_beamlines, with_server,
 }
 
 with scenarios
 with keys.Keys, keys.KeyChecks = test_keys()
-
-fn add_paper(name: Str, field: Int, published_on: Str, citations: Int, experiments: [Int]) {
-  body = paper_body("10.5555/{name}", field, published_on, citations, experiments)
-  _ = created_id(admin().post("/papers", body))
-}
 
 // ID1 has two papers and half of a third. ID2 has the other half, and one in a field that cites
 // little. ID3 has run nothing. The scene gets a director.
@@ -71,23 +65,17 @@ test "a correction shows in the next report" {
   })
 }
 
-fn order(reply: Reply) -> Text {
-  List
-    .filled_by(reply.int_at("beamlines.size"), at => {
-      "{reply.text_at("beamlines.{at}.name")}:{reply.json_at("beamlines.{at}.rank")}"
-    })
-    .join(" ")
-}
-
 test "a director chooses the measure, the years and the allowed time" {
   with_laboratory(director => {
     reply = director.get("/reports/ranking")
-    expect order(reply) == "ID2:1 ID1:2 ID3:null"
+    expect lines_of(reply) == ["ID2 1", "ID1 2", "ID3 null"]
     expect reply.json_at("beamlines.0.per_shift") == "0.281250"
     expect reply.json_at("beamlines.1.per_shift") == "0.175000"
 
-    expect order(director.get("/reports/ranking?measure=credit")) == "ID1:1 ID2:2 ID3:null"
-    expect order(director.get("/reports/ranking?to_year=2020")) == "ID1:1 ID2:null ID3:null"
+    expect lines_of(director.get("/reports/ranking?measure=credit"))
+      == ["ID1 1", "ID2 2", "ID3 null"]
+    expect lines_of(director.get("/reports/ranking?to_year=2020"))
+      == ["ID1 1", "ID2 null", "ID3 null"]
     expect director.get("/reports/ranking?allowed_years=6").int_at("recent_experiments") == 1
     for query in [
       "allowed_years=0", "allowed_years=", "measure=fame", "rank_by=best",
@@ -104,14 +92,15 @@ test "a range of years includes both of its ends, and nothing outside them" {
     reply = director.get("/reports/ranking?from_year=2021&to_year=2021&measure=credit")
     expect reply.text_at("as_of") == "2027-03-01" and reply.text_at("measure") == "credit"
     expect reply.json_at("allowed_years") == "null"
-    expect order(reply) == "ID2:1 ID1:2 ID3:null"
+    expect lines_of(reply) == ["ID2 1", "ID1 2", "ID3 null"]
     expect reply.json_at("beamlines.0.per_shift") == "0.187500"
     expect reply.json_at("beamlines.0.totals")
       == `{"experiments":1,"shifts":8,"credit":1.500000000,"weighted_credit":2.250000000}`
     expect reply.json_at("beamlines.1.totals")
       == `{"experiments":1,"shifts":6,"credit":0.500000000,"weighted_credit":1.250000000}`
 
-    expect order(director.get("/reports/ranking?from_year=2022")) == "ID2:1 ID1:null ID3:null"
+    expect lines_of(director.get("/reports/ranking?from_year=2022"))
+      == ["ID2 1", "ID1 null", "ID3 null"]
   })
 }
 
@@ -173,7 +162,9 @@ test "a recent experiment changes nothing in a ranking until its time is up" {
     kill()
     wait(24h)
     start([])
-    for path in paths { expect order(director.get(path)) == "ID1:1 ID2:2 ID3:null" }
+    for path in paths {
+      expect lines_of(director.get(path)) == ["ID1 1", "ID2 2", "ID3 null"]
+    }
   })
 }
 
@@ -206,50 +197,36 @@ test "a field's progress is that of its proposals' experiments, whatever their p
 
 // ## A minimum of shifts
 
-// B has a paper from just two shifts, and E has run nothing. The scene gets a director.
-fn with_lucky_beamline(scene: fn(TestClient)) {
-  with_server(() => {
-    move_clock(-53 * 24h)  // It's then 2027-01-07.
-    for name in ["A", "B", "C", "D", "E"] { _ = add_beamline(name) }
-    for (code, field) in [("PB", "Biology"), ("PN", "Nuclear")] {
-      body = json.object().put("field_id", add_field(field)).finish()
-      expect admin().patch("/proposals/{add_proposal(code, [])}", body).status() == 200
-    }
-
-    for (proposal, beamline, ended_on, shifts, papers) in [
-      (1, 1, "2020-05-04", 10, 1),
-      (1, 1, "2021-05-04", 10, 1),
-      (1, 2, "2020-05-04", 2, 1),
-      (1, 3, "2020-05-04", 40, 4),
-      (2, 4, "2020-05-04", 30, 1),
-    ] {
-      id = add_experiment(proposal, beamline, ended_on, shifts)
-      for n in 0..papers { add_paper("{id}-{n}", 1, "2024-03-01", 10, [id]) }
-    }
-
-    scene(add_person("dee", "director").client)
-  })
-}
+// B has a paper from just two shifts, and E has run nothing.
+const one_lucky_beamline: [Visit] = [
+  (1, 1, "2020-05-04", 10, 1),
+  (1, 1, "2021-05-04", 10, 1),
+  (1, 2, "2020-05-04", 2, 1),
+  (1, 3, "2020-05-04", 40, 4),
+  (2, 4, "2020-05-04", 30, 1),
+]
 
 test "a beamline with too few shifts in the range of years has no rank, and is listed last" {
-  with_lucky_beamline(director => {
-    for (query, due) in [
-      ("", "B:1 A:2 C:2 D:4 E:null"),
-      ("min_shifts=1", "B:1 A:2 C:2 D:4 E:null"),
-      ("min_shifts=20", "A:1 C:1 D:3 B:null E:null"),
-      ("min_shifts=20&measure=credit", "A:1 C:1 D:3 B:null E:null"),
-      ("min_shifts=21", "C:1 D:2 A:null B:null E:null"),
-      ("min_shifts=41", "A:null B:null C:null D:null E:null"),
-      ("min_shifts=1000000", "A:null B:null C:null D:null E:null"),
-      ("rank_by=relative&min_shifts=20", "D:1 A:2 C:3 B:null E:null"),
-      ("min_shifts=20&from_year=2020&to_year=2020", "C:1 D:2 A:null B:null E:null"),
-      ("min_shifts=10&from_year=2021", "A:1 B:null C:null D:null E:null"),
-    ] {
-      expect order(director.get("/reports/ranking?{query}")) == due
+  with_five_beamlines(one_lucky_beamline, (_, director) => {
+    cases: List<(Str, List<Text>)> = [
+      ("", ["B 1", "A 2", "C 2", "D 4", "E null"]),
+      ("min_shifts=1", ["B 1", "A 2", "C 2", "D 4", "E null"]),
+      ("min_shifts=20", ["A 1", "C 1", "D 3", "B null", "E null"]),
+      ("min_shifts=20&measure=credit", ["A 1", "C 1", "D 3", "B null", "E null"]),
+      ("min_shifts=21", ["C 1", "D 2", "A null", "B null", "E null"]),
+      ("min_shifts=41", ["A null", "B null", "C null", "D null", "E null"]),
+      ("min_shifts=1000000", ["A null", "B null", "C null", "D null", "E null"]),
+      ("rank_by=relative&min_shifts=20", ["D 1", "A 2", "C 3", "B null", "E null"]),
+      ("min_shifts=20&from_year=2020&to_year=2020", ["C 1", "D 2", "A null", "B null", "E null"]),
+      ("min_shifts=10&from_year=2021", ["A 1", "B null", "C null", "D null", "E null"]),
+    ]
+    for (query, due) in cases {
+      expect lines_of(director.get("/reports/ranking?{query}")) == due
     }
 
     expect admin().patch("/experiments/3", `{"shifts":20}`).status() == 200
-    expect order(director.get("/reports/ranking?min_shifts=20")) == "A:1 C:1 B:3 D:4 E:null"
+    expect lines_of(director.get("/reports/ranking?min_shifts=20"))
+      == ["A 1", "C 1", "B 3", "D 4", "E null"]
   })
 }
 
@@ -261,7 +238,7 @@ fn lines_without_ranks(reply: Reply) -> Set<Text> {
 }
 
 test "a minimum of shifts changes no figure but the ranks" {
-  with_lucky_beamline(director => {
+  with_five_beamlines(one_lucky_beamline, (_, director) => {
     for measure in Measure.all {
       reply = director.get("/reports/ranking?min_shifts=20&measure={measure.name}")
       expect reply.text_at("beamlines.3.name") == "B"
@@ -278,7 +255,7 @@ test "a minimum of shifts changes no figure but the ranks" {
 }
 
 test "min_shifts is from 1 to 1,000,000, and the reply gives it" {
-  with_lucky_beamline(director => {
+  with_five_beamlines(one_lucky_beamline, (ann, director) => {
     expect director.get("/reports/ranking").json_at("min_shifts") == "null"
     for least in [1, 1_000_000] {
       expect director.get("/reports/ranking?min_shifts={least}").int_at("min_shifts") == least
@@ -289,6 +266,6 @@ test "min_shifts is from 1 to 1,000,000, and the reply gives it" {
       expect refused.status() == 400 and refused.text_at("field") == "min_shifts"
     }
 
-    expect add_person("ann").client.get("/reports/ranking?min_shifts=20").status() == 403
+    expect ann.get("/reports/ranking?min_shifts=20").status() == 403
   })
 }
