@@ -1,14 +1,12 @@
 // These send plain SQL, since a bad write has to be refused from any route, even a new one.
 import keys
 import sql
-import server/db { Schema }
+import server/db
 import server/scenarios
 import server/test_db
-import ./database
-import ./main
 import ./helpers {
   add_beamline, add_experiment, add_field, add_proposal, admin, created_id, named, paper_body,
-  test_keys, with_server, with_token,
+  test_keys, with_server, with_token, with_upgrade_from,
 }
 
 with scenarios
@@ -151,7 +149,7 @@ test "an upgrade keeps names that were recorded twice, and ends the admin's stor
     insert into field (name) values ('Straße'), ('STRASSE'), ('Masse');
     update account set token_hash = sha256('a second token') where id = 1
     """
-  test_db.run(main.main, database.Migrations.steps[..12], inserts: [rows], () => {
+  with_upgrade_from(:with_stored_admin_token, [rows], () => {
     expect admin().get("/fields").int_at("items.size") == 3
     expect admin().post("/fields", named("Maße")).status() == 409
     expect admin().patch("/fields/1", `{"allowed_years":6}`).text_at("name") == "Straße"
@@ -174,7 +172,7 @@ test "an upgrade leaves each team its right to edit, which no longer follows a m
       values ('10.5555/ice', 'Ice', 1, '2022-03-01', 4))
     insert into link (paper_id, experiment_id, may_edit) select 1, id, id <> 2 from experiment
     """
-  test_db.run(main.main, database.Migrations.steps[..24], inserts: [rows], () => {
+  with_upgrade_from(:before_given_links, [rows], () => {
     teams = [2, 3, 4].map(id => {
       with_token("team {id}", admin().post("/accounts/{id}/token", "").text_at("token"))
     })

@@ -1,14 +1,11 @@
 // One laboratory with a fast field and a slow one, followed through its changes on the real server.
 import keys
 import sql
-import server/db { Schema }
 import server/scenarios { TestClient }
-import server/test_db
-import ./database
 import ./helpers {
   Visit, add_experiment, add_paper, admin, get_ranking, lines_of, test_keys, with_five_beamlines,
+  with_upgrade_from,
 }
-import ./main
 
 with scenarios
 with keys.Keys, keys.KeyChecks = test_keys()
@@ -173,7 +170,7 @@ test "an upgrade gives stored fields three years, and stored proposals no field"
     insert into link (paper_id, experiment_id, may_edit)
     select id, generate_series(1, 2), true from added
     """
-  test_db.run(main.main, database.Migrations.steps[..22], inserts: [rows], () => {
+  with_upgrade_from(:before_allowed_years, [rows], () => {
     expect admin().get("/fields").int_at("items.0.allowed_years") == 3
     expect admin().get("/proposals/1").json_at("field_id") == "null"
     expect lines_of(get_ranking(), all_figures)

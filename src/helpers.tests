@@ -18,6 +18,24 @@ pub fn test_keys() -> FakeKeys {
 
 pub fn with_server(scene: fn()) { test_db.run(main.main, database.Migrations.steps, scene) }
 
+// The early builds whose databases are upgraded in tests. Each lacks the migration that has this
+// text, and all those after it.
+pub table OldBuild        | lacks: Str {
+  with_stored_admin_token | "add constraint admin_has_no_stored_token"
+  before_name_keys        | "beamline add column name_key"
+  before_doi_keys         | "paper add column doi_key"
+  before_allowed_years    | "field add column allowed_years"
+  before_given_links      | "link add column given_to"
+}
+
+// Runs today's server on a database in which that build stored these rows.
+pub fn with_upgrade_from(build: OldBuild, inserts: [Sql], scene: fn()) {
+  steps = database.Migrations.steps
+  count = steps.find_where(step => step.statement().with_placeholders().contains(build.lacks))
+    else panic("a migration is never edited")
+  test_db.run(main.main, steps[..count], inserts: inserts, scene)
+}
+
 // Upgrades a database from when a DOI's ending made another paper. Its papers have these DOIs, and
 // are all on experiment 1.
 pub fn with_old_papers(dois: [Text], scene: fn()) {
@@ -34,7 +52,7 @@ pub fn with_old_papers(dois: [Text], scene: fn()) {
       select unnest({dois}::text[]), 'Ice', 1, '2022-03-01', 0 returning id)
     insert into link (paper_id, experiment_id) select id, 1 from added
     """
-  test_db.run(main.main, database.Migrations.steps[..16], inserts: [rows, papers], scene)
+  with_upgrade_from(:before_doi_keys, [rows, papers], scene)
 }
 
 pub fn with_token(name: Str, token: Str) -> TestClient {

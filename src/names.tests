@@ -3,12 +3,8 @@ import json
 import keys
 import sql
 import tasks
-import server/db { Schema }
 import server/scenarios { Reply }
-import server/test_db
-import ./database
-import ./helpers { add_field, admin, test_keys, with_teams }
-import ./main
+import ./helpers { OldBuild, add_field, admin, test_keys, with_teams, with_upgrade_from }
 
 with scenarios
 with keys.Keys, keys.KeyChecks = test_keys()
@@ -54,8 +50,8 @@ fn with_old_names(old: [Text], has_run_since: Bool, scene: fn()) {
       """)
   }
 
-  steps = database.Migrations.steps[..if has_run_since { 24 } else { 13 }]
-  test_db.run(main.main, steps, inserts: inserts, scene)
+  build: OldBuild = if has_run_since { :before_given_links } else { :before_name_keys }
+  with_upgrade_from(build, inserts, scene)
 }
 
 test "a name that an early build stored can't be recorded again" {
