@@ -77,13 +77,6 @@ pub fn add_person(name: Str, role: Str = "scientist") -> Person {
 
 pub fn named(name: Str) -> Text { json.object().put("name", name).finish() }
 
-pub const same_names: List<(Text, Text)> = [
-  ("Écologie", "E\u{301}cologie"),
-  ("\u{b5}XAS", "\u{3bc}XAS"),  // The micro sign, and the Greek letter.
-  ("ΟΔΟΣ", "οδος"),
-  ("Straße", "STRASSE"),
-]
-
 pub fn add_beamline(name: Str) -> Int { created_id(admin().post("/beamlines", named(name))) }
 
 pub fn add_field(name: Str) -> Int { created_id(admin().post("/fields", named(name))) }

@@ -1,10 +1,12 @@
-// The names of beamlines and fields and the codes of proposals, in a database from an early build.
+// The names of beamlines and fields and the codes of proposals, in new databases and old ones.
 import json
 import keys
 import sql
 import tasks
 import server/scenarios { Reply }
-import ./helpers { OldBuild, add_field, admin, test_keys, with_teams, with_upgrade_from }
+import ./helpers {
+  OldBuild, add_field, admin, created_id, test_keys, with_server, with_teams, with_upgrade_from,
+}
 
 with scenarios
 with keys.Keys, keys.KeyChecks = test_keys()
@@ -32,6 +34,55 @@ fn Route.listed(self) -> List<Text> {
 
 fn Route.says_taken(self, reply: Reply) -> Bool {
   reply.status() == 409 and reply.text_at("code") == @code
+}
+
+// Each says which name it spells, so this doesn't depend on how the server compares them. An early
+// build could store all those that `may_be_old` side by side.
+table Spelling | text: Str    | spells: Str | may_be_old: Bool {
+  sharp_s      | "Straße"     | "street"    | true
+  double_s     | "STRASSE"    | "street"    | true
+  small_s      | "strasse"    | "street"    | false
+  composed     | "\u{c9}"     | "e"         | true
+  combining    | "E\u{301}"   | "e"         | true
+  small_e      | "\u{e9}"     | "e"         | false
+  micro        | "\u{b5}XAS"  | "xas"       | true
+  mu           | "\u{3bc}xas" | "xas"       | true
+  big_sigma    | "ΟΔΟΣ"       | "road"      | true
+  final_sigma  | "οδος"       | "road"      | false
+  ascii        | "Ice"        | "ice"       | true
+  capitals     | "ICE"        | "ice"       | false
+}
+
+test "a name is taken in any case, and however its accents are typed" {
+  first = each(Spelling.all)
+  second = each(Spelling.all.filter(other => other.spells == first.spells))
+  with_server(() => {
+    for route in Route.all {
+      _ = created_id(route.add(first.text))
+      expect route.says_taken(route.add(second.text))
+
+      other = created_id(route.add("Other"))
+      expect route.says_taken(route.rename(other, second.text))
+
+      // A new name frees the old one.
+      expect route.rename(1, "Former").text_at(route.member) == "Former"
+      expect route.rename(other, second.text).status() == 200
+      expect route.says_taken(route.add(first.text))
+
+      // A record may take another spelling of its own name.
+      expect route.rename(other, first.text).text_at(route.member) == first.text
+    }
+  })
+}
+
+test "a space around a name gets 400, and a missing record 404, even if the name is taken" {
+  with_server(() => {
+    for route in Route.all {
+      _ = created_id(route.add("One"))
+      expect route.add("One ").status() == 400
+      for name in ["one", "Two"] { expect route.rename(99, name).status() == 404 }
+    }
+  })
 }
 
 // An early build stored a beamline, a field and a proposal with each name. If a later one has run
@@ -69,18 +120,6 @@ test "a name that an early build stored can't be recorded again" {
   })
 }
 
-test "a rename to another's name says that it's taken" {
-  with_teams((_, _) => {
-    _ = add_field("Physics")
-    for (route, name) in [(Route.beamlines, "a"), (:fields, "biology"), (:proposals, "pa")] {
-      expect route.says_taken(route.rename(2, name))
-      expect route.rename(99, name).status() == 404
-    }
-
-    expect Route.beamlines.rename(2, "b").text_at("name") == "b"
-  })
-}
-
 test "an old proposal can be corrected, though another has its code in another spelling" {
   old: List<Text> = ["\u{c9}-1", "E\u{301}-1", "Straße"]
   with_old_names(old, has_run_since: each(false, true), () => {
@@ -93,21 +132,6 @@ test "an old proposal can be corrected, though another has its code in another s
     expect Route.proposals.says_taken(Route.proposals.rename(2, "\u{c9}-1"))
     expect Route.proposals.listed() == old
   })
-}
-
-// Each says which name it spells, so this doesn't depend on how the server compares them. An early
-// build could store all those that `may_be_old` side by side.
-table Spelling | text: Str    | spells: Str | may_be_old: Bool {
-  sharp_s      | "Straße"     | "street"    | true
-  double_s     | "STRASSE"    | "street"    | true
-  small_s      | "strasse"    | "street"    | false
-  composed     | "\u{c9}"     | "e"         | true
-  combining    | "E\u{301}"   | "e"         | true
-  small_e      | "\u{e9}"     | "e"         | false
-  micro        | "\u{b5}XAS"  | "xas"       | true
-  mu           | "\u{3bc}xas" | "xas"       | true
-  ascii        | "Ice"        | "ice"       | true
-  capitals     | "ICE"        | "ice"       | false
 }
 
 type Place = Int where 0 <= it <= 6

@@ -1,8 +1,7 @@
-import json
 import keys
 import tasks
 import server/scenarios
-import ./helpers { add_field, add_person, add_proposal, admin, same_names, test_keys, with_server }
+import ./helpers { add_field, add_person, add_proposal, admin, test_keys, with_server }
 
 with scenarios
 with keys.Keys, keys.KeyChecks = test_keys()
@@ -30,28 +29,12 @@ test "only staff change a team, and whoever leaves it loses the proposal" {
   })
 }
 
-test "a proposal needs a code of its own, and a team that exists" {
+test "a proposal's team has to exist" {
   with_server(() => {
     _ = add_proposal("P-1", [])
-    expect admin().post("/proposals", `{"code":"p-1","title":"Ice","team":[]}`).status() == 409
-
     refused = admin().post("/proposals", `{"code":"P-2","title":"Ice","team":[99]}`)
     expect refused.status() == 400 and refused.text_at("field") == "team"
     expect admin().get("/proposals").int_at("items.size") == 1
-  })
-}
-
-test "a code is taken in any case, and however its accents are typed" {
-  (first, second) = each(same_names)
-  with_server(() => {
-    (id, other) = (add_proposal(first, []), add_proposal("P-2", []))
-    body = json.object().put("code", second).put("title", "Ice").put("team", List<Int>()).finish()
-    expect admin().post("/proposals", body).status() == 409
-    expect admin().patch("/proposals/{other}", body).status() == 409
-
-    // A new code frees the old one.
-    expect admin().patch("/proposals/{id}", `{"code":"P-1"}`).status() == 200
-    expect admin().patch("/proposals/{other}", body).status() == 200
   })
 }
 
