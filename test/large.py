@@ -1,15 +1,16 @@
 #!/usr/bin/env python3
 """Runs the built server on a large laboratory, and sends each route its largest request."""
-import json
 import os
 import subprocess
 import time
-import urllib.error
-import urllib.request
 from concurrent.futures import ThreadPoolExecutor
 from decimal import Decimal
 
-TOKEN = "the-admin-token-for-this-script"
+from built_server import Server
+
+server = Server(prints_times=True)
+call, ok = server.call, server.ok
+
 BEAMLINES, FIELDS, EXPERIMENTS, PAPERS = 100, 50, 100_000, 60_000
 
 # Thirty years of experiments, and papers that each use three. A field's experiments are spread over
@@ -31,38 +32,6 @@ insert into link (paper_id, experiment_id)
   where n * 5 / 3 + step between 1 and {EXPERIMENTS};
 analyze
 """
-
-
-def call(method, path, body=None):
-    request = urllib.request.Request(
-        os.environ["URL"] + path,
-        method=method,
-        data=None if body is None else json.dumps(body).encode(),
-        headers={"authorization": f"Bearer {TOKEN}", "content-type": "application/json"},
-    )
-    started = time.monotonic()
-    try:
-        reply = urllib.request.urlopen(request)
-    except urllib.error.HTTPError as refusal:
-        reply = refusal
-    text = reply.read()
-    print(f"{method} {path}: {reply.status} in {time.monotonic() - started:.2f} s")
-    return reply.status, json.loads(text, parse_float=Decimal) if text else None
-
-
-def ok(method, path, body=None):
-    status, reply = call(method, path, body)
-    assert status < 300, reply
-    return reply
-
-
-def wait_until_serving():
-    for _ in range(600):
-        try:
-            return urllib.request.urlopen(os.environ["URL"] + "/healthz")
-        except OSError:
-            time.sleep(0.1)
-    raise SystemExit("the server didn't start")
 
 
 def check_largest_requests():
@@ -157,13 +126,8 @@ def check_largest_entries(paper):
     assert [entry["before"] for entry in entries] + [None] == [None] + [e["after"] for e in entries]
 
 
-server = subprocess.Popen([os.environ["PROGRAM"]], env={**os.environ, "ADMIN_TOKEN": TOKEN})
-try:
-    wait_until_serving()
+with server:
     subprocess.run(["psql", os.environ["DATABASE_URL"], "-q", "-c", ROWS], check=True)
     largest_paper = check_largest_requests()
     check_reports()
     check_largest_entries(largest_paper)
-finally:
-    server.terminate()
-    server.wait()

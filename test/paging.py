@@ -1,37 +1,14 @@
 #!/usr/bin/env python3
 """Pages through /changes while teams write papers, on two copies of the built server."""
-import json
-import os
-import subprocess
 import time
-import urllib.request
 from concurrent.futures import ThreadPoolExecutor
 from datetime import date, timedelta
 from itertools import cycle
 
-TOKEN = "the-admin-token-for-this-script"
-PORTS = [int(os.environ["PORT"]) + n for n in range(2)]
-ports_in_turn = cycle(PORTS)
+from built_server import Server
 
-
-def ok(method, path, body=None, token=TOKEN):
-    request = urllib.request.Request(
-        f"http://127.0.0.1:{next(ports_in_turn)}{path}",
-        method=method,
-        data=None if body is None else json.dumps(body).encode(),
-        headers={"authorization": f"Bearer {token}", "content-type": "application/json"},
-    )
-    with urllib.request.urlopen(request) as reply:
-        return json.load(reply)
-
-
-def wait_until_serving(port):
-    for _ in range(600):
-        try:
-            return urllib.request.urlopen(f"http://127.0.0.1:{port}/healthz")
-        except OSError:
-            time.sleep(0.1)
-    raise SystemExit("the server didn't start")
+server = Server(copies=2)
+ok = server.ok
 
 
 class Team:
@@ -106,20 +83,10 @@ def check_many_teams(reader, pool):
     reader.check_holds(151 + 16 * 20)
 
 
-settings = {**os.environ, "ADMIN_TOKEN": TOKEN}
-servers = [
-    subprocess.Popen([os.environ["PROGRAM"]], env={**settings, "PORT": str(port)}) for port in PORTS
-]
-try:
-    for port in PORTS:
-        wait_until_serving(port)
+with server:
     ok("POST", "/beamlines", {"name": "A"})
     ok("POST", "/fields", {"name": "Biology"})
     with ThreadPoolExecutor(16) as writers:
         staff = Reader(1)
         check_slow_writes(staff, writers)
         check_many_teams(staff, writers)
-finally:
-    for server in servers:
-        server.terminate()
-        server.wait()
