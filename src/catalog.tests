@@ -36,6 +36,13 @@ test "a change to a field keeps what it leaves out" {
   })
 }
 
+test "a bad change to a field gets 400, even if there's no such field" {
+  with_server(() => {
+    expect admin().patch("/fields/99", `{"allowed_years":0}`).status() == 400
+    expect admin().patch("/fields/99", `{"allowed_years":1}`).status() == 404
+  })
+}
+
 test "a field's name and time can be changed at once, and neither is lost" {
   with_server(() => {
     _ = created_id(admin().post("/fields", named("Nuclear")))

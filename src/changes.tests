@@ -6,7 +6,7 @@ import server/db
 import server/scenarios { Reply, anonymous, wait }
 import server/test_db
 import ./helpers {
-  Person, add_person, admin, created_id, paper_body, test_keys, with_old_papers,
+  Person, add_person, admin, created_id, paper_body, story, test_keys, with_old_papers,
   with_two_experiments,
 }
 
@@ -18,14 +18,6 @@ fn paper(doi: Str, experiment: Int, citations: Int = 10) -> Text {
 }
 
 fn entries(query: Str = "") -> Reply { admin().get("/changes{query}") }
-
-// Each entry's action and account, as in "recorded by 2".
-fn story(query: Str = "") -> List<Text> {
-  page = entries(query)
-  List.filled_by(page.int_at("items.size"), at => {
-    "{page.text_at("items.{at}.action")} by {page.int_at("items.{at}.account_id")}"
-  })
-}
 
 test "staff see who recorded a paper and when, and nobody else does" {
   with_two_experiments((ann, _) => {

@@ -3,7 +3,7 @@ import tasks
 import server/scenarios
 import ./helpers {
   add_beamline, add_experiment, add_person, add_proposal, admin, experiment_body, test_keys,
-  with_server,
+  with_server, with_two_papers,
 }
 
 with scenarios
@@ -51,6 +51,14 @@ test "shifts that are sent twice at once are recorded once" {
     body = experiment_body(add_proposal("P-1", []), add_beamline("ID1"), "2021-05-04", 6)
     statuses = tasks.map_index(2, _ => admin().post("/experiments", body).status())
     expect statuses.sorted() == [201, 409]
+  })
+}
+
+test "an experiment can't be corrected into a copy of another" {
+  with_two_papers((_, _) => {
+    before = admin().get("/experiments").body
+    expect admin().patch("/experiments/2", `{"ended_on":"2020-05-01"}`).status() == 409
+    expect admin().get("/experiments").body == before
   })
 }
 

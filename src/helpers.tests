@@ -128,6 +128,14 @@ pub fn Person.edit_paper(self, id: Int) -> Int {
   @client.patch("/papers/{id}", json.object().put("citations", citations).finish()).status()
 }
 
+// Each entry's action and account, as in "recorded by 2".
+pub fn story(query: Str = "") -> List<Text> {
+  page = admin().get("/changes{query}")
+  List.filled_by(page.int_at("items.size"), at => {
+    "{page.text_at("items.{at}.action")} by {page.int_at("items.{at}.account_id")}"
+  })
+}
+
 // ## Two teams
 
 // Ann is the team of proposal PA, and Bob of PB. The beamlines are A, B and C, and the field is

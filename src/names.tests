@@ -75,6 +75,14 @@ test "a name is taken in any case, and however its accents are typed" {
   })
 }
 
+test "names that differ by an invisible character or an inner space are different names" {
+  with_teams((_, _) => {
+    for name in ["Bio\u{200b}logy", "Soft matter", "Soft  matter"] {
+      expect Route.fields.add(name).status() == 201
+    }
+  })
+}
+
 test "a space around a name gets 400, and a missing record 404, even if the name is taken" {
   with_server(() => {
     for route in Route.all {

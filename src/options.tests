@@ -22,6 +22,8 @@ test "a mistaken or empty option gets 400" {
       ("/reports/progress?field_id=", "field_id"),
       ("/papers?doi=", "doi"),
       ("/papers?doi", "doi"),
+      ("/papers?limit=0", "limit"),
+      ("/papers?limit=101", "limit"),
       ("/proposals?code=PB", "code"),
       ("/changes?paper_id=", "paper_id"),
     ] {

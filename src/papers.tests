@@ -2,8 +2,8 @@ import keys
 import tasks
 import server/scenarios
 import ./helpers {
-  Person, add_experiment, add_person, admin, created_id, paper_body, test_keys, with_old_papers,
-  with_two_experiments, with_two_papers,
+  Person, add_experiment, add_person, admin, created_id, paper_body, story, test_keys,
+  with_old_papers, with_two_experiments, with_two_papers,
 }
 
 with scenarios
@@ -94,6 +94,19 @@ test "a team that can't edit a paper gets 403, even for a DOI that's taken" {
     path = "/papers/{created_id(ann.client.post("/papers", ice([1])))}"
     _ = created_id(bob.client.post("/papers", paper_body("10.5555/snow", 1, "2022-01-01", 4, [2])))
     expect bob.client.patch(path, `{"doi":"10.5555/snow."}`).status() == 403
+  })
+}
+
+test "a bad correction gets 400 before 403, and for its field before its DOI" {
+  with_two_papers((_, bob) => {
+    for (client, body, field) in [
+      (bob.client, `{"field_id":99}`, "field_id"),
+      (bob.client, `{"doi":"x"}`, "doi"),
+      (admin(), `{"field_id":99,"doi":"x"}`, "field_id"),
+    ] {
+      refused = client.patch("/papers/1", body)
+      expect refused.status() == 400 and refused.text_at("field") == field
+    }
   })
 }
 
@@ -222,6 +235,46 @@ test "staff give a moved experiment's new team the right to edit, one paper at a
     // That link was last given to Bob's team, so it gives Ann's nothing when it comes back.
     move_experiment(2, proposal: 1)
     expect edits_by(bob) == [403, 403] and edits_by(ann) == [200, 403]
+  })
+}
+
+test "a team that has all of a paper's experiments can delete it, though it can't edit it" {
+  with_two_papers((ann, bob) => {
+    move_experiment(2, proposal: 2)
+    expect bob.edit_paper(2) == 403 and ann.client.delete("/papers/2").status() == 403
+    expect bob.client.delete("/papers/1").status() == 403
+    expect bob.client.delete("/papers/2").status() == 204
+    expect story("?paper_id=2") == ["recorded by {ann.id}", "deleted by {bob.id}"]
+  })
+}
+
+test "a team that can edit a paper is given a moved experiment's link by asking for it" {
+  with_two_papers((ann, bob) => {
+    expect admin().put("/papers/2/experiments/3", "").status() == 200
+    move_experiment(2, proposal: 2)
+    expect bob.client.put("/papers/2/experiments/2", "").status() == 200
+    move_experiment(2, proposal: 1)
+    expect edits_by(ann) == [200, 403] and edits_by(bob) == [403, 200]
+  })
+}
+
+test "a team loses its right with the link that it was given, and no entry shows the giving" {
+  with_two_papers((_, bob) => {
+    for id in [3, 4] {
+      expect bob.client.put("/papers/1/experiments/{id}", "").status() == 200
+    }
+
+    before = admin().get("/changes")
+    expect before.int_at("items.size") == 4
+
+    expect admin().put("/papers/1/experiments/3", "").status() == 200
+    expect admin().patch("/experiments/1", `{"beamline_id":2}`).status() == 200
+    expect admin().get("/changes").body == before.body
+
+    expect bob.edit_paper(1) == 200
+    expect bob.client.delete("/papers/1/experiments/3").status() == 204
+    expect bob.edit_paper(1) == 403
+    expect admin().get("/papers/1").json_at("experiment_ids") == "[1,2,4]"
   })
 }
 

@@ -1,7 +1,7 @@
 import keys
 import tasks
 import server/scenarios
-import ./helpers { add_field, add_person, add_proposal, admin, test_keys, with_server }
+import ./helpers { add_field, add_person, add_proposal, admin, test_keys, with_server, with_teams }
 
 with scenarios
 with keys.Keys, keys.KeyChecks = test_keys()
@@ -68,6 +68,15 @@ test "a proposal's field has to exist" {
     }
 
     expect admin().get("/proposals").body == before
+  })
+}
+
+test "a proposal is refused for its field before its code, and for its code before its team" {
+  with_teams((_, _) => {
+    unknown = admin().patch("/proposals/2", `{"code":"pa","field_id":99}`)
+    expect unknown.status() == 400 and unknown.text_at("field") == "field_id"
+    taken = admin().patch("/proposals/2", `{"code":"pa","team":[99]}`)
+    expect taken.status() == 409 and taken.text_at("code") == "code_taken"
   })
 }
 

@@ -2,7 +2,7 @@ import keys
 import server/scenarios { Reply, TestClient, anonymous, kill, start, wait }
 import ./helpers {
   Visit, add_beamline, add_experiment, add_field, add_paper, add_person, add_proposal, admin,
-  lines_of, test_keys, with_five_beamlines, with_server,
+  get_ranking, lines_of, test_keys, with_five_beamlines, with_server, with_teams,
 }
 
 with scenarios
@@ -267,5 +267,42 @@ test "min_shifts is from 1 to 1,000,000, and the reply gives it" {
     }
 
     expect ann.get("/reports/ranking?min_shifts=20").status() == 403
+  })
+}
+
+// ## The limits that README.md gives
+
+test "rounding can break a tie" {
+  with_teams((_, _) => {
+    used = [1, 2, 3].map(beamline => add_experiment(1, beamline, "2020-05-04", 128))
+    for name in ["a", "b", "c"] { add_paper(name, 1, "2022-03-01", 0, used) }
+    expect lines_of(get_ranking(), ["rank", "per_shift"])
+      == ["A 1 0.007813", "B 2 0.007812", "C 2 0.007812"]
+  })
+}
+
+test "among uncited papers, one citation can turn the weighted ranking over" {
+  with_teams((_, _) => {
+    (on_a, on_b) = (add_experiment(1, 1, "2020-05-04", 10), add_experiment(1, 2, "2020-05-04", 10))
+    add_paper("b", 1, "2022-03-01", 0, [on_b])
+    for n in 0..9 { add_paper("a{n}", 1, "2022-03-01", 0, [on_a]) }
+    figures = ["rank", "per_shift"]
+    at_first = lines_of(get_ranking(), figures)
+    expect at_first == ["A 1 0.900000", "B 2 0.100000", "C null null"]
+
+    expect admin().patch("/papers/1", `{"citations":1}`).status() == 200
+    expect lines_of(get_ranking(), figures) == ["B 1 1.000000", "A 2 0.000000", "C null null"]
+    expect lines_of(get_ranking("measure=credit"), figures) == at_first
+  })
+}
+
+test "one shift on another beamline removes a group from shifts_alone" {
+  with_teams((_, _) => {
+    (query, figures) = ("rank_by=relative&min_shifts=20", ["rank", "relative", "shifts_alone"])
+    add_paper("a", 1, "2022-03-01", 0, [add_experiment(1, 1, "2020-05-04", 900)])
+    expect lines_of(get_ranking(query), figures)[0] == "A 1 1.000000 900"
+
+    _ = add_experiment(1, 2, "2020-05-04", 1)
+    expect lines_of(get_ranking(query), figures)[..2] == ["A 1 1.001111 0", "B null 0.000000 0"]
   })
 }
