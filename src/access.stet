@@ -169,7 +169,7 @@ pub Papers is row_ids.Table {
 // A paper has been published, so everyone may read it.
 pub fn papers() -> sql.Rows<Papers> { Papers.rows().read_only() }
 
-// Those with a link that lets the user's team edit them. Not every link does, or anyone could link
+// Those with a link that was given to the user's team. Not every link is, or anyone could link
 // to a rival's paper and then lower its citations. Anyone can add a paper through these rows, but
 // the database only keeps it if they also link it.
 pub fn papers_changed_by(user: SignedIn<Text>) -> sql.Writable<Papers, sql.Everyone> {
@@ -214,9 +214,9 @@ pub fn links_changed_by(user: SignedIn<Text>) -> sql.Writable<Links, sql.Everyon
   Links.rows().restrict_to("experiment_id in (select id from {own_experiments(user)})")
 }
 
-// Those that let their team edit the paper, once the user has asked for them. Only staff can give a
-// team that right. Anyone else just carries it to another experiment of the same proposal.
-pub fn links_vouched_for_by(user: SignedIn<Text>) -> sql.Writable<Links, sql.Everyone> {
+// Those that the user can give to their experiment's team, which then has the right to edit the
+// paper. Staff can give any. Anyone else can only give their own, to a team that has that right.
+pub fn links_given_by(user: SignedIn<Text>) -> sql.Writable<Links, sql.Everyone> {
   if changes_everything(user) { return Links.rows() }
   links_changed_by(user).where("""
     exists (

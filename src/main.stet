@@ -24,7 +24,7 @@ import ./proposals
 claim before access.papers_changed_by(_) inside papers.create_paper, papers.with_entry { true }
 claim before access.papers_deleted_by(_) inside papers.with_entry { true }
 claim before access.links_changed_by(_) inside papers.create_paper, papers.with_entry { true }
-claim before access.links_vouched_for_by(_) inside papers.with_entry { true }
+claim before access.links_given_by(_) inside papers.with_entry { true }
 
 // Nor can it add an entry by itself, without the lock that keeps a reader from skipping it.
 claim before access.changes_added_by(_) inside changes.add { true }

@@ -122,7 +122,7 @@ fn create_paper(user: SignedIn<Text>, edit tx: Tx, body: NewPaper) -> Created<Pa
     fail inputs.invalid("experiment_ids", "names an unknown experiment")
   }
 
-  if not spellings_of(edit tx, new.doi).is_empty() { fail doi_taken() }
+  check_doi_is_free(edit tx, new.doi)
   added = tx.execute_one<Int>("""
     insert into {access.papers_changed_by(user)} (doi, title, field_id, published_on, citations)
     values ({new.doi}, {new.title}, {new.field_id}, {new.published_on}, {new.citations})
@@ -137,9 +137,10 @@ fn create_paper(user: SignedIn<Text>, edit tx: Tx, body: NewPaper) -> Created<Pa
   Created(paper)
 }
 
-// Every write to a stored paper or its links goes through this, so that it gets its entry. Returns
-// the paper as it then is, or fails with 404 if there wasn't one. Transactions are serializable, so
-// no other write comes between the two reads.
+// Every write to a stored paper or its links goes through this, so that it gets its entry. `write`
+// is lent the request's transaction, and the paper as it was. Returns the paper as it then is, or
+// fails with 404 if there wasn't one. Transactions are serializable, so no other write comes
+// between the two reads.
 fn with_entry(
   user: SignedIn<Text>,
   edit tx: Tx,
@@ -156,37 +157,33 @@ fn with_entry(
   after
 }
 
-fn change_paper(user: SignedIn<Text>, edit tx: Tx, id: Int, patch: http.Patch<Details>) -> Paper {
-  row.required(with_entry(user, edit tx, :corrected, id, (same, before) => {
-    var new = patch.applied_to(before.details())
-    check_details(edit same, new)
+// As for a new paper, a bad value gets 400 before the caller's rights are looked at. But 403 comes
+// before 409, since no other DOI would help someone who can't edit the paper.
+fn change_paper(
+  user: SignedIn<Text>,
+  edit request_tx: Tx,
+  id: Int,
+  patch: http.Patch<Details>,
+) -> Paper {
+  row.required(with_entry(user, edit request_tx, :corrected, id, (tx, before) => {
+    new = patch.applied_to(before.details())
+    check_details(edit tx, new)
+    new_doi = changed_doi(before.doi, new.doi)
+    check_may_edit(user, edit tx, id)
+    if new_doi is some(wanted) { check_doi_is_free(edit tx, wanted, own: before.doi) }
 
-    // A stored DOI isn't read again, since it may be one that would be refused today.
-    if new.doi != before.doi { new.doi = read_doi(new.doi) }
-
-    rows = access.papers_changed_by(user)
-    if same.one<Int>("select id from {rows} where id = {id}") is none {
-      fail error.forbidden("another team keeps that paper")
-    }
-
-    if new.doi != before.doi {
-      taken = spellings_of(edit same, new.doi)
-      is_respelled = taken.has(before.doi) and not taken.has(new.doi)
-      if not taken.is_empty() and not is_respelled { fail doi_taken() }
-    }
-
-    same.execute("""
-      update {rows}
-      set doi = {new.doi}, title = {new.title}, field_id = {new.field_id},
+    tx.execute("""
+      update {access.papers_changed_by(user)}
+      set doi = {new_doi else before.doi}, title = {new.title}, field_id = {new.field_id},
         published_on = {new.published_on}, citations = {new.citations}
       where id = {id}
       """)
   }))
 }
 
-fn delete_paper(user: SignedIn<Text>, edit tx: Tx, id: Int) {
-  _ = with_entry(user, edit tx, :deleted, id, (same, _) => {
-    deleted = same.execute_and_count("delete from {access.papers_deleted_by(user)} where id = {id}")
+fn delete_paper(user: SignedIn<Text>, edit request_tx: Tx, id: Int) {
+  _ = with_entry(user, edit request_tx, :deleted, id, (tx, _) => {
+    deleted = tx.execute_and_count("delete from {access.papers_deleted_by(user)} where id = {id}")
     if deleted == 0 {
       fail error.forbidden("that paper has another team's experiment")
     }
@@ -195,28 +192,33 @@ fn delete_paper(user: SignedIn<Text>, edit tx: Tx, id: Int) {
 
 data Link is Row { paper_id: Int, experiment_id: Int, given_to: Int }
 
-fn link_experiment(user: SignedIn<Text>, edit tx: Tx, id: Int, experiment_id: Int) -> Paper {
-  row.required(with_entry(user, edit tx, :linked, id, (same, _) => {
+fn link_experiment(
+  user: SignedIn<Text>,
+  edit request_tx: Tx,
+  id: Int,
+  experiment_id: Int,
+) -> Paper {
+  row.required(with_entry(user, edit request_tx, :linked, id, (tx, _) => {
     proposal_id = error.found(
-      same.one<Int>(
+      tx.one<Int>(
         "select proposal_id from {access.experiments_seen_by(user)} where id = {experiment_id}"
       )
     )
-    same.execute("""
+    tx.execute("""
       insert into {access.links_changed_by(user)} (paper_id, experiment_id)
       values ({id}, {experiment_id}) on conflict do nothing
       """)
-    same.execute("""
-      update {access.links_vouched_for_by(user)} set given_to = {proposal_id}
+    tx.execute("""
+      update {access.links_given_by(user)} set given_to = {proposal_id}
       where paper_id = {id} and experiment_id = {experiment_id}
       """)
   }))
 }
 
 // The database refuses to remove a paper's last link, since its credit would have nowhere to go.
-fn unlink_experiment(user: SignedIn<Text>, edit tx: Tx, id: Int, experiment_id: Int) {
-  _ = with_entry(user, edit tx, :unlinked, id, (same, _) => {
-    same.must_change("""
+fn unlink_experiment(user: SignedIn<Text>, edit request_tx: Tx, id: Int, experiment_id: Int) {
+  _ = with_entry(user, edit request_tx, :unlinked, id, (tx, _) => {
+    tx.must_change("""
       delete from {access.links_changed_by(user)}
       where paper_id = {id} and experiment_id = {experiment_id}
       """)
@@ -228,13 +230,31 @@ fn check_details(edit tx: Tx, details: Details) {
   catalog.check_field(edit tx, details.field_id)
 }
 
+// In a reply, a team that was given the right to edit a paper is said to keep it.
+fn check_may_edit(user: SignedIn<Text>, edit tx: Tx, id: Int) {
+  if tx.one<Int>("select id from {access.papers_changed_by(user)} where id = {id}") is none {
+    fail error.forbidden("another team keeps that paper")
+  }
+}
+
 fn read_doi(written: Str) -> Text {
   doi.normalize(written) else fail inputs.invalid("doi", "must be like 10.5555/example")
 }
 
-// The DOIs that a paper is recorded under. There are several only for an old duplicate.
-fn spellings_of(edit tx: Tx, normalized: Str) -> List<Text> {
-  tx.all<Text>("select doi from {access.papers()} where doi_key = {doi.key(normalized)}")
+// Returns none if the DOI stays as it's stored. That one isn't read again, since it may be one that
+// would be refused today.
+fn changed_doi(stored: Str, written: Str) -> Text? {
+  if written == stored { return none }
+  wanted = read_doi(written)
+  if wanted == stored { none } else { wanted }
+}
+
+// Fails with 409 if that paper is recorded, in any spelling. But the paper that has `own` may take
+// another spelling of it, unless an old duplicate has exactly that one.
+fn check_doi_is_free(edit tx: Tx, wanted: Str, own: Str? = none) {
+  taken = tx.all<Text>("select doi from {access.papers()} where doi_key = {doi.key(wanted)}")
+  is_respelled = own is some(stored) and taken.has(stored) and not taken.has(wanted)
+  if not taken.is_empty() and not is_respelled { fail doi_taken() }
 }
 
 fn doi_taken() -> error.Error {
