@@ -3,7 +3,6 @@
 import error
 import json { Json }
 import sql { Row }
-import unicode { name_key }
 import server/db { Page, Tx }
 import server/http { Created, SignedIn, Staff }
 import server/row
@@ -24,27 +23,27 @@ pub fn add_routes(edit router: http.Router<Text>) {
   router.change("PATCH /fields/:id", change_field)
 }
 
-data Named is Json { name: Name }
+data BeamlineDetails is Json { name: Name }
 data Beamline is Json, Row { id: Id<Beamlines>, name: Text }
 
 fn list_beamlines(_: SignedIn<Text>, paging: Paging, _: Only<Paging>) -> Page<Beamline> {
   db.page<Beamline>(access.beamlines(), "id", paging.page())
 }
 
-fn create_beamline(staff: Staff<Text>, edit tx: Tx, new: Named) -> Created<Beamline> {
-  names.check_free(edit tx, :beamline, new.name)
+fn create_beamline(staff: Staff<Text>, edit tx: Tx, new: BeamlineDetails) -> Created<Beamline> {
+  name = names.for_new(edit tx, :beamline, new.name)
   added = tx.execute_one<Beamline>("""
     insert into {access.beamlines_for_staff(staff)} (name, name_key)
-    values ({new.name}, {name_key(new.name)}) returning *
+    values ({name.text}, {name.key}) returning *
     """)
   Created(row.required(added))
 }
 
-fn rename_beamline(staff: Staff<Text>, edit tx: Tx, id: Int, new: Named) -> Beamline {
-  names.check_rename(edit tx, :beamline, id, new.name)
+fn rename_beamline(staff: Staff<Text>, edit tx: Tx, id: Int, new: BeamlineDetails) -> Beamline {
+  name = names.for_change(edit tx, :beamline, id, new.name)
   error.found(tx.execute_one<Beamline>("""
     update {access.beamlines_for_staff(staff)}
-    set name = {new.name}, name_key = {name_key(new.name)} where id = {id} returning *
+    set name = {name.text}, name_key = {name.key} where id = {id} returning *
     """))
 }
 
@@ -56,23 +55,24 @@ fn list_fields(_: SignedIn<Text>, paging: Paging, _: Only<Paging>) -> Page<Field
 }
 
 fn create_field(staff: Staff<Text>, edit tx: Tx, new: NewField) -> Created<Field> {
-  names.check_free(edit tx, :field, new.name)
+  name = names.for_new(edit tx, :field, new.name)
   added = tx.execute_one<Field>("""
     insert into {access.fields_for_staff(staff)} (name, name_key, allowed_years)
-    values ({new.name}, {name_key(new.name)}, {new.allowed_years}) returning *
+    values ({name.text}, {name.key}, {new.allowed_years}) returning *
     """)
   Created(row.required(added))
 }
 
+// This isn't an `http.Patch`, which is only read once its record has been found. Here a bad body
+// gets 400 before a missing field gets 404, as for a beamline. So the update keeps what's left out.
 data FieldChanges { name: Name? = none, allowed_years: AllowedYears? = none }
 FieldChanges is Json { null_is_none = false }
 
 fn change_field(staff: Staff<Text>, edit tx: Tx, id: Int, new: FieldChanges) -> Field {
-  if new.name is some(name) { names.check_rename(edit tx, :field, id, name) }
-  key = new.name.map(name => name_key(name))
+  name = new.name.map(sent => names.for_change(edit tx, :field, id, sent))
   error.found(tx.execute_one<Field>("""
     update {access.fields_for_staff(staff)}
-    set name = coalesce({new.name}, name), name_key = coalesce({key}, name_key),
+    set name = coalesce({name?.text}, name), name_key = coalesce({name?.key}, name_key),
       allowed_years = coalesce({new.allowed_years}, allowed_years)
     where id = {id} returning *
     """))

@@ -18,9 +18,27 @@ fn Kind.rows(self) -> sql.Rows<Named> {
   }
 }
 
+// A name that a record may have, with the key to store beside it. Only this module makes one, so a
+// handler can't get the key and forget the check.
+pub type Checked { pub readonly text: Text, pub readonly key: Text }
+
+// Fails with 409 if the name is taken.
+pub fn for_new(edit tx: Tx, kind: Kind, name: Str) -> Checked {
+  check_free(edit tx, kind, name)
+  Checked { text: name, key: name_key(name) }
+}
+
+// The same, but a record may always keep its name exactly as it's stored. Fails with 404 if there's
+// no record.
+pub fn for_change(edit tx: Tx, kind: Kind, id: Int, name: Str) -> Checked {
+  stored = error.found(tx.find<Named>(kind.rows(), id))
+  if name != stored.name { check_free(edit tx, kind, name, own_id: id) }
+  Checked { text: name, key: name_key(name) }
+}
+
 // Fails with 409 if any record but `own_id` has the name. The tables are also unique by `lower`,
 // which in some locales joins names that have different keys, such as İ and i.
-pub fn check_free(edit tx: Tx, kind: Kind, name: Str, own_id: Int? = none) {
+fn check_free(edit tx: Tx, kind: Kind, name: Str, own_id: Int? = none) {
   holders = tx.all<Int>("""
     select id from {kind.rows()} named
     where name_key = {name_key(name)} or lower(name) = lower({name})
@@ -32,12 +50,6 @@ pub fn check_free(edit tx: Tx, kind: Kind, name: Str, own_id: Int? = none) {
     :field => error.conflict("a field has that name", code: "name_taken")
     :proposal => error.conflict("a proposal has that code", code: "code_taken")
   }
-}
-
-// A record may always keep its name exactly as it's stored. Fails with 404 if there's no record.
-pub fn check_rename(edit tx: Tx, kind: Kind, id: Int, name: Str) {
-  stored = error.found(tx.find<Named>(kind.rows(), id))
-  if name != stored.name { check_free(edit tx, kind, name, own_id: id) }
 }
 
 // Gives a key to each name that has none, which a migration can't, since SQL has no `name_key`. It

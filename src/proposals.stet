@@ -2,7 +2,6 @@
 import error
 import json { Json }
 import sql { Row }
-import unicode { name_key }
 import server/db { Page, Tx }
 import server/http { Created, SignedIn, Staff }
 import server/row
@@ -26,6 +25,10 @@ data Details is Json { code: Name, title: Title, team: Team, field_id: Int? = no
 data Proposal is Row { id: Id<Proposals>, code: Name, title: Title, team: Team, field_id: Int? }
 Proposal is Json { writes_null = true }
 
+fn Proposal.details(self) -> Details {
+  Details { code: @code, title: @title, team: @team, field_id: @field_id }
+}
+
 fn seen_by(user: SignedIn<Text>) -> sql.Rows<Proposal> {
   """
     select id, code, title, field_id, array(
@@ -45,10 +48,10 @@ fn show_proposal(user: SignedIn<Text>, edit tx: Tx, id: Int) -> Proposal {
 
 fn create_proposal(staff: Staff<Text>, edit tx: Tx, new: Details) -> Created<Proposal> {
   if new.field_id is some(field) { catalog.check_field(edit tx, field) }
-  names.check_free(edit tx, :proposal, new.code)
+  code = names.for_new(edit tx, :proposal, new.code)
   added = tx.execute_one<Int>("""
     insert into {access.proposals_for_staff(staff)} (code, code_key, title, field_id)
-    values ({new.code}, {name_key(new.code)}, {new.title}, {new.field_id}) returning id
+    values ({code.text}, {code.key}, {new.title}, {new.field_id}) returning id
     """)
   id = row.required(added)
   set_team(staff, edit tx, id, new.team)
@@ -62,13 +65,12 @@ fn change_proposal(
   patch: http.Patch<Details>,
 ) -> Proposal {
   user = http.caller_of_staff(staff)
-  Proposal { code, title, team, field_id, .. } = show_proposal(user, edit tx, id)
-  changed = patch.applied_to(Details { code, title, team, field_id })
+  changed = patch.applied_to(show_proposal(user, edit tx, id).details())
   if changed.field_id is some(field) { catalog.check_field(edit tx, field) }
-  names.check_rename(edit tx, :proposal, id, changed.code)
+  code = names.for_change(edit tx, :proposal, id, changed.code)
   tx.must_change("""
     update {access.proposals_for_staff(staff)}
-    set code = {changed.code}, code_key = {name_key(changed.code)}, title = {changed.title},
+    set code = {code.text}, code_key = {code.key}, title = {changed.title},
       field_id = {changed.field_id}
     where id = {id}
     """)
