@@ -77,9 +77,3 @@ fn change_field(staff: Staff<Text>, edit tx: Tx, id: Int, new: FieldChanges) -> 
     where id = {id} returning *
     """))
 }
-
-pub fn check_field(edit tx: Tx, id: Int) {
-  if tx.one<Int>("select id from {access.fields()} where id = {id}") is none {
-    fail inputs.invalid("field_id", "names an unknown field")
-  }
-}

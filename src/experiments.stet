@@ -11,6 +11,7 @@ import server/verbs { Verbs }
 import ./access { Experiments }
 import ./inputs { Only, Paging }
 import ./records { Experiment, Shifts }
+import ./references
 
 pub fn add_routes(edit router: http.Router<Text>) {
   router.read("GET /experiments", list_experiments)
@@ -42,7 +43,7 @@ fn show_experiment(user: SignedIn<Text>, edit tx: Tx, id: Int) -> Stored {
 }
 
 fn create_experiment(staff: Staff<Text>, edit tx: Tx, new: Details) -> Created<Stored> {
-  check_details(staff, edit tx, new)
+  check_details(edit tx, new)
   added = tx.execute_one<Stored>("""
     insert into {access.experiments_for_staff(staff)} (proposal_id, beamline_id, ended_on, shifts)
     values ({new.proposal_id}, {new.beamline_id}, {new.ended_on}, {new.shifts})
@@ -60,7 +61,7 @@ fn change_experiment(
   rows = access.experiments_for_staff(staff)
   before = error.found(tx.find<Stored>(rows, id))
   details = patch.applied_to(before.details.value)
-  check_details(staff, edit tx, details)
+  check_details(edit tx, details)
 
   after = Stored { id: before.id, details: format.Flat(details) }
   tx.save(rows, before, after)
@@ -71,17 +72,10 @@ fn delete_experiment(staff: Staff<Text>, edit tx: Tx, id: Int) {
   tx.must_change("delete from {access.experiments_for_staff(staff)} where id = {id}")
 }
 
-fn check_details(staff: Staff<Text>, edit tx: Tx, details: Details) {
+fn check_details(edit tx: Tx, details: Details) {
   inputs.check_has_come("ended_on", details.ended_on)
-  if tx.one<Int>(
-    "select id from {access.proposals_for_staff(staff)} where id = {details.proposal_id}"
-  ) is none {
-    fail inputs.invalid("proposal_id", "names an unknown proposal")
-  }
-
-  if tx.one<Int>("select id from {access.beamlines()} where id = {details.beamline_id}") is none {
-    fail inputs.invalid("beamline_id", "names an unknown beamline")
-  }
+  references.check_proposal(edit tx, details.proposal_id)
+  references.check_beamline(edit tx, details.beamline_id)
 }
 
 // Everyone's, as the calculations take them. A field is as private as its proposal.

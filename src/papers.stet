@@ -10,13 +10,13 @@ import server/row
 import server/row_ids { Id }
 import server/verbs { Verbs }
 import ./access { Papers }
-import ./catalog
 import ./changes { Action }
 import ./credit
 import ./doi
 import ./experiments
 import ./inputs { Only, Paging, Title }
 import ./records { Amount, Citations, Experiment }
+import ./references
 
 pub fn add_routes(edit router: http.Router<Text>) {
   router.read("GET /papers", list_papers)
@@ -227,7 +227,7 @@ fn unlink_experiment(user: SignedIn<Text>, edit request_tx: Tx, id: Int, experim
 
 fn check_details(edit tx: Tx, details: Details) {
   inputs.check_has_come("published_on", details.published_on)
-  catalog.check_field(edit tx, details.field_id)
+  references.check_field(edit tx, details.field_id)
 }
 
 // In a reply, a team that was given the right to edit a paper is said to keep it.

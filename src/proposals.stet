@@ -8,9 +8,9 @@ import server/row
 import server/row_ids { Id }
 import server/verbs { Verbs }
 import ./access { Proposals }
-import ./catalog
 import ./inputs { Name, Only, Paging, Title }
 import ./names
+import ./references
 
 pub fn add_routes(edit router: http.Router<Text>) {
   router.read("GET /proposals", list_proposals)
@@ -47,7 +47,7 @@ fn show_proposal(user: SignedIn<Text>, edit tx: Tx, id: Int) -> Proposal {
 }
 
 fn create_proposal(staff: Staff<Text>, edit tx: Tx, new: Details) -> Created<Proposal> {
-  if new.field_id is some(field) { catalog.check_field(edit tx, field) }
+  if new.field_id is some(field) { references.check_field(edit tx, field) }
   code = names.for_new(edit tx, :proposal, new.code)
   added = tx.execute_one<Int>("""
     insert into {access.proposals_for_staff(staff)} (code, code_key, title, field_id)
@@ -66,7 +66,7 @@ fn change_proposal(
 ) -> Proposal {
   user = http.caller_of_staff(staff)
   changed = patch.applied_to(show_proposal(user, edit tx, id).details())
-  if changed.field_id is some(field) { catalog.check_field(edit tx, field) }
+  if changed.field_id is some(field) { references.check_field(edit tx, field) }
   code = names.for_change(edit tx, :proposal, id, changed.code)
   tx.must_change("""
     update {access.proposals_for_staff(staff)}

@@ -14,6 +14,7 @@ import ./output
 import ./progress
 import ./ranking { MinShifts, RankBy, Standing, Terms }
 import ./records { AllowedYears, Beamline, Citations, Experiment, Paper, Records }
+import ./references
 
 pub fn add_routes(edit router: http.Router<Text>) {
   // A report reads every experiment and paper, which takes about a second for 100,000 of them.
@@ -25,7 +26,7 @@ pub fn add_routes(edit router: http.Router<Text>) {
 }
 
 fn show_output(_: Director, request: http.Request, _: Only<NoOptions>) -> output.Report {
-  rows = load(needs_fields: false)
+  rows = db.snapshot(tx => load(edit tx, needs_fields: false))
   request.compute(() => output.report(rows.records()))
 }
 
@@ -63,7 +64,7 @@ fn show_ranking(
 
   cutoff = Cutoff { today: inputs.today(), allowed_years }
   terms = Terms { cutoff, measure, rank_by, from_year, to_year, min_shifts }
-  rows = load(needs_fields: true)
+  rows = db.snapshot(tx => load(edit tx, needs_fields: true))
   request.compute(() => Ranking {
     as_of: cutoff.today,
     allowed_years,
@@ -85,14 +86,11 @@ fn show_progress(
   query: ProgressQuery,
   _: Only<ProgressQuery>,
 ) -> progress.Table {
-  rows = load(needs_fields: query.field_id is not none)
-  if query.beamline_id is some(id) and not rows.beamlines.any(beamline => beamline.id == id) {
-    fail inputs.invalid("beamline_id", "names an unknown beamline")
-  }
-
-  if query.field_id is some(id) and not rows.field_ids.has(id) {
-    fail inputs.invalid("field_id", "names an unknown field")
-  }
+  rows = db.snapshot(tx => {
+    if query.beamline_id is some(id) { references.check_beamline(edit tx, id) }
+    if query.field_id is some(id) { references.check_field(edit tx, id) }
+    load(edit tx, needs_fields: query.field_id is not none)
+  })
 
   today = inputs.today()
   request.compute(() => {
@@ -113,18 +111,12 @@ data PaperRow is Row {
   experiment_ids: List<Int>,
 }
 
-data Rows {
-  beamlines: List<Beamline>,
-  field_ids: List<Int>,
-  experiments: List<Experiment>,
-  papers: List<PaperRow>,
-}
+data Rows { beamlines: List<Beamline>, experiments: List<Experiment>, papers: List<PaperRow> }
 
-fn load(needs_fields: Bool) -> Rows {
+fn load(edit tx: Tx, needs_fields: Bool) -> Rows {
   source = if needs_fields { experiments.with_fields() } else { experiments.without_fields() }
-  db.snapshot(tx => Rows {
+  Rows {
     beamlines: tx.all<Beamline>("select id, name from {access.beamlines()} order by id"),
-    field_ids: tx.all<Int>("select id from {access.fields()}"),
     experiments: tx.all<Experiment>("select * from {source} order by id"),
     papers: tx.all<PaperRow>("""
       select field_id, published_on, citations, array(
@@ -132,7 +124,7 @@ fn load(needs_fields: Bool) -> Rows {
         where link.paper_id = paper.id order by experiment_id) as experiment_ids
       from {access.papers()} order by id
       """),
-  })
+  }
 }
 
 // This is apart from `load`, so that it doesn't hold a connection or keep other requests waiting.
