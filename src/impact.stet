@@ -13,7 +13,7 @@ pub fn of_each(papers: [Paper]) -> List<Amount> {
   claim every at, paper in papers { result[at].units == billionths(paper, papers) }
 
   peers = count_peers(papers)
-  papers.map(paper => relative(paper.citations, peers[peer_key(paper)]))
+  papers.map(paper => against_peers(paper.citations, peers[peer_key(paper)]))
 }
 
 data Peers { papers: Size, citations: Size }
@@ -45,7 +45,7 @@ fn count_peers(papers: [Paper]) -> Map<(Int, Int), Peers> {
   peers
 }
 
-fn relative(citations: Citations, peers: Peers) -> Amount {
+fn against_peers(citations: Citations, peers: Peers) -> Amount {
   claim is_impact(result, citations, peers.papers, peers.citations)
   claim result.units == rounded(citations, peers.papers, peers.citations)
 

@@ -79,7 +79,7 @@ pub fn standings(lab: Records, terms: Terms) -> List<Standing> {
   claim leaves_no_gaps(result)
 
   // Over all years, each paper that has a mature experiment counts once across the lines.
-  claim if is_for_all_years(terms) and lists_each_beamline_once(lab) {
+  claim if is_for_all_years(terms) and has_a_line_for_each_credit(lab) {
     result.sum(line => line.totals.credit.units)
       == 1_000_000_000 * lab.papers.count(
         paper => paper.experiments.any(used => not is_recent(used, terms.cutoff))
@@ -120,7 +120,7 @@ fn score_all(lab: Records, terms: Terms) -> List<Standing> {
   }
 
   claim every line in result { has_its_score(line, terms.measure) }
-  claim if is_for_all_years(terms) and lists_each_beamline_once(lab) {
+  claim if is_for_all_years(terms) and has_a_line_for_each_credit(lab) {
     result.sum(line => line.totals.credit.units) == 1_000_000_000 * lab.papers.size
   }
 
@@ -150,7 +150,7 @@ fn score_all(lab: Records, terms: Terms) -> List<Standing> {
   prove every line in scored { has_its_score(line, terms.measure) }
   prove every at, line in scored { beamline_of(line) == lab.beamlines[at] }
   prove scored.map(line => beamline_of(line)) == lab.beamlines
-  prove if is_for_all_years(terms) and lists_each_beamline_once(lab) {
+  prove if is_for_all_years(terms) and has_a_line_for_each_credit(lab) {
     scored.sum(line => line.totals.credit.units) == booked.sum(entry => entry.totals.credit.units)
   } by {
     prove every at, line in scored { line.id == lab.beamlines[at].id }

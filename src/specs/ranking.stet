@@ -5,8 +5,9 @@ part of ranking
 
 spec fn is_for_all_years(terms: Terms) -> Bool { terms.from_year is none and terms.to_year is none }
 
-// The database's keys see to this.
-spec fn lists_each_beamline_once(lab: Records) -> Bool {
+// No beamline is listed twice, and each one behind a paper is listed. `is_whole` implies this. But
+// it's all that a paper needs to count once, so that claim supposes no more.
+spec fn has_a_line_for_each_credit(lab: Records) -> Bool {
   lab.beamlines.all_distinct(beamline => beamline.id) and every paper in lab.papers {
     every used in paper.experiments {
       any beamline in lab.beamlines { beamline.id == used.beamline_id }
@@ -14,7 +15,8 @@ spec fn lists_each_beamline_once(lab: Records) -> Bool {
   }
 }
 
-// Whatever is referred to is listed, and no beamline twice. The database's keys see to this too.
+// Whatever is referred to is listed, and no beamline twice, as the database's keys ensure. The
+// claims about groups need this much, since a paper's credit is shared by its experiments' shifts.
 spec fn is_whole(lab: Records) -> Bool {
   lab.beamlines.all_distinct(beamline => beamline.id)
     and (every used in lab.experiments {
