@@ -114,99 +114,33 @@ pub fn standings(lab: Records, terms: Terms) -> List<Standing> {
 
 // Every beamline's figures, with no ranks yet.
 fn score_all(lab: Records, terms: Terms) -> List<Standing> {
-  claim result.map(line => beamline_of(line)) == lab.beamlines
-  claim every line in result {
-    sums_of(line.totals) == due.output(scope_of(line.id, terms), lab.experiments, lab.papers)
-  }
-
-  claim every line in result { has_its_score(line, terms.measure) }
-  claim if is_for_all_years(terms) and has_a_line_for_each_credit(lab) {
-    result.sum(line => line.totals.credit.units) == 1_000_000_000 * lab.papers.size
-  }
-
-  claim every line in result { has_its_relative(line, terms.measure) }
-  claim if is_whole(lab) { is_shared_out(result, lab, terms) }
+  claim are_scored(result, lab, terms)
 
   entries = ledger.entries(lab.experiments, lab.papers)
-  spec booked = entries
   covered = entries.filter(entry => terms.covers(entry.year))
   expectations = groups.expectations(lab.beamlines, covered, terms.measure)
   own = by_beamline(covered)
-  scored = List.filled_by(
+  lines = List.filled_by(
     lab.beamlines.size,
     at => unranked(lab.beamlines[at], own, expectations[at], terms.measure),
   )
-  prove every line in scored {
-    sums_of(line.totals) == ledger.sum_in(booked, scope_of(line.id, terms))
-  } by {
-    ledger.only_its_own(
-      booked,
-      entry => terms.covers(entry.year),
-      Scope { beamline_id: line.id },
-      scope_of(line.id, terms),
-    )
-  }
-
-  prove every line in scored { has_its_score(line, terms.measure) }
-  prove every at, line in scored { beamline_of(line) == lab.beamlines[at] }
-  prove scored.map(line => beamline_of(line)) == lab.beamlines
-  prove if is_for_all_years(terms) and has_a_line_for_each_credit(lab) {
-    scored.sum(line => line.totals.credit.units) == booked.sum(entry => entry.totals.credit.units)
-  } by {
-    prove every at, line in scored { line.id == lab.beamlines[at].id }
-    sums.by_keys(
-      booked,
-      entry => entry.beamline_id,
-      entry => entry.totals.credit.units,
-      scored,
-      line => line.id,
-      line => line.totals.credit.units,
-    )
-  }
-
-  prove every line in scored { has_its_relative(line, terms.measure) }
-  prove if is_whole(lab) { agrees_with_records(covered, lab, terms) } by {
-    covered_entries_agree(booked, lab, terms)
-  }
-
-  prove every at, line in scored {
-    line.id == lab.beamlines[at].id
-      and line.expected == expectations[at].expected
-      and line.shifts_alone == expectations[at].shifts_alone
-      and sums_of(line.totals) == ledger.sum_in(covered, Scope { beamline_id: line.id })
-  }
-
-  prove if is_whole(lab) { is_shared_out(scored, lab, terms) } by {
-    lines_have_their_shares(scored, expectations, covered, lab, terms)
-  }
-
-  scored
+  proof lines_are_scored(lines, expectations, entries, lab, terms)
+  lines
 }
 
 fn by_beamline(entries: [Entry]) -> Map<Int, List<Entry>> {
   claim every id: Int {
     ledger.sum_in(result.get(id) else [], Scope {})
       == ledger.sum_in(entries, Scope { beamline_id: id })
+  } by {
+    a_beamline_has_its_own(entries, id)
   }
 
   claim every _, own in result {
     every entry in own { entries.has(entry) }
   }
 
-  booked = entries.group_by(entry => entry.beamline_id)
-  prove every id: Int {
-    ledger.sum_in(booked.get(id) else [], Scope {})
-      == ledger.sum_in(entries, Scope { beamline_id: id })
-  } by {
-    ledger.only_its_own(
-      entries,
-      entry => entry.beamline_id == id,
-      Scope {},
-      Scope { beamline_id: id },
-    )
-  }
-
-  booked
+  entries.group_by(entry => entry.beamline_id)
 }
 
 fn unranked(
@@ -217,10 +151,7 @@ fn unranked(
 ) -> Standing {
   spec own = booked.get(beamline.id) else []
   claim beamline_of(result) == beamline and sums_of(result.totals) == ledger.sum_in(own, Scope {})
-  claim if every entry in own { ledger.has_no_debt(entry.totals) } {
-    has_its_score(result, measure)
-  }
-
+  claim if ledger.has_no_debt(result.totals) { has_its_score(result, measure) }
   claim has_its_relative(result, measure)
   claim result.expected == expectation.expected and result.shifts_alone == expectation.shifts_alone
 

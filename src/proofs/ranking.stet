@@ -1,4 +1,20 @@
+// The lemmas behind a ranking's claims.
 part of ranking
+
+// All that `standings` claims of the lines, apart from their ranks and their order.
+spec fn are_scored(lines: [Standing], lab: Records, terms: Terms) -> Bool {
+  lines.map(line => beamline_of(line)) == lab.beamlines
+    and (every line in lines {
+      sums_of(line.totals) == due.output(scope_of(line.id, terms), lab.experiments, lab.papers)
+    })
+    and (every line in lines {
+      has_its_score(line, terms.measure) and has_its_relative(line, terms.measure)
+    })
+    and (if is_for_all_years(terms) and has_a_line_for_each_credit(lab) {
+      lines.sum(line => line.totals.credit.units) == 1_000_000_000 * lab.papers.size
+    })
+    and if is_whole(lab) { is_shared_out(lines, lab, terms) }
+}
 
 spec fn is_shared_out(lines: [Standing], lab: Records, terms: Terms) -> Bool {
   lines.sum(line => line.expected.units) == lines.sum(line => output_of(line, terms.measure))
@@ -10,6 +26,123 @@ spec fn is_shared_out(lines: [Standing], lab: Records, terms: Terms) -> Bool {
     }
 }
 
+// The steps of `score_all` give lines that are right for the records.
+proof fn lines_are_scored(
+  lines: [Standing],
+  expectations: [Expectation],
+  booked: [Entry],
+  lab: Records,
+  terms: Terms,
+) {
+  spec covered = booked.filter(entry => terms.covers(entry.year))
+
+  require is_ledger_of(booked, lab)
+  require are_expectations_of(expectations, covered, lab, terms)
+  require are_lines_of(lines, expectations, covered, lab)
+  require every line in lines { has_its_relative(line, terms.measure) }
+  require every line in lines {
+    if ledger.has_no_debt(line.totals) { has_its_score(line, terms.measure) }
+  }
+
+  claim are_scored(lines, lab, terms)
+
+  prove every line in lines {
+    sums_of(line.totals) == ledger.sum_in(booked, scope_of(line.id, terms))
+  } by {
+    ledger.only_its_own(
+      booked,
+      entry => terms.covers(entry.year),
+      Scope { beamline_id: line.id },
+      scope_of(line.id, terms),
+    )
+  }
+
+  prove every line in lines { ledger.has_no_debt(line.totals) } by {
+    a_sum_has_no_debt(booked, scope_of(line.id, terms))
+  }
+
+  prove lines.map(line => beamline_of(line)) == lab.beamlines
+  prove if is_for_all_years(terms) and has_a_line_for_each_credit(lab) {
+    lines.sum(line => line.totals.credit.units) == booked.sum(entry => entry.totals.credit.units)
+  } by {
+    prove every at, line in lines { line.id == lab.beamlines[at].id }
+    sums.by_keys(
+      booked,
+      entry => entry.beamline_id,
+      entry => entry.totals.credit.units,
+      lines,
+      line => line.id,
+      line => line.totals.credit.units,
+    )
+  }
+
+  prove if is_whole(lab) { is_shared_out(lines, lab, terms) } by {
+    covered_entries_agree(booked, lab, terms)
+    lines_have_their_shares(lines, expectations, covered, lab, terms)
+  }
+}
+
+// This and the next two are what `ledger.entries`, `groups.expectations` and `unranked` claim.
+spec fn is_ledger_of(booked: [Entry], lab: Records) -> Bool {
+  booked.sum(entry => entry.totals.credit.units) == 1_000_000_000 * lab.papers.size
+    and (every entry in booked { ledger.has_no_debt(entry.totals) })
+    and (every scope: Scope {
+      ledger.sum_in(booked, scope) == due.output(scope, lab.experiments, lab.papers)
+    })
+    and (every entry in booked {
+      entry.totals.credit == 0
+        or any paper in lab.papers { ledger.is_booked_to_one_of(entry, paper.experiments) }
+    })
+    and every entry in booked {
+      ledger.is_booked_to_one_of(entry, lab.experiments)
+        or any paper in lab.papers { ledger.is_booked_to_one_of(entry, paper.experiments) }
+    }
+}
+
+spec fn are_expectations_of(
+  expectations: [Expectation],
+  covered: [Entry],
+  lab: Records,
+  terms: Terms,
+) -> Bool {
+  groups.are_due(expectations, covered, lab.beamlines, terms.measure)
+    and expectations.sum(own => own.expected.units)
+      == covered.sum(entry => groups.output_of(entry, terms.measure))
+}
+
+spec fn are_lines_of(
+  lines: [Standing],
+  expectations: [Expectation],
+  covered: [Entry],
+  lab: Records,
+) -> Bool {
+  lines.size == lab.beamlines.size and expectations.size == lines.size and every at, line in lines {
+    beamline_of(line) == lab.beamlines[at]
+      and line.expected == expectations[at].expected
+      and line.shifts_alone == expectations[at].shifts_alone
+      and sums_of(line.totals) == ledger.sum_in(covered, Scope { beamline_id: line.id })
+  }
+}
+
+proof fn a_sum_has_no_debt(booked: [Entry], scope: Scope) {
+  require every entry in booked { ledger.has_no_debt(entry.totals) }
+
+  spec sum = ledger.sum_in(booked, scope)
+  claim sum.shifts >= 0 and sum.credit >= 0 and sum.weighted_credit >= 0
+}
+
+proof fn a_beamline_has_its_own(entries: [Entry], beamline_id: Int) {
+  claim ledger.sum_in(entries.filter(entry => entry.beamline_id == beamline_id), Scope {})
+    == ledger.sum_in(entries, Scope { beamline_id })
+
+  ledger.only_its_own(
+    entries,
+    entry => entry.beamline_id == beamline_id,
+    Scope {},
+    Scope { beamline_id },
+  )
+}
+
 // What `groups.expectations` claims of the entries also holds of the records that they came from.
 proof fn lines_have_their_shares(
   lines: [Standing],
@@ -19,17 +152,8 @@ proof fn lines_have_their_shares(
   terms: Terms,
 ) {
   require is_whole(lab) and agrees_with_records(covered, lab, terms)
-  require lines.size == lab.beamlines.size and expectations.size == lines.size
-  require every at, line in lines {
-    line.id == lab.beamlines[at].id
-      and line.expected == expectations[at].expected
-      and line.shifts_alone == expectations[at].shifts_alone
-      and sums_of(line.totals) == ledger.sum_in(covered, Scope { beamline_id: line.id })
-  }
-
-  require groups.are_due(expectations, covered, lab.beamlines, terms.measure)
-  require expectations.sum(own => own.expected.units)
-    == covered.sum(entry => groups.output_of(entry, terms.measure))
+  require are_expectations_of(expectations, covered, lab, terms)
+  require are_lines_of(lines, expectations, covered, lab)
 
   claim is_shared_out(lines, lab, terms)
 
@@ -73,15 +197,7 @@ spec fn agrees_with_records(covered: [Entry], lab: Records, terms: Terms) -> Boo
 }
 
 proof fn covered_entries_agree(booked: [Entry], lab: Records, terms: Terms) {
-  require is_whole(lab)
-  require every scope: Scope {
-    ledger.sum_in(booked, scope) == due.output(scope, lab.experiments, lab.papers)
-  }
-
-  require every entry in booked {
-    ledger.is_booked_to_one_of(entry, lab.experiments)
-      or any paper in lab.papers { ledger.is_booked_to_one_of(entry, paper.experiments) }
-  }
+  require is_whole(lab) and is_ledger_of(booked, lab)
 
   claim agrees_with_records(booked.filter(entry => terms.covers(entry.year)), lab, terms)
 
