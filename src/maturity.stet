@@ -28,15 +28,13 @@ pub spec fn is_recent(experiment: Experiment, cutoff: Cutoff) -> Bool {
 // their shifts: they would still take a part of any paper that they share with a mature experiment,
 // and their own papers would move the average that others are compared with.
 pub fn mature_part(lab: Records, cutoff: Cutoff) -> Records {
-  // Nothing else is left out.
-  claim every used in lab.experiments { is_recent(used, cutoff) or result.experiments.has(used) }
-  claim result.papers.size
-    == lab.papers.count(paper => paper.experiments.any(used => not is_recent(used, cutoff)))
-
-  // What's kept is unchanged, apart from the papers' links.
   claim result.beamlines == lab.beamlines
   claim result.experiments == without_recent(lab.experiments, cutoff)
   claim result.papers == papers_without_recent(lab.papers, cutoff)
+
+  // This follows, but the proof that a ranking counts each paper once needs it spelled out.
+  claim result.papers.size
+    == lab.papers.count(paper => paper.experiments.any(used => not is_recent(used, cutoff)))
 
   Records {
     beamlines: lab.beamlines,

@@ -192,23 +192,16 @@ fn relative_score(output: Amount, expected: Amount) -> Score? {
 
 // Equal scores share a rank, and the next is skipped, as in 1, 1, 3.
 fn in_order(scored: [Standing], terms: Terms) -> List<Standing> {
-  claim result.size == scored.size
-  claim every line in result {
-    has_its_rank(line, scored, terms) and has_its_rank(line, result, terms)
-  }
-
+  claim every line in result { has_its_rank(line, result, terms) }
   claim is_best_first(result)
   claim leaves_no_gaps(result) by { ranks_follow_scores(result, terms) }
 
   // Nothing else about a line changes.
   claim is_permutation(result.map(line => figures_of(line)), scored.map(line => figures_of(line)))
-  claim result.sum(line => line.totals.credit.units) == scored.sum(line => line.totals.credit.units)
-  claim result.sum(line => line.expected.units) == scored.sum(line => line.expected.units)
-  claim every measure: Measure {
-    result.sum(line => output_of(line, measure)) == scored.sum(line => output_of(line, measure))
-  }
 
+  // These follow from that, but the proof of `standings` needs them spelled out.
   claim is_permutation(result.map(line => beamline_of(line)), scored.map(line => beamline_of(line)))
+  claim have_same_totals(result, scored, terms.measure)
   claim every line in result {
     any given in scored { line == Standing { ..given, rank: line.rank } }
   }

@@ -300,6 +300,12 @@ proof fn lines_hold_all_output(lines: [Standing], covered: [Entry], measure: Mea
   )
 }
 
+spec fn have_same_totals(lines: [Standing], others: [Standing], measure: Measure) -> Bool {
+  lines.sum(line => line.totals.credit.units) == others.sum(line => line.totals.credit.units)
+    and lines.sum(line => line.expected.units) == others.sum(line => line.expected.units)
+    and lines.sum(line => output_of(line, measure)) == others.sum(line => output_of(line, measure))
+}
+
 // One line has a better rank than another just if it beats it.
 proof fn ranks_follow_scores(lines: [Standing], terms: Terms) {
   require every line in lines { has_its_rank(line, lines, terms) }
