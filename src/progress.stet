@@ -15,6 +15,16 @@ pub data Cohort is Json { year: Int, experiments: Int, published_so_far: Int, af
 // Each step of `overall` adds up the cohorts that have reached it.
 pub data Table is Json { cohorts: List<Cohort>, overall: List<Step> }
 
+// The experiments that a table is about. None means any.
+pub data Filter { beamline_id: Int?, field_id: Int? }
+
+pub fn Filter.applied_to(self, experiments: [Experiment]) -> List<Experiment> {
+  experiments.filter(used => {
+    (@beamline_id is none or @beamline_id == used.beamline_id)
+      and (@field_id is none or @field_id == used.field_id)
+  })
+}
+
 data Outcome { ended_on: Date, first_paper_on: Date? }
 
 pub fn tabulate(experiments: [Experiment], papers: [Paper], today: Date) -> Table {

@@ -25,6 +25,8 @@ pub data Terms {
   min_shifts: MinShifts? = none,
 }
 
+fn Terms.covers(self, year: Int) -> Bool { (@from_year else year) <= year <= (@to_year else year) }
+
 // It has fewer places than a credit, so that the spare billionth of a third seldom breaks a tie.
 pub type Score = Decimal(6)
 
@@ -112,6 +114,13 @@ pub fn standings(lab: Records, terms: Terms) -> List<Standing> {
   in_order(score_all(maturity.mature_part(lab, terms.cutoff), terms), terms)
 }
 
+// How many experiments in the range of years `standings` leaves out.
+pub fn count_recent(lab: Records, terms: Terms) -> Int {
+  lab.experiments.count(
+    used => terms.covers(used.ended_on.year) and not terms.cutoff.is_mature(used)
+  )
+}
+
 // Every beamline's figures, with no ranks yet.
 fn score_all(lab: Records, terms: Terms) -> List<Standing> {
   claim are_scored(result, lab, terms)
@@ -166,10 +175,6 @@ fn unranked(
     shifts_alone: expectation.shifts_alone,
     totals,
   }
-}
-
-pub fn Terms.covers(self, year: Int) -> Bool {
-  (@from_year else year) <= year <= (@to_year else year)
 }
 
 fn per_shift_score(totals: Totals, measure: Measure) -> Score? {

@@ -65,16 +65,17 @@ fn show_ranking(
   cutoff = Cutoff { today: inputs.today(), allowed_years }
   terms = Terms { cutoff, measure, rank_by, from_year, to_year, min_shifts }
   rows = db.snapshot(tx => load(edit tx, needs_fields: true))
-  request.compute(() => Ranking {
-    as_of: cutoff.today,
-    allowed_years,
-    measure,
-    rank_by,
-    min_shifts,
-    recent_experiments: rows.experiments.count(used => {
-      terms.covers(used.ended_on.year) and not cutoff.is_mature(used)
-    }),
-    beamlines: ranking.standings(rows.records(), terms),
+  request.compute(() => {
+    lab = rows.records()
+    Ranking {
+      as_of: cutoff.today,
+      allowed_years,
+      measure,
+      rank_by,
+      min_shifts,
+      recent_experiments: ranking.count_recent(lab, terms),
+      beamlines: ranking.standings(lab, terms),
+    }
   })
 }
 
@@ -95,12 +96,8 @@ fn show_progress(
   today = inputs.today()
   request.compute(() => {
     lab = rows.records()
-    wanted = lab.experiments.filter(used => {
-      (query.beamline_id is none or query.beamline_id == used.beamline_id)
-        and (query.field_id is none or query.field_id == used.field_id)
-    })
-
-    progress.tabulate(wanted, lab.papers, today)
+    filter = progress.Filter { beamline_id: query.beamline_id, field_id: query.field_id }
+    progress.tabulate(filter.applied_to(lab.experiments), lab.papers, today)
   })
 }
 
