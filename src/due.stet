@@ -2,7 +2,7 @@
 import ./credit
 import ./impact
 import ./ledger { Measure, Totals }
-import ./records { Experiment, Group, Paper, Records }
+import ./records { Experiment, Group, Paper, ProposalFields, Records }
 import ./shares
 
 // The experiments that a line is about. None means any, and the range includes both of its ends.
@@ -10,19 +10,31 @@ pub data Scope {
   beamline_id: Int? = none,
   from_year: Int? = none,
   to_year: Int? = none,
-  group: Group? = none,
+  members: Members? = none,
 }
 
-pub spec fn is_in(scope: Scope, beamline_id: Int, field_id: Int?, year: Int) -> Bool {
+// The experiments that those fields put in that group.
+pub data Members { group: Group, fields: ProposalFields }
+
+pub spec fn whole_group(group: Group, lab: Records) -> Scope {
+  Scope { members: Members { group, fields: lab.fields } }
+}
+
+pub spec fn part_of_group(beamline_id: Int, group: Group, lab: Records) -> Scope {
+  Scope { ..whole_group(group, lab), beamline_id }
+}
+
+pub spec fn is_in(scope: Scope, beamline_id: Int, proposal_id: Int, year: Int) -> Bool {
   (scope.beamline_id is none or scope.beamline_id == beamline_id)
     and not (scope.from_year is some(first) and year < first)
     and not (scope.to_year is some(last) and year > last)
-    and not (scope.group is some(only) and only != Group { field_id, year })
+    and not (scope.members is some(only)
+      and only.group != group_for(proposal_id, year, only.fields))
 }
 
 // It goes by the year of the experiment, and never by the year of a paper.
 pub spec fn is_about(scope: Scope, used: Experiment) -> Bool {
-  is_in(scope, used.beamline_id, used.field_id, used.ended_on.year)
+  is_in(scope, used.beamline_id, used.proposal_id, used.ended_on.year)
 }
 
 // These are Totals with no limit on their size, and with the credits in billionths.
@@ -83,20 +95,24 @@ pub spec fn product(a: Int, b: Int) -> Int {
 
 // ## Groups
 
-pub spec fn group_of(used: Experiment) -> Group {
-  Group { field_id: used.field_id, year: used.ended_on.year }
+spec fn group_for(proposal_id: Int, year: Int, fields: ProposalFields) -> Group {
+  Group { field_id: fields.get(proposal_id)?.id, year }
 }
 
-pub spec fn groups_of(experiments: [Experiment]) -> [Group] {
+pub spec fn group_of(used: Experiment, fields: ProposalFields) -> Group {
+  group_for(used.proposal_id, used.ended_on.year, fields)
+}
+
+pub spec fn groups_of(experiments: [Experiment], fields: ProposalFields) -> [Group] {
   claim result.size <= experiments.size and result.all_distinct(group => group)
-  claim every used in experiments { result.has(group_of(used)) }
+  claim every used in experiments { result.has(group_of(used, fields)) }
   claim every group in result {
-    any used in experiments { group_of(used) == group }
+    any used in experiments { group_of(used, fields) == group }
   }
 
   last = experiments.last() else return []
-  earlier = groups_of(experiments[..experiments.size - 1])
-  if earlier.has(group_of(last)) { earlier } else { earlier + [group_of(last)] }
+  earlier = groups_of(experiments[..experiments.size - 1], fields)
+  if earlier.has(group_of(last, fields)) { earlier } else { earlier + [group_of(last, fields)] }
 }
 
 // A group's output, and each beamline's shifts in it.
@@ -105,9 +121,9 @@ pub spec data Pool { output: Int, shifts: List<Int> }
 pub spec fn pool(group: Group, measure: Measure, lab: Records) -> Pool {
   opaque
   Pool {
-    output: measured(output(Scope { group }, lab.experiments, lab.papers), measure),
+    output: measured(output(whole_group(group, lab), lab.experiments, lab.papers), measure),
     shifts: lab.beamlines.map(beamline => {
-      output(Scope { beamline_id: beamline.id, group }, lab.experiments, lab.papers).shifts
+      output(part_of_group(beamline.id, group, lab), lab.experiments, lab.papers).shifts
     }),
   }
 }

@@ -10,7 +10,7 @@ import server/row_ids { Id }
 import server/verbs { Verbs }
 import ./access { Experiments }
 import ./inputs { Only, Paging }
-import ./records { Experiment, Shifts }
+import ./records { Shifts }
 import ./references
 
 pub fn add_routes(edit router: http.Router<Text>) {
@@ -76,21 +76,4 @@ fn check_details(edit tx: Tx, details: Details) {
   inputs.check_has_come("ended_on", details.ended_on)
   references.check_proposal(edit tx, details.proposal_id)
   references.check_beamline(edit tx, details.beamline_id)
-}
-
-// Everyone's, as the calculations take them. A field is as private as its proposal.
-pub fn with_fields() -> sql.Rows<Experiment> {
-  """
-    select experiment.id, beamline_id, ended_on, shifts, field_id, allowed_years as field_years
-    from {access.experiments()} join {access.proposals()} on proposal.id = experiment.proposal_id
-    left join {access.fields()} on field.id = proposal.field_id
-    """
-}
-
-// The same, for a calculation that doesn't go by fields. The join adds a third to a report's time.
-pub fn without_fields() -> sql.Rows<Experiment> {
-  """
-    select id, beamline_id, ended_on, shifts, null::bigint as field_id, null::bigint as field_years
-    from {access.experiments()}
-    """
 }

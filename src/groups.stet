@@ -1,7 +1,7 @@
 // Compares like with like. A group is the experiments of one field and year, on all beamlines.
 import ./due { Pool, Scope }
 import ./ledger { Entry, Measure, sum_in }
-import ./records { Amount, Beamline, Group, Records }
+import ./records { Amount, Beamline, Group, ProposalFields, Records }
 import ./shares
 import ./sums
 
@@ -11,55 +11,51 @@ part proofs/groups
 // that have no other beamline, where it can only be compared with itself.
 pub data Expectation { expected: Amount = 0, shifts_alone: Int = 0 }
 
-// Returns each beamline's, in the same order, which also decides who gets the spare billionths.
-pub fn expectations(
-  beamlines: [Beamline],
-  entries: [Entry],
-  measure: Measure,
-) -> List<Expectation> {
-  claim result.size == beamlines.size and every own in result { own.expected >= 0 }
+// Returns each beamline's, in the records' order, which also decides who gets the spare billionths.
+pub fn expectations(lab: Records, entries: [Entry], measure: Measure) -> List<Expectation> {
+  claim result.size == lab.beamlines.size and every own in result { own.expected >= 0 }
 
   // All of the output is shared out, and no more.
   claim result.sum(own => own.expected.units) == entries.sum(entry => output_of(entry, measure))
 
   // Each beamline has just what it's due from each group.
-  claim are_due(result, entries, beamlines, measure)
+  claim are_due(result, entries, lab, measure)
 
-  booked = entries.group_by(entry => group_of(entry))
+  booked = entries.group_by(entry => group_of(entry, lab.fields))
   groups = booked.keys()
-  var found = List.filled(beamlines.size, Expectation {})
+  var found = List.filled(lab.beamlines.size, Expectation {})
   for done, next in groups {
-    invariant found.size == beamlines.size and every own in found { own.expected >= 0 }
+    invariant found.size == lab.beamlines.size and every own in found { own.expected >= 0 }
     invariant found.sum(own => own.expected.units)
-      == groups[..done].sum(group => pool_in(entries, group, beamlines, measure).output)
+      == groups[..done].sum(group => pool_in(entries, group, lab, measure).output)
     invariant every at, own in found {
-      (own.expected.units, own.shifts_alone)
-        == due_from(groups[..done], entries, beamlines, measure, at)
+      (own.expected.units, own.shifts_alone) == due_from(groups[..done], entries, lab, measure, at)
     }
 
-    prove booked[next] == entries_of(entries, next)
-    found = add_each(found, in_group(beamlines, booked[next], measure))
+    prove booked[next] == entries_of(entries, next, lab.fields)
+    found = add_each(found, in_group(lab.beamlines, booked[next], measure))
   }
 
-  prove lists_each_group_once(groups, entries)
-  proof pools_hold_all_output(groups, entries, beamlines, measure)
+  prove lists_each_group_once(groups, entries, lab.fields)
+  proof pools_hold_all_output(groups, entries, lab, measure)
   prove every listed: [Group] {
-    every at in 0..beamlines.size {
-      if lists_each_group_once(listed, entries) {
-        due_from(groups, entries, beamlines, measure, at)
-          == due_from(listed, entries, beamlines, measure, at)
+    every at in 0..lab.beamlines.size {
+      if lists_each_group_once(listed, entries, lab.fields) {
+        due_from(groups, entries, lab, measure, at) == due_from(listed, entries, lab, measure, at)
       }
     }
   } by {
-    if lists_each_group_once(listed, entries) {
-      any_list_will_do(groups, listed, entries, beamlines, measure, at)
+    if lists_each_group_once(listed, entries, lab.fields) {
+      any_list_will_do(groups, listed, entries, lab, measure, at)
     }
   }
 
   found
 }
 
-pub fn group_of(entry: Entry) -> Group { Group { field_id: entry.field_id, year: entry.year } }
+fn group_of(entry: Entry, fields: ProposalFields) -> Group {
+  Group { field_id: fields.get(entry.proposal_id)?.id, year: entry.year }
+}
 
 fn add_each(earlier: [Expectation], more: [Expectation]) -> List<Expectation> {
   require earlier.size == more.size
@@ -115,33 +111,38 @@ fn shifts_of_each(beamlines: [Beamline], group: [Entry]) -> List<Int> {
 pub spec fn are_due(
   found: [Expectation],
   entries: [Entry],
-  beamlines: [Beamline],
+  lab: Records,
   measure: Measure,
 ) -> Bool {
   every listed: [Group] {
-    if lists_each_group_once(listed, entries) {
+    if lists_each_group_once(listed, entries, lab.fields) {
       every at, own in found {
-        (own.expected.units, own.shifts_alone) == due_from(listed, entries, beamlines, measure, at)
+        (own.expected.units, own.shifts_alone) == due_from(listed, entries, lab, measure, at)
       }
     }
   }
 }
 
-pub spec fn lists_each_group_once(listed: [Group], entries: [Entry]) -> Bool {
-  listed.all_distinct(group => group) and every entry in entries { listed.has(group_of(entry)) }
+pub spec fn lists_each_group_once(
+  listed: [Group],
+  entries: [Entry],
+  fields: ProposalFields,
+) -> Bool {
+  listed.all_distinct(group => group)
+    and every entry in entries { listed.has(group_of(entry, fields)) }
 }
 
 // The expected billionths and the shifts alone, for the beamline in place `at`.
 pub spec fn due_from(
   listed: [Group],
   entries: [Entry],
-  beamlines: [Beamline],
+  lab: Records,
   measure: Measure,
   at: Int,
 ) -> (Int, Int) {
   (
-    listed.sum(group => due.share_of(pool_in(entries, group, beamlines, measure), at)),
-    listed.sum(group => due.shifts_alone(pool_in(entries, group, beamlines, measure), at)),
+    listed.sum(group => due.share_of(pool_in(entries, group, lab, measure), at)),
+    listed.sum(group => due.shifts_alone(pool_in(entries, group, lab, measure), at)),
   )
 }
 
@@ -149,17 +150,12 @@ pub spec fn output_of(entry: Entry, measure: Measure) -> Int {
   due.measured(due.sums_of(entry.totals), measure)
 }
 
-pub spec fn pool_in(
-  entries: [Entry],
-  group: Group,
-  beamlines: [Beamline],
-  measure: Measure,
-) -> Pool {
-  pool_of(entries_of(entries, group), beamlines, measure)
+pub spec fn pool_in(entries: [Entry], group: Group, lab: Records, measure: Measure) -> Pool {
+  pool_of(entries_of(entries, group, lab.fields), lab.beamlines, measure)
 }
 
-spec fn entries_of(entries: [Entry], group: Group) -> [Entry] {
-  entries.filter(entry => group_of(entry) == group)
+spec fn entries_of(entries: [Entry], group: Group, fields: ProposalFields) -> [Entry] {
+  entries.filter(entry => group_of(entry, fields) == group)
 }
 
 spec fn pool_of(group: [Entry], beamlines: [Beamline], measure: Measure) -> Pool {

@@ -1,4 +1,4 @@
-// Books shifts and credits to their experiment's beamline, field and year. Reports add these up.
+// Books shifts and credits to their experiment's proposal, beamline and year. Reports add these up.
 import json { Json }
 import ./credit
 import ./due { Scope }
@@ -23,7 +23,7 @@ pub fn Totals.output(self, measure: Measure) -> Amount {
   }
 }
 
-pub data Entry { beamline_id: Int, field_id: Int?, year: Int, totals: Totals }
+pub data Entry { proposal_id: Int, beamline_id: Int, year: Int, totals: Totals }
 
 pub fn entries(experiments: [Experiment], papers: [Paper]) -> List<Entry> {
   // Each paper counts once, and so does each shift.
@@ -102,8 +102,8 @@ fn weigh(share: Amount, paper_impact: Amount) -> Amount {
 
 fn book(experiment: Experiment, totals: Totals) -> Entry {
   Entry {
+    proposal_id: experiment.proposal_id,
     beamline_id: experiment.beamline_id,
-    field_id: experiment.field_id,
     year: experiment.ended_on.year,
     totals,
   }
@@ -116,7 +116,7 @@ pub spec fn has_no_debt(totals: Totals) -> Bool {
 pub spec fn is_booked_to_one_of(entry: Entry, experiments: [Experiment]) -> Bool {
   any used in experiments {
     entry.beamline_id == used.beamline_id
-      and entry.field_id == used.field_id
+      and entry.proposal_id == used.proposal_id
       and entry.year == used.ended_on.year
   }
 }
@@ -134,7 +134,7 @@ pub fn add_up(entries: [Entry]) -> Totals {
 }
 
 pub spec fn sum_in(booked: [Entry], scope: Scope) -> due.Sums {
-  own = booked.filter(entry => due.is_in(scope, entry.beamline_id, entry.field_id, entry.year))
+  own = booked.filter(entry => due.is_in(scope, entry.beamline_id, entry.proposal_id, entry.year))
   due.Sums {
     experiments: own.sum(entry => entry.totals.experiments),
     shifts: own.sum(entry => entry.totals.shifts),
@@ -146,14 +146,14 @@ pub spec fn sum_in(booked: [Entry], scope: Scope) -> due.Sums {
 // Leaving out the entries that are outside a scope makes no difference to it.
 pub proof fn only_its_own(booked: [Entry], keep: fn(Entry) -> Bool, inner: Scope, scope: Scope) {
   require every entry in booked {
-    (keep(entry) and due.is_in(inner, entry.beamline_id, entry.field_id, entry.year))
-      == due.is_in(scope, entry.beamline_id, entry.field_id, entry.year)
+    (keep(entry) and due.is_in(inner, entry.beamline_id, entry.proposal_id, entry.year))
+      == due.is_in(scope, entry.beamline_id, entry.proposal_id, entry.year)
   }
 
   claim sum_in(booked.filter(keep), inner) == sum_in(booked, scope)
 
   prove booked
       .filter(keep)
-      .filter(entry => due.is_in(inner, entry.beamline_id, entry.field_id, entry.year))
-    == booked.filter(entry => due.is_in(scope, entry.beamline_id, entry.field_id, entry.year))
+      .filter(entry => due.is_in(inner, entry.beamline_id, entry.proposal_id, entry.year))
+    == booked.filter(entry => due.is_in(scope, entry.beamline_id, entry.proposal_id, entry.year))
 }

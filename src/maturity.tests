@@ -1,7 +1,7 @@
 import ./samples { date, experiment, paper }
 
 fn is_mature_on(today: Str, ended_on: Str) -> Bool {
-  Cutoff { today: date(today), allowed_years: 3 }.is_mature(experiment(1, 1, ended_on))
+  Cutoff { today: date(today), allowed_years: 3 }.is_mature(experiment(1, 1, ended_on), Map())
 }
 
 test "an experiment is mature on its anniversary, and not a day sooner" {
@@ -15,6 +15,7 @@ test "a paper keeps only its mature experiments, and is left out if it has none"
   (mature, recent) = (experiment(1, 1, "2020-01-01"), experiment(2, 2, "2026-01-01"))
   lab = Records {
     beamlines: [],
+    fields: Map(),
     experiments: [mature, recent],
     papers: [paper(1, "2027-01-01", 5, [recent]), paper(1, "2027-01-01", 9, [mature, recent])],
   }
@@ -34,8 +35,9 @@ test "an experiment has its field's time, or three years, unless one is asked fo
   ]
   for (own, asked, year) in cases {
     cutoff = Cutoff { today: date("2027-03-01"), allowed_years: asked }
-    field_id = own.map(_ => 1)
-    expect cutoff.is_mature(experiment(1, 1, "{year}-03-01", 1, field_id, own))
-    expect not cutoff.is_mature(experiment(1, 1, "{year}-03-02", 1, field_id, own))
+    var fields: ProposalFields = Map()
+    if own is some(allowed_years) { fields[1] = records.Field { id: 7, allowed_years } }
+    expect cutoff.is_mature(experiment(1, 1, "{year}-03-01"), fields)
+    expect not cutoff.is_mature(experiment(1, 1, "{year}-03-02"), fields)
   }
 }

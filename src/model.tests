@@ -14,7 +14,9 @@ import ./maturity { Cutoff }
 import ./output
 import ./progress
 import ./ranking { RankBy, Terms }
-import ./records { AllowedYears, Beamline, Experiment, Paper, Records, Shifts }
+import ./records {
+  AllowedYears, Beamline, Experiment, Field, Paper, ProposalFields, Records, Shifts,
+}
 import ./samples { date, experiment }
 
 with scenarios
@@ -274,11 +276,14 @@ fn Model.expect_entries(self) {
 }
 
 fn Model.records(self) -> Records {
-  experiments = @experiments.map(used => {
-    field_id = @proposal_fields[@proposal_of(used.id) - 1]
-    Experiment { ..used, field_id, field_years: field_id.map(id => @field_years[id]) }
-  })
+  var fields: ProposalFields = Map()
+  for at, field_id in @proposal_fields {
+    if field_id is some(id) {
+      fields[at + 1] = Field { id, allowed_years: @field_years[id] }
+    }
+  }
 
+  experiments = @experiments.map(used => Experiment { ..used, proposal_id: @proposal_of(used.id) })
   papers = @papers.map(kept => Paper {
     field_id: kept.details.field_id,
     published_on: date(kept.details.day.text),
@@ -287,7 +292,7 @@ fn Model.records(self) -> Records {
   })
 
   beamlines = List.filled_by(3, at => Beamline { id: at + 1, name: "ID{at + 1}" })
-  Records { beamlines, experiments, papers }
+  Records { beamlines, fields, experiments, papers }
 }
 
 // There are three papers to begin with, so that most changes find one. Bob's field is a fast one.
@@ -420,7 +425,8 @@ test "the server agrees with plain lists, whoever changes what" (
     model.expect_entries()
 
     (lab, director, today) = (model.records(), clients[Int(Caller.director)], date("2027-03-01"))
-    expect director.get("/reports/output").body == json.encode(output.report(lab))
+    expect director.get("/reports/output").body
+      == json.encode(output.report(lab.beamlines, lab.experiments, lab.papers))
     model.expect_ranking(director, asked)
     expect director.get("/reports/progress").body
       == json.encode(progress.tabulate(lab.experiments, lab.papers, today))
@@ -428,7 +434,7 @@ test "the server agrees with plain lists, whoever changes what" (
     expect director.get("/reports/progress?beamline_id={beamline}").body
       == json.encode(progress.tabulate(own, lab.papers, today))
     for (query, among) in [("", lab.experiments), ("&beamline_id={beamline}", own)] {
-      in_field = among.filter(used => used.field_id == field)
+      in_field = among.filter(used => model.proposal_fields[used.proposal_id - 1] == field)
       expect director.get("/reports/progress?field_id={field}{query}").body
         == json.encode(progress.tabulate(in_field, lab.papers, today))
     }

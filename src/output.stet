@@ -2,7 +2,7 @@
 import json { Json }
 import ./due { Scope, sums_of }
 import ./ledger { Entry, Totals, sum_in }
-import ./records { Records }
+import ./records { Experiment, Paper }
 
 pub data Year is Json { year: Int, totals: Totals }
 pub data Beamline is Json { id: Int, name: Text, totals: Totals, years: List<Year> }
@@ -14,10 +14,10 @@ pub data Report is Json {
   beamlines: List<Beamline>,
 }
 
-pub fn report(lab: Records) -> Report {
+pub fn report(beamlines: [records.Beamline], experiments: [Experiment], papers: [Paper]) -> Report {
   // Each paper counts once, whether the report is added up as a whole, by year or by beamline.
-  claim result.papers == lab.papers.size
-  claim result.totals.credit.units == lab.papers.size * 1_000_000_000
+  claim result.papers == papers.size
+  claim result.totals.credit.units == papers.size * 1_000_000_000
   claim result.years.sum(line => line.totals.credit) == result.totals.credit
   claim result.beamlines.sum(line => line.totals.credit) == result.totals.credit
   claim every beamline in result.beamlines {
@@ -25,19 +25,24 @@ pub fn report(lab: Records) -> Report {
   }
 
   // Every line holds the output of its own experiments, and of no others.
-  claim holds(result.totals, Scope {}, lab)
-  claim every line in result.years { holds(line.totals, in_year(none, line.year), lab) }
+  claim holds(result.totals, Scope {}, experiments, papers)
+  claim every line in result.years {
+    holds(line.totals, in_year(none, line.year), experiments, papers)
+  }
+
   claim every beamline in result.beamlines {
-    holds(beamline.totals, Scope { beamline_id: beamline.id }, lab)
-      and every line in beamline.years { holds(line.totals, in_year(beamline.id, line.year), lab) }
+    holds(beamline.totals, Scope { beamline_id: beamline.id }, experiments, papers)
+      and every line in beamline.years {
+        holds(line.totals, in_year(beamline.id, line.year), experiments, papers)
+      }
   }
 
   // A beamline's line has its name, and no experiment is without its lines.
   claim every line in result.beamlines {
-    any beamline in lab.beamlines { beamline.id == line.id and beamline.name == line.name }
+    any beamline in beamlines { beamline.id == line.id and beamline.name == line.name }
   }
 
-  claim every used in lab.experiments {
+  claim every used in experiments {
     has_year(result.years, used.ended_on.year)
       and has_line(result.beamlines, used.beamline_id, used.ended_on.year)
   }
@@ -47,17 +52,17 @@ pub fn report(lab: Records) -> Report {
     and result.years.all_distinct(line => line.year)
   claim every beamline in result.beamlines { beamline.years.all_distinct(line => line.year) }
 
-  entries = ledger.entries(lab.experiments, lab.papers)
+  entries = ledger.entries(experiments, papers)
   Report {
-    papers: lab.papers.size,
+    papers: papers.size,
     totals: ledger.add_up(entries),
     years: by_year(entries),
-    beamlines: by_beamline(entries, Map.of(lab.beamlines, each => (each.id, copy each.name))),
+    beamlines: by_beamline(entries, Map.of(beamlines, each => (each.id, copy each.name))),
   }
 }
 
-spec fn holds(totals: Totals, scope: Scope, lab: Records) -> Bool {
-  sums_of(totals) == due.output(scope, lab.experiments, lab.papers)
+spec fn holds(totals: Totals, scope: Scope, experiments: [Experiment], papers: [Paper]) -> Bool {
+  sums_of(totals) == due.output(scope, experiments, papers)
 }
 
 spec fn in_year(beamline_id: Int?, year: Int) -> Scope {

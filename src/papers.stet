@@ -13,7 +13,6 @@ import ./access { Papers }
 import ./changes { Action }
 import ./credit
 import ./doi
-import ./experiments
 import ./inputs { Only, Paging, Title }
 import ./records { Amount, Citations, Experiment }
 import ./references
@@ -74,9 +73,8 @@ data Credits is Json { credits: List<Credit> }
 
 fn show_credits(user: SignedIn<Text>, edit tx: Tx, id: Int) -> Credits {
   ids = show_paper(user, edit tx, id).experiment_ids
-  used = tx.all<Experiment>(
-    "select * from {experiments.without_fields()} where id = any({ids}) order by id"
-  )
+  used =
+    tx.all<Experiment>("select * from {access.experiments()} where id = any({ids}) order by id")
   Credits {
     credits: credit.divide(used).map(share => Credit {
       experiment_id: share.experiment.id,

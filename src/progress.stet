@@ -16,12 +16,12 @@ pub data Cohort is Json { year: Int, experiments: Int, published_so_far: Int, af
 pub data Table is Json { cohorts: List<Cohort>, overall: List<Step> }
 
 // The experiments that a table is about. None means any.
-pub data Filter { beamline_id: Int?, field_id: Int? }
+pub data Filter { beamline_id: Int?, proposal_ids: Set<Int>? }
 
 pub fn Filter.applied_to(self, experiments: [Experiment]) -> List<Experiment> {
   experiments.filter(used => {
     (@beamline_id is none or @beamline_id == used.beamline_id)
-      and (@field_id is none or @field_id == used.field_id)
+      and (@proposal_ids?.has(used.proposal_id) else true)
   })
 }
 

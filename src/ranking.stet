@@ -4,7 +4,7 @@ import ./due { Scope, sums_of }
 import ./groups { Expectation }
 import ./ledger { Entry, Measure, Totals }
 import ./maturity { Cutoff, is_recent }
-import ./records { Amount, Beamline, Experiment, Group, Paper, Records }
+import ./records { Amount, Beamline, Experiment, Group, Paper, ProposalFields, Records }
 import ./shares
 import ./sums
 
@@ -60,8 +60,8 @@ pub fn standings(lab: Records, terms: Terms) -> List<Standing> {
   claim is_permutation(result.map(line => beamline_of(line)), lab.beamlines)
 
   // It holds the output of that beamline's mature experiments in the range of years.
-  spec experiments = maturity.without_recent(lab.experiments, terms.cutoff)
-  spec papers = maturity.papers_without_recent(lab.papers, terms.cutoff)
+  spec experiments = maturity.without_recent(lab.experiments, lab.fields, terms.cutoff)
+  spec papers = maturity.papers_without_recent(lab.papers, lab.fields, terms.cutoff)
   claim every line in result {
     sums_of(line.totals) == due.output(scope_of(line.id, terms), experiments, papers)
   }
@@ -84,7 +84,7 @@ pub fn standings(lab: Records, terms: Terms) -> List<Standing> {
   claim if is_for_all_years(terms) and has_a_line_for_each_credit(lab) {
     result.sum(line => line.totals.credit.units)
       == 1_000_000_000 * lab.papers.count(
-        paper => paper.experiments.any(used => not is_recent(used, terms.cutoff))
+        paper => paper.experiments.any(used => not is_recent(used, lab.fields, terms.cutoff))
       )
   }
 
@@ -117,7 +117,7 @@ pub fn standings(lab: Records, terms: Terms) -> List<Standing> {
 // How many experiments in the range of years `standings` leaves out.
 pub fn count_recent(lab: Records, terms: Terms) -> Int {
   lab.experiments.count(
-    used => terms.covers(used.ended_on.year) and not terms.cutoff.is_mature(used)
+    used => terms.covers(used.ended_on.year) and not terms.cutoff.is_mature(used, lab.fields)
   )
 }
 
@@ -127,7 +127,7 @@ fn score_all(lab: Records, terms: Terms) -> List<Standing> {
 
   entries = ledger.entries(lab.experiments, lab.papers)
   covered = entries.filter(entry => terms.covers(entry.year))
-  expectations = groups.expectations(lab.beamlines, covered, terms.measure)
+  expectations = groups.expectations(lab, covered, terms.measure)
   own = by_beamline(covered)
   lines = List.filled_by(
     lab.beamlines.size,

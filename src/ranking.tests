@@ -4,9 +4,19 @@ fn terms(measure: Measure = :weighted_credit) -> Terms {
   Terms { cutoff: Cutoff { today: date("2027-03-01"), allowed_years: 3 }, measure }
 }
 
-fn lab_of(experiments: [Experiment], papers: [Paper]) -> Records {
+type FieldId = Int where 1 <= it <= 2
+
+// `field_ids` has each experiment's field, in order. Field 1 is allowed two years, and field 2
+// four.
+fn lab_of(experiments: [Experiment], papers: [Paper], field_ids: [FieldId?] = []) -> Records {
   beamlines = List.filled_by(4, at => Beamline { id: at + 1, name: "ID{at + 1}" })
-  Records { beamlines, experiments, papers }
+  var fields: records.ProposalFields = Map()
+  for at, field_id in field_ids {
+    id = field_id else continue
+    fields[experiments[at].proposal_id] = records.Field { id, allowed_years: 2 * id }
+  }
+
+  Records { beamlines, fields, experiments, papers }
 }
 
 // Each beamline's id and rank, in the ranking's order.
@@ -52,19 +62,19 @@ test "a range of years takes the part of a paper that's from those years" {
 expect relative_score(0.000001, 2) == 0.000001 and relative_score(0.000000999, 2) == 0
 
 test "beamlines that match their groups score 1, however new they are or slow their field" {
-  (early, late) = (experiment(1, 1, "2010-01-01", 1, 1), experiment(2, 1, "2023-01-01", 14, 1))
-  (new, slow) = (experiment(3, 2, "2023-01-01", 7, 1), experiment(4, 3, "2023-01-01", 900, 2))
+  (early, late) = (experiment(1, 1, "2010-01-01", 1), experiment(2, 1, "2023-01-01", 14))
+  (new, slow) = (experiment(3, 2, "2023-01-01", 7), experiment(4, 3, "2023-01-01", 900))
   papers = [early, early, late, late, new, slow].map(used => paper(1, "2024-01-01", 5, [used]))
-  lines = standings(lab_of([early, late, new, slow], papers), terms())
+  lines = standings(lab_of([early, late, new, slow], papers, [1, 1, 1, 2]), terms())
   expect lines.map(line => line.per_shift) == [0.266667, 0.142857, 0.001111, none]
   expect lines.map(line => line.relative) == [1, 1, 1, none]
   expect lines.map(line => line.shifts_alone) == [1, 0, 900, 0]
 }
 
 test "a beamline of which nothing is expected has no relative rank, even if it has shifts" {
-  (barren, idle) = (experiment(1, 2, "2020-01-01", 1, 1), experiment(2, 3, "2020-01-01", 1, 2))
-  fruitful = experiment(3, 4, "2020-01-01", 1, 2)
-  lab = lab_of([barren, idle, fruitful], [paper(1, "2021-01-01", 5, [fruitful])])
+  (barren, idle) = (experiment(1, 2, "2020-01-01", 1), experiment(2, 3, "2020-01-01", 1))
+  fruitful = experiment(3, 4, "2020-01-01", 1)
+  lab = lab_of([barren, idle, fruitful], [paper(1, "2021-01-01", 5, [fruitful])], [1, 2, 2])
   expect ranks(lab) == "4:1 2:2 3:2 1:-"
   expect ranks(lab, Terms { ..terms(), rank_by: :relative }) == "4:1 3:2 1:- 2:-"
 }
@@ -100,7 +110,6 @@ test "a recent experiment doesn't lift a beamline over the minimum, and so lower
 // ## A plain model, in floats, written from the words in NOTES.md
 
 type Few = Int where 0 <= it <= 3
-type FieldId = Int where 1 <= it <= 2
 type Place = Int where 0 <= it <= 11
 
 data DrawnExperiment {
@@ -118,8 +127,7 @@ fn drawn_lab(runs: [DrawnExperiment], drawn: [DrawnPaper]) -> Records {
   experiments = List.filled_by(runs.size, id => {
     run = runs[id]
     ended_on = "{2022 + run.year}-{if run.is_spring { "03" } else { "09" }}-01"
-    years = run.field_id.map(field => records.AllowedYears(2 * field))
-    experiment(id, 1 + run.beamline, ended_on, 1 + run.extra_shifts, run.field_id, years)
+    experiment(id, 1 + run.beamline, ended_on, 1 + run.extra_shifts)
   })
 
   papers = drawn.filter_map(one => {
@@ -129,23 +137,27 @@ fn drawn_lab(runs: [DrawnExperiment], drawn: [DrawnPaper]) -> Records {
     paper(if one.field { 1 } else { 2 }, published_on, one.citations, used)
   })
 
-  lab_of(experiments, papers)
+  lab_of(experiments, papers, runs.map(run => run.field_id))
 }
 
 fn drawn_terms(measure: Measure, from_year: Int) -> Terms {
   Terms { cutoff: Cutoff { today: date("2027-03-01") }, measure, from_year }
 }
 
-fn has_had_its_time(run: Experiment) -> Bool {
-  last_year = if run.field_id == 1 { 2025 } else if run.field_id == 2 { 2023 } else { 2024 }
+fn field_of(run: Experiment, lab: Records) -> Int? { lab.fields.get(run.proposal_id)?.id }
+
+fn has_had_its_time(run: Experiment, lab: Records) -> Bool {
+  field = field_of(run, lab)
+  last_year = if field == 1 { 2025 } else if field == 2 { 2023 } else { 2024 }
   run.ended_on <= date("{last_year}-03-01")
 }
 
 fn model_output(lab: Records, run: Experiment, measure: Measure) -> F64 {
-  counted = lab.papers.filter(one => one.experiments.any(has_had_its_time))
+  counted = lab.papers.filter(one => one.experiments.any(used => has_had_its_time(used, lab)))
   var output = 0.0
   for one in counted.filter(one => one.experiments.has(run)) {
-    sharing = one.experiments.filter(has_had_its_time).map(used => used.beamline_id)
+    sharing =
+      one.experiments.filter(used => has_had_its_time(used, lab)).map(used => used.beamline_id)
     share = 1.0 / F64(Set.of(sharing).size) / F64(sharing.count(id => id == run.beamline_id))
     peers = counted.filter(other => {
       other.field_id == one.field_id and other.published_on.year == one.published_on.year
@@ -162,12 +174,13 @@ fn model_output(lab: Records, run: Experiment, measure: Measure) -> F64 {
 data ModelLine { shifts: Int = 0, output: F64 = 0.0, expected: F64 = 0.0, shifts_alone: Int = 0 }
 
 fn model_line(lab: Records, beamline_id: Int, measure: Measure, from_year: Int) -> ModelLine {
-  runs = lab.experiments.filter(run => has_had_its_time(run) and run.ended_on.year >= from_year)
+  runs =
+    lab.experiments.filter(run => has_had_its_time(run, lab) and run.ended_on.year >= from_year)
   outputs = Map.of(runs, run => (run.id, model_output(lab, run, measure)))
   var line = ModelLine {}
   for run in runs.filter(run => run.beamline_id == beamline_id) {
     group = runs.filter(other => {
-      other.field_id == run.field_id and other.ended_on.year == run.ended_on.year
+      field_of(other, lab) == field_of(run, lab) and other.ended_on.year == run.ended_on.year
     })
 
     line.shifts += run.shifts

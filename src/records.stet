@@ -9,15 +9,20 @@ pub type Shifts = Int where 1 <= it <= 10_000
 pub type AllowedYears = Int where 1 <= it <= 100
 pub type Citations = Int where 0 <= it <= 10_000_000
 
-// One proposal's visit to one beamline. Its field is the proposal's, whatever its papers' are.
+// One proposal's visit to one beamline.
 pub data Experiment is Row {
   id: Int,
+  proposal_id: Int,
   beamline_id: Int,
   ended_on: Date,
   shifts: Shifts,
-  field_id: Int?,
-  field_years: AllowedYears?,  // That field's allowed time.
 }
+
+pub data Field { id: Int, allowed_years: AllowedYears }
+
+// The fields of the experiments' proposals, by the proposal's id. One that isn't here has no field.
+// Only the calculations that go by fields take this, so it needn't be loaded for the others.
+pub type ProposalFields = Map<Int, Field>
 
 // The experiments of one field and year. Those with no field form one group for each year.
 pub data Group { field_id: Int?, year: Int }
@@ -32,5 +37,10 @@ pub data Paper {
 
 pub data Beamline is Row { id: Int, name: Text }
 
-// Everything that a report needs, as it was at one moment.
-pub data Records { beamlines: List<Beamline>, experiments: List<Experiment>, papers: List<Paper> }
+// Everything that a ranking needs, as it was at one moment.
+pub data Records {
+  beamlines: List<Beamline>,
+  fields: ProposalFields,
+  experiments: List<Experiment>,
+  papers: List<Paper>,
+}

@@ -6,14 +6,15 @@ import server/db { Tx }
 import server/http
 import server/verbs { Verbs }
 import ./access { Director }
-import ./experiments
 import ./inputs { NoOptions, Only }
 import ./ledger { Measure }
 import ./maturity { Cutoff }
 import ./output
 import ./progress
 import ./ranking { MinShifts, RankBy, Standing, Terms }
-import ./records { AllowedYears, Beamline, Citations, Experiment, Paper, Records }
+import ./records {
+  AllowedYears, Beamline, Citations, Experiment, Field, Paper, ProposalFields, Records,
+}
 import ./references
 
 pub fn add_routes(edit router: http.Router<Text>) {
@@ -26,8 +27,8 @@ pub fn add_routes(edit router: http.Router<Text>) {
 }
 
 fn show_output(_: Director, request: http.Request, _: Only<NoOptions>) -> output.Report {
-  rows = db.snapshot(tx => load(edit tx, needs_fields: false))
-  request.compute(() => output.report(rows.records()))
+  rows = db.snapshot(tx => load(edit tx))
+  request.compute(() => output.report(rows.beamlines, rows.experiments, rows.linked_papers()))
 }
 
 data RankingQuery is http.Query {
@@ -64,9 +65,9 @@ fn show_ranking(
 
   cutoff = Cutoff { today: inputs.today(), allowed_years }
   terms = Terms { cutoff, measure, rank_by, from_year, to_year, min_shifts }
-  rows = db.snapshot(tx => load(edit tx, needs_fields: true))
+  (rows, fields) = db.snapshot(tx => (load(edit tx), load_fields(edit tx)))
   request.compute(() => {
-    lab = rows.records()
+    lab = rows.records(fields)
     Ranking {
       as_of: cutoff.today,
       allowed_years,
@@ -87,19 +88,21 @@ fn show_progress(
   query: ProgressQuery,
   _: Only<ProgressQuery>,
 ) -> progress.Table {
-  rows = db.snapshot(tx => {
-    if query.beamline_id is some(id) { references.check_beamline(edit tx, id) }
-    if query.field_id is some(id) { references.check_field(edit tx, id) }
-    load(edit tx, needs_fields: query.field_id is not none)
+  ProgressQuery { beamline_id, field_id } = query
+  (rows, proposal_ids) = db.snapshot(tx => {
+    if beamline_id is some(id) { references.check_beamline(edit tx, id) }
+    if field_id is some(id) { references.check_field(edit tx, id) }
+    (load(edit tx), field_id.map(id => proposals_in_field(edit tx, id)))
   })
 
+  filter = progress.Filter { beamline_id, proposal_ids }
   today = inputs.today()
-  request.compute(() => {
-    lab = rows.records()
-    filter = progress.Filter { beamline_id: query.beamline_id, field_id: query.field_id }
-    progress.tabulate(filter.applied_to(lab.experiments), lab.papers, today)
-  })
+  request.compute(
+    () => progress.tabulate(filter.applied_to(rows.experiments), rows.linked_papers(), today)
+  )
 }
+
+// ## Reading the records
 
 data PaperRow is Row {
   field_id: Int,
@@ -110,11 +113,10 @@ data PaperRow is Row {
 
 data Rows { beamlines: List<Beamline>, experiments: List<Experiment>, papers: List<PaperRow> }
 
-fn load(edit tx: Tx, needs_fields: Bool) -> Rows {
-  source = if needs_fields { experiments.with_fields() } else { experiments.without_fields() }
+fn load(edit tx: Tx) -> Rows {
   Rows {
     beamlines: tx.all<Beamline>("select id, name from {access.beamlines()} order by id"),
-    experiments: tx.all<Experiment>("select * from {source} order by id"),
+    experiments: tx.all<Experiment>("select * from {access.experiments()} order by id"),
     papers: tx.all<PaperRow>("""
       select field_id, published_on, citations, array(
         select experiment_id from {access.links()}
@@ -124,15 +126,41 @@ fn load(edit tx: Tx, needs_fields: Bool) -> Rows {
   }
 }
 
+data FieldProposals is Row { id: Int, allowed_years: AllowedYears, proposal_ids: List<Int> }
+
+// This is slow, so it isn't part of `load`, and it skips the proposals that have no experiment.
+fn load_fields(edit tx: Tx) -> List<FieldProposals> {
+  tx.all<FieldProposals>("""
+    select field.id, allowed_years, array_agg(proposal.id) as proposal_ids
+    from {access.fields()} join {access.proposals()} on proposal.field_id = field.id
+    where proposal.id in (select proposal_id from {access.experiments()})
+    group by field.id, allowed_years
+    """)
+}
+
+fn proposals_in_field(edit tx: Tx, field_id: Int) -> Set<Int> {
+  Set.of(tx.all<Int>("select id from {access.proposals()} where field_id = {field_id}"))
+}
+
 // This is apart from `load`, so that it doesn't hold a connection or keep other requests waiting.
-fn Rows.records(self) -> Records {
+fn Rows.linked_papers(self) -> List<Paper> {
   by_id = Map.of(@experiments, experiment => (experiment.id, experiment))
-  papers = @papers.map(row => Paper {
+  @papers.map(row => Paper {
     field_id: row.field_id,
     published_on: row.published_on,
     citations: row.citations,
     experiments: row.experiment_ids.map(id => by_id.get(id) else panic("a link is a foreign key")),
   })
+}
 
-  Records { beamlines: @beamlines, experiments: @experiments, papers }
+fn Rows.records(self, field_rows: [FieldProposals]) -> Records {
+  var fields: ProposalFields = Map()
+  fields.reserve(field_rows.sum(row => row.proposal_ids.size))
+  for row in field_rows {
+    for id in row.proposal_ids {
+      fields[id] = Field { id: row.id, allowed_years: row.allowed_years }
+    }
+  }
+
+  Records { beamlines: @beamlines, fields, experiments: @experiments, papers: @linked_papers() }
 }

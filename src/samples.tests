@@ -1,18 +1,12 @@
 // Short ways to write records in a test.
 import time { Date }
-import ./records { AllowedYears, Citations, Experiment, Paper, Shifts }
+import ./records { Citations, Experiment, Paper, Shifts }
 
 pub fn date(text: Str) -> Date { Date.parse(text) else panic("that isn't a date") }
 
-pub fn experiment(
-  id: Int,
-  beamline_id: Int,
-  ended_on: Str,
-  shifts: Shifts = 1,
-  field_id: Int? = none,
-  field_years: AllowedYears? = none,
-) -> Experiment {
-  Experiment { id, beamline_id, ended_on: date(ended_on), shifts, field_id, field_years }
+// It's the only experiment of a proposal that has the same id.
+pub fn experiment(id: Int, beamline_id: Int, ended_on: Str, shifts: Shifts = 1) -> Experiment {
+  Experiment { id, proposal_id: id, beamline_id, ended_on: date(ended_on), shifts }
 }
 
 pub fn paper(

@@ -105,7 +105,7 @@ spec fn are_expectations_of(
   lab: Records,
   terms: Terms,
 ) -> Bool {
-  groups.are_due(expectations, covered, lab.beamlines, terms.measure)
+  groups.are_due(expectations, covered, lab, terms.measure)
     and expectations.sum(own => own.expected.units)
       == covered.sum(entry => groups.output_of(entry, terms.measure))
 }
@@ -179,18 +179,17 @@ proof fn lines_have_their_shares(
 // The entries have just the beamlines, groups, output and shifts that the records give for the
 // range of years.
 spec fn agrees_with_records(covered: [Entry], lab: Records, terms: Terms) -> Bool {
-  listed = groups_in_range(lab.experiments, terms)
-  groups.lists_each_group_once(listed, covered)
+  listed = groups_in_range(lab, terms)
+  groups.lists_each_group_once(listed, covered, lab.fields)
     and (every entry in covered {
       any beamline in lab.beamlines { beamline.id == entry.beamline_id }
     })
     and (every group in listed {
-      groups.pool_in(covered, group, lab.beamlines, terms.measure)
-        == due.pool(group, terms.measure, lab)
+      groups.pool_in(covered, group, lab, terms.measure) == due.pool(group, terms.measure, lab)
     })
     and every group in listed {
       every beamline in lab.beamlines {
-        scope = Scope { beamline_id: beamline.id, group }
+        scope = due.part_of_group(beamline.id, group, lab)
         ledger.sum_in(covered, scope) == due.output(scope, lab.experiments, lab.papers)
       }
     }
@@ -202,24 +201,28 @@ proof fn covered_entries_agree(booked: [Entry], lab: Records, terms: Terms) {
   claim agrees_with_records(booked.filter(entry => terms.covers(entry.year)), lab, terms)
 
   covered = booked.filter(entry => terms.covers(entry.year))
-  listed = groups_in_range(lab.experiments, terms)
+  listed = groups_in_range(lab, terms)
   prove every entry in booked { ledger.is_booked_to_one_of(entry, lab.experiments) }
-  prove groups.lists_each_group_once(listed, covered)
+  prove groups.lists_each_group_once(listed, covered, lab.fields)
   prove every group in listed {
     every beamline in lab.beamlines {
-      ledger.sum_in(covered, Scope { beamline_id: beamline.id, group })
-        == due.output(Scope { beamline_id: beamline.id, group }, lab.experiments, lab.papers)
+      ledger.sum_in(covered, due.part_of_group(beamline.id, group, lab))
+        == due.output(due.part_of_group(beamline.id, group, lab), lab.experiments, lab.papers)
     }
   } by {
-    scope = Scope { beamline_id: beamline.id, group }
+    scope = due.part_of_group(beamline.id, group, lab)
     ledger.only_its_own(booked, entry => terms.covers(entry.year), scope, scope)
   }
 
   prove every group in listed {
-    groups.pool_in(covered, group, lab.beamlines, terms.measure)
-      == due.pool(group, terms.measure, lab)
+    groups.pool_in(covered, group, lab, terms.measure) == due.pool(group, terms.measure, lab)
   } by {
-    ledger.only_its_own(booked, entry => terms.covers(entry.year), Scope { group }, Scope { group })
+    ledger.only_its_own(
+      booked,
+      entry => terms.covers(entry.year),
+      due.whole_group(group, lab),
+      due.whole_group(group, lab),
+    )
     groups.pool_is_due(covered, group, lab, terms.measure)
   }
 }
@@ -227,8 +230,8 @@ proof fn covered_entries_agree(booked: [Entry], lab: Records, terms: Terms) {
 proof fn due_from_entries(covered: [Entry], lab: Records, terms: Terms, at: Int) {
   require agrees_with_records(covered, lab, terms)
 
-  spec listed = groups_in_range(lab.experiments, terms)
-  claim due_at(at, lab, terms) == groups.due_from(listed, covered, lab.beamlines, terms.measure, at)
+  spec listed = groups_in_range(lab, terms)
+  claim due_at(at, lab, terms) == groups.due_from(listed, covered, lab, terms.measure, at)
 }
 
 // None of its shares is rounded, so each is its own output in that group.
@@ -242,28 +245,30 @@ proof fn matching_is_due_its_output(covered: [Entry], lab: Records, terms: Terms
   claim due_at(at, lab, terms).0
     == due.measured(ledger.sum_in(covered, Scope { beamline_id }), terms.measure)
 
-  listed = groups_in_range(lab.experiments, terms)
+  listed = groups_in_range(lab, terms)
   prove every group in listed {
-    due.share_of(due.pool(group, terms.measure, lab), at)
-      == due.measured(ledger.sum_in(covered, Scope { beamline_id, group }), terms.measure)
+    due.share_of(due.pool(group, terms.measure, lab), at) == due.measured(
+      ledger.sum_in(covered, due.part_of_group(beamline_id, group, lab)),
+      terms.measure,
+    )
   } by {
     pool = due.pool(group, terms.measure, lab)
-    own = due.output(Scope { beamline_id, group }, lab.experiments, lab.papers)
+    own = due.output(due.part_of_group(beamline_id, group, lab), lab.experiments, lab.papers)
     a_group_has_shifts(group, lab, terms)
     prove pool.shifts.size == lab.beamlines.size and pool.shifts[at] == own.shifts
     shares.matching_is_exact(pool.output, pool.shifts, at, due.measured(own, terms.measure))
   }
 
-  groups.hold_all_output_of(beamline_id, listed, covered, terms.measure)
+  groups.hold_all_output_of(beamline_id, listed, covered, lab, terms.measure)
 }
 
 proof fn a_group_has_shifts(group: Group, lab: Records, terms: Terms) {
-  require is_whole(lab) and any used in lab.experiments { due.group_of(used) == group }
+  require is_whole(lab) and any used in lab.experiments { due.group_of(used, lab.fields) == group }
 
   claim due.pool(group, terms.measure, lab).shifts.sum() > 0
 
   prove any beamline in lab.beamlines {
-    due.output(Scope { beamline_id: beamline.id, group }, lab.experiments, lab.papers).shifts > 0
+    due.output(due.part_of_group(beamline.id, group, lab), lab.experiments, lab.papers).shifts > 0
   }
 }
 
@@ -322,5 +327,19 @@ proof fn ranks_follow_scores(lines: [Standing], terms: Terms) {
         (other.rank is some(theirs) and theirs < own) == beats(other, score, terms)
       }
     }
+  }
+}
+
+proof fn unused_fields_change_no_score(before: Records, after: Records, terms: Terms) {
+  require after.beamlines == before.beamlines and keeps_its_fields(before, after.fields)
+  require after.experiments == before.experiments and after.papers == before.papers
+
+  claim if score_all(before, terms) returns was and score_all(after, terms) returns now {
+    now == was
+  }
+
+  if ledger.entries(before.experiments, before.papers) returns booked {
+    covered = booked.filter(entry => terms.covers(entry.year))
+    groups.unused_fields_change_nothing(before, after, covered, terms.measure)
   }
 }

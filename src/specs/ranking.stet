@@ -52,9 +52,9 @@ spec fn output_of(line: Standing, measure: Measure) -> Int {
   due.measured(sums_of(line.totals), measure)
 }
 
-spec fn groups_in_range(experiments: [Experiment], terms: Terms) -> [Group] {
+spec fn groups_in_range(lab: Records, terms: Terms) -> [Group] {
   years = Scope { from_year: terms.from_year, to_year: terms.to_year }
-  due.groups_of(experiments.filter(used => due.is_about(years, used)))
+  due.groups_of(lab.experiments.filter(used => due.is_about(years, used)), lab.fields)
 }
 
 spec fn has_its_shares(line: Standing, lab: Records, terms: Terms) -> Bool {
@@ -65,15 +65,15 @@ spec fn has_its_shares(line: Standing, lab: Records, terms: Terms) -> Bool {
 
 spec fn due_at(at: Int, lab: Records, terms: Terms) -> (Int, Int) {
   opaque
-  pools = groups_in_range(lab.experiments, terms).map(group => due.pool(group, terms.measure, lab))
+  pools = groups_in_range(lab, terms).map(group => due.pool(group, terms.measure, lab))
   (pools.sum(pool => due.share_of(pool, at)), pools.sum(pool => due.shifts_alone(pool, at)))
 }
 
 // In each group, its output over its shifts is the group's output over the group's shifts.
 spec fn matches_its_groups(beamline_id: Int, lab: Records, terms: Terms) -> Bool {
   opaque
-  every group in groups_in_range(lab.experiments, terms) {
-    own = due.output(Scope { beamline_id, group }, lab.experiments, lab.papers)
+  every group in groups_in_range(lab, terms) {
+    own = due.output(due.part_of_group(beamline_id, group, lab), lab.experiments, lab.papers)
     pool = due.pool(group, terms.measure, lab)
     due.measured(own, terms.measure) * pool.shifts.sum() == pool.output * own.shifts
   }
@@ -154,18 +154,42 @@ pub proof fn recording_a_recent_experiment(
 ) {
   require after.beamlines == before.beamlines and after.papers == before.papers
   require at < after.experiments.size and after.experiments.without(at) == before.experiments
-  require is_recent(after.experiments[at], terms.cutoff)
+  require keeps_its_fields(before, after.fields)
+  require is_recent(after.experiments[at], after.fields, terms.cutoff)
 
-  claim standings(after, terms) == standings(before, terms)
+  claim if standings(before, terms) returns earlier and standings(after, terms) returns later {
+    later == earlier
+  }
 
-  // The ranking is given the very same records.
-  prove maturity.mature_part(after, terms.cutoff) == maturity.mature_part(before, terms.cutoff)
+  // The ranking is given the same records, except that the experiment's proposal may be new.
+  was = maturity.mature_part(before, terms.cutoff)
+  now = maturity.mature_part(after, terms.cutoff)
+  maturity.unused_fields_change_no_experiment(
+    before.experiments, before.fields, after.fields, terms.cutoff,
+  )
+  maturity.unused_fields_change_no_paper(before.papers, before.fields, after.fields, terms.cutoff)
+  prove now.experiments == was.experiments
+  prove now.papers == was.papers
+  unused_fields_change_no_score(was, now, terms)
+  if standings(before, terms) returns earlier and standings(after, terms) returns later {
+    prove score_all(was, terms) returns _
+    prove score_all(now, terms) returns _
+    prove score_all(now, terms) == score_all(was, terms)
+    prove later == earlier
+  }
+}
+
+spec fn keeps_its_fields(lab: Records, fields: ProposalFields) -> Bool {
+  maturity.have_same_fields(lab.experiments, lab.fields, fields) and every paper in lab.papers {
+    maturity.have_same_fields(paper.experiments, lab.fields, fields)
+  }
 }
 
 pub proof fn adding_its_paper(before: Records, after: Records, at: Size, terms: Terms) {
-  require after.beamlines == before.beamlines and after.experiments == before.experiments
+  require after.beamlines == before.beamlines and identical(after.fields, before.fields)
+  require after.experiments == before.experiments
   require at < after.papers.size and after.papers.without(at) == before.papers
-  require every used in after.papers[at].experiments { is_recent(used, terms.cutoff) }
+  require every used in after.papers[at].experiments { is_recent(used, after.fields, terms.cutoff) }
 
   claim standings(after, terms) == standings(before, terms)
 
@@ -180,15 +204,16 @@ pub proof fn linking_it_to_a_paper(
   link: Size,
   terms: Terms,
 ) {
-  require after.beamlines == before.beamlines and after.experiments == before.experiments
+  require after.beamlines == before.beamlines and identical(after.fields, before.fields)
+  require after.experiments == before.experiments
   require at < after.papers.size and after.papers.size == before.papers.size
   require after.papers.without(at) == before.papers.without(at)
   require has_one_more_link(after.papers[at], before.papers[at], link)
-  require is_recent(after.papers[at].experiments[link], terms.cutoff)
+  require is_recent(after.papers[at].experiments[link], after.fields, terms.cutoff)
 
   claim standings(after, terms) == standings(before, terms)
 
-  maturity.same_mature_papers(before.papers, after.papers, at, terms.cutoff)
+  maturity.same_mature_papers(before.papers, after.papers, at, after.fields, terms.cutoff)
 }
 
 spec fn has_one_more_link(after: Paper, before: Paper, link: Size) -> Bool {
