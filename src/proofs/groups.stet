@@ -6,6 +6,7 @@ proof fn pools_hold_all_output(listed: [Group], entries: [Entry], lab: Records, 
   claim listed.sum(group => pool_in(entries, group, lab, measure).output)
     == entries.sum(entry => output_of(entry, measure))
 
+  // Each pool has the output of its own entries.
   prove every group in listed {
     pool_in(entries, group, lab, measure).output
       == entries.sum(entry => if group_of(entry, lab.fields) == group {
@@ -182,6 +183,8 @@ pub proof fn unused_fields_change_nothing(
     }
 
     prove are_due(was, entries, before, measure) and are_due(now, entries, after, measure)
+
+    // So both lists hold what's due from the same pools.
     prove every at, own in was {
       (own.expected.units, own.shifts_alone) == due_from(listed, entries, before, measure, at)
     }
@@ -189,8 +192,6 @@ pub proof fn unused_fields_change_nothing(
     prove every at, own in now {
       (own.expected.units, own.shifts_alone) == due_from(listed, entries, after, measure, at)
     }
-
-    prove every at, own in was { now[at] == own }
   }
 }
 

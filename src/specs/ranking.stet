@@ -168,13 +168,9 @@ pub proof fn recording_a_recent_experiment(
     before.experiments, before.fields, after.fields, terms.cutoff,
   )
   maturity.unused_fields_change_no_paper(before.papers, before.fields, after.fields, terms.cutoff)
-  prove now.experiments == was.experiments
-  prove now.papers == was.papers
+  prove now.experiments == was.experiments and now.papers == was.papers
   unused_fields_change_no_score(was, now, terms)
   if standings(before, terms) returns earlier and standings(after, terms) returns later {
-    prove score_all(was, terms) returns _
-    prove score_all(now, terms) returns _
-    prove score_all(now, terms) == score_all(was, terms)
     prove later == earlier
   }
 }
