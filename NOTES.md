@@ -28,8 +28,8 @@ None.
 - A change to a field's allowed time or to a proposal's field applies at once, to past experiments too.
 - An experiment's field is its proposal's. A paper's own field only decides which of the laboratory's papers its citations are compared with, itself included.
 - Experiments that have no field form one group for each year.
-- Credits and shares have nine places. A paper's spare billionths go to the experiments that were recorded first. A group's go one each to the beamlines whose shares were rounded down, lowest id first.
-- A ranking goes by the score as it's shown, to six places, and equal scores share a rank, as in 1, 1, 3.
+- Credits, impacts and shares have nine places, and an impact or a weighted credit is rounded to the nearest. A paper's spare billionths go to the experiments that were recorded first. A group's go one each to the beamlines whose shares were rounded down, lowest id first.
+- A ranking goes by the score as it's shown, to the nearest millionth, and equal scores share a rank, as in 1, 1, 3.
 - The output report leaves out beamlines and years that have no experiments.
 - In the progress table, the experiments of 2024 get their one-year step on 2026-01-01, once all of them have had a year. `published_so_far` counts every one with a paper, however recent.
 - February 29's anniversary in other years is March 1 for the allowed time, but in the progress table a paper has to be out by February 28.

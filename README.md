@@ -1,17 +1,22 @@
 # Beamline Research Output
 
-An HTTP service on Postgres that credits published papers to the beamlines behind them. Staff record proposals and delivered shifts, and scientists link papers and citation counts to their experiments. Directors get the output of each beamline, a ranking by output per shift or against experiments of the same field and year, and tables of how many experiments had published after each year. NOTES.md has the rules, and the choices made where SPEC.md is silent.
+An accelerator laboratory has to tell its funders what comes from each beamline. This HTTP service works that out. Staff record proposals and the shifts that were delivered to them, and scientists link their papers to those experiments. A director can then ask three questions:
 
-## Running it
-With Postgres 14 or later installed, this serves it at http://127.0.0.1:8080 on a development database:
+| Question | Report |
+|-|-|
+| What has come from each beamline, year by year? | `GET /reports/output` |
+| Which beamlines produce the most for their shifts? | `GET /reports/ranking` |
+| How long do experiments take to publish? | `GET /reports/progress` |
 
-    export ADMIN_TOKEN=$(openssl rand -hex 16)
+## A first ranking
+With Stet and Postgres 14 or later installed, this starts the service at http://127.0.0.1:8080, on a development database:
+
+    export ADMIN_TOKEN=only-for-trying-it-out
     stet run
 
-`stet release` builds it for production, where it also needs `DATABASE_URL`, and takes `HOST`, `PORT` and `HOSTS` (the names that it answers to). It makes its own tables. Stop any older build before you upgrade, since most of its writes to papers would fail on today's tables. Afterwards it refuses to start. With 100,000 proposals and 180,000 links, the upgrade takes up to about 15 seconds.
+In another shell, record two beamlines, an experiment on each, and one paper that used both:
 
-In another shell with the same `ADMIN_TOKEN`:
-
+    export ADMIN_TOKEN=only-for-trying-it-out
     api() { curl -s -H "Authorization: Bearer ${TOKEN:-$ADMIN_TOKEN}" "127.0.0.1:8080$@"; echo; }
     api /beamlines --json '{"name": "ID1"}'
     api /beamlines --json '{"name": "ID2"}'
@@ -25,31 +30,84 @@ In another shell with the same `ADMIN_TOKEN`:
       "field_id": 1, "published_on": "2022-03-01", "citations": 12, "experiment_ids": [1, 2]}'
     api /reports/ranking
 
-Each beamline gets half of the paper, so ID1 ranks first with 0.125 per shift, and ID2 second with 0.05.
+Each beamline gets half of the paper, and ID1 ranks first because it needed fewer shifts. The last reply's `beamlines` include these figures:
 
-## Ranking across slow and fast fields
-Output per shift favors old beamlines and fast fields, whose papers have had longer to appear. To compare like with like, put each proposal in a field, see how long that field takes to publish, give it that long, and rank by `relative`:
+| `rank` | `name` | `totals.shifts` | `totals.weighted_credit` | `per_shift` |
+|-|-|-|-|-|
+| 1 | ID1 | 4 | 0.500000000 | 0.125000 |
+| 2 | ID2 | 10 | 0.500000000 | 0.050000 |
+
+## What a director would ask
+
+### How is a shared paper counted?
+It counts once. A paper is worth one *credit*, which is divided equally among the beamlines that it used, however many shifts each gave. Each beamline's part is divided equally among its own experiments behind the paper, and goes to the years in which they ended.
+
+### Do fields that cite more have an advantage?
+No. A paper's *impact* is its citations divided by the average for the laboratory's papers of the same field and year of publication, so 1 is average in any field. It's also 1 if none of those papers has been cited. `weighted_credit` is credit multiplied by impact. A ranking takes that as a beamline's *output*, unless you ask for `measure=credit`, and `per_shift` is its output divided by its shifts.
+
+### Do recent experiments count against a beamline?
+No. An experiment is *recent* until it has had its allowed time to publish, and *mature* from then on. That time runs from the day that it ended, and is the `allowed_years` of its proposal's field, or three years if there's no field. A ranking divides and compares papers as if no recent experiment had been run. So a beamline's credit there can differ from its credit in the output report, which uses every experiment.
+
+### How do I compare a slow field with a fast one?
+Output per shift favors old beamlines and fast fields, since more of their papers have appeared. To compare like with like, put each proposal in a field, see how long that field takes to publish, give it that long, and rank by `relative`:
 
     api /proposals/1 -X PATCH --json '{"field_id": 1}'
     api '/reports/progress?field_id=1'
     api /fields/1 -X PATCH --json '{"allowed_years": 4}'
     api '/reports/ranking?rank_by=relative'
 
-An experiment is *mature* once it has had its field's allowed time, or three years if its proposal has no field. A *group* is the mature experiments of one field and year, on all beamlines, and its output is shared among them in proportion to their shifts. Every line of a ranking has these, from the groups in its range of years:
+In the progress table, `{"years": 2, "experiments": 40, "published": 25}` would mean that 25 of 40 experiments had a paper within two years of their end.
+
+A *group* is the mature experiments of one field and year, on all beamlines, and its output is shared among those beamlines in proportion to their shifts. Every line of a ranking has these figures, from the groups in its range of years:
 - `expected` is the sum of the beamline's shares.
-- `relative` is its output over `expected`, so 1 is as good as its groups. It's null if `expected` is 0, and the line then has no rank by `relative`.
+- `relative` is its output divided by `expected`, so 1 is as good as its groups.
 - `shifts_alone` is its shifts in groups that have no other beamline.
 
-**A beamline that's alone in all its groups scores 1 if it has any output, however little,** since it's only compared with itself. That's so of both ID1 and ID2 here. The nearer a line's `shifts_alone` is to its `totals.shifts`, the less its `relative` says.
-
-## Keeping small beamlines out of the ranks
-One lucky paper can put a barely used beamline at the top. To rank only those with enough shifts, by either `rank_by` and either `measure`:
+### How do I keep one lucky paper from topping the ranking?
+Rank only the beamlines that have enough shifts:
 
     api '/reports/ranking?min_shifts=10'
 
-ID2 has exactly 10 shifts, which is enough, so it now ranks first. ID1 has 4, so it gets a null rank, and is listed last with any other lines that have none, in order of id. It keeps its scores, its half of the paper and its place in its groups.
+ID2 has exactly 10 mature shifts, which is enough, so it now ranks first. ID1 has 4, so it gets a null rank, though it keeps all its other figures. Recent shifts don't count, since they could give one beamline a rank, and so lower another's.
 
-The shifts that count are the line's `totals.shifts`, from its mature experiments in the range of years. **Recent shifts don't count,** since a recent experiment could then give one beamline a rank, and lower another's.
+A beamline also has no rank if the score that's ranked by is null, as `per_shift` is with no shifts, and `relative` is when `expected` is 0. Lines with no rank come last, in order of id.
+
+## Limits to know about
+- **A beamline that's alone in all its groups has a `relative` of 1** if it has any output, however little, since it's only compared with itself. That's so of ID1 and ID2 above. The nearer its `shifts_alone` is to its `totals.shifts`, the less its `relative` says.
+- **One shift on another beamline in a group removes that group from `shifts_alone`,** even if the other beamline is too small to be ranked. So a low `shifts_alone` doesn't show that there was much to compare with.
+- **Among uncited papers of a field and year, one citation can turn the weighted ranking over.** The cited paper takes all the weight, so a beamline with that one paper passes a beamline with nine others. A ranking by `measure=credit` isn't moved.
+- **Rounding can break a tie.** If three beamlines have 128 shifts each and share three papers, one scores 0.007813 and ranks first, while the others score 0.007812 and rank second.
+- **`/changes` shows neither corrections to experiments nor who gave a right to edit a paper,** though a correction can move credit and change the ranks.
+- **Names that differ by invisible characters or inner spaces are different names,** so two fields can look the same.
+- **An idempotency key lasts a day.** A write that's repeated after that is treated as a new one.
+
+## What's proved, and what's only tested
+These rules are proved of the calculations, for every input on which they give an answer:
+- **A paper counts once.** Its credits add up to exactly one, and are divided as described above. The output report's credit adds up to the number of papers, by year and by beamline.
+- **Output goes where it was earned.** Each line of the output report or of a ranking holds the shifts and credit of its own experiments and no others, by the years in which they ended.
+- **Citing more is no advantage.** Impact and weighted credit are as described above, and multiplying all the citations of a field and year changes no paper's impact.
+- **A recent experiment never lowers a rank.** Recording one, linking it to a paper, or adding a paper that has only recent experiments changes no line of any ranking.
+- **Scores and ranks follow their definitions,** apart from rounding. A beamline's rank is one more than the number of ranked beamlines with a higher score, and the best come first. `min_shifts` changes only the ranks and the order.
+- **Like is compared with like.** The beamlines' `expected` adds up to exactly their output. One that has output, and matches the output per shift of each of its groups, has a `relative` of exactly 1.
+- **No experiment is counted as late before its time.** The progress table counts the experiments that had a paper by each anniversary of their end, and only has a step once all of that year's experiments have reached it.
+
+Some of the proofs suppose that the records list every experiment and beamline that they refer to, and no beamline twice, as the database's keys ensure. It isn't proved that a report always gives an answer. A total that overflows would fail that request.
+
+It's also proved that no route changes a paper or its links without calling the code that adds an entry to `/changes`. That covers the kinds of write access that src/access.stet gives today, and wouldn't notice a new kind.
+
+The database checks these rules on every write:
+- No paper is given another's DOI, and no beamline, field or proposal another's name or code. For names, it relies on a key that the server works out.
+- A paper has 1 to 500 experiments, and an experiment has at most 1,000 papers.
+- No paper was published before one of its experiments ended.
+- No entry in `/changes` is altered or removed.
+
+Everything else is only tested:
+- **Reading requests and records, and writing replies.** src/model.tests compares the server with plain lists, after drawn changes from each kind of caller. That includes loading each proposal's field, filtering the progress table and counting `recent_experiments`. src/options.tests sends every list and report the options that it should refuse.
+- **Today's date, and the order of some lines.** Examples check the order of the output report, and of a ranking's lines that tie or have no rank.
+- **Who may see and change what.** src/privacy.tests looks for any reply that gives away another team's private details, and src/model.tests has every caller edit every paper as experiments move.
+- **Which spellings are the same.** src/spellings.tests draws spellings of DOIs, and src/names.tests draws those of names.
+- **What `/changes` holds.** src/changes.tests races writes, retries them after faults and pages through the entries meanwhile. test/paging.py pages on two copies of the built server.
+- **Size.** test/large.py, which needs `psql`, runs the built server on 100,000 experiments and 60,000 papers, where a report takes under a second.
 
 ## Routes
 Every route but `GET /healthz` needs a bearer token. A `scientist` sees their own teams' proposals and experiments, and all papers. A `director` sees all of those, and the reports. `staff` can do everything, and `ADMIN_TOKEN` is staff.
@@ -84,56 +142,17 @@ Two DOIs are the same paper if they differ only in case, in a `doi:` or a doi.or
 
 `GET /changes` lists every change to a paper, oldest first. An entry has its `id`, the time `at` in UTC, the caller's `account_id`, the `paper_id`, and an `action`: `recorded`, `corrected`, `linked`, `unlinked` or `deleted`. Its `before` and `after` are the paper as `GET /papers/:id` showed it, or null where it didn't exist. Following `next` gives every entry once, even during writes, since a page first waits for any entries that are being committed. To pick up later changes, ask again with your last `next`.
 
-In the reports, `credit` is papers or fractions of them. `weighted_credit` multiplies each by the paper's *impact*: its citations over the average for its field and year. In the progress table, `{"years": 2, "experiments": 40, "published": 25}` means that 25 of 40 experiments had a paper within two years of their end.
+NOTES.md has the rules that must always hold, and the finer points, such as who may edit a paper.
 
-## What's proved
-The rules for a paper and for the three reports are proved of the calculations. Reading the request and the records, and writing the reply, are only tested. Some of the proofs suppose that the records list every experiment and beamline that they refer to, and no beamline twice, as the database's keys ensure.
+## Running it in production
+`stet release` builds the service. It needs `DATABASE_URL`, and an `ADMIN_TOKEN` that nobody can guess, such as one from `openssl rand -hex 16`. It also takes `HOST`, `PORT` and `HOSTS`, which lists the names that it answers to. It makes its own tables, and upgrades those of an earlier build as it starts.
 
-**A paper**
-- Its credits add up to exactly one, none is negative, and they go only to its own experiments. Each of its beamlines gets an equal part, to within a billionth, which is divided equally among that beamline's experiments. The spare billionths go to those that come first in the paper's list.
-- Its impact is its citations over the average of the papers of its field and year, to the nearest billionth, or 1 if none of those is cited. Multiplying all the citations of a field and year changes no paper's impact.
-- Each of its weighted credits is the credit times that impact, to the nearest billionth.
-
-**The output report**
-- Its total credit is the number of papers. Its years add up to that, and so do its beamlines, and each beamline's years add up to its total.
-- Every experiment's beamline and year has one line. A line holds the count, shifts, credit and weighted credit of its own experiments and no others, by the year in which they ended.
-
-**A ranking**
-- An experiment is recent until the anniversary on which its allowed time ends, and mature from then on. That time is the one that the director asked for, or else its field's, or else three years.
-- Recording a recent experiment, linking it to a paper, or adding a paper that has only recent experiments changes no line, whatever the ranking's options.
-- Each beamline has one line, with the count, shifts, credit and weighted credit of its mature experiments in the range of years. Papers are divided and compared as if no recent experiment had been run.
-- With no range of years, the lines' credits add up to the number of papers that have a mature experiment.
-- A line's output is its credit or its weighted credit, as `measure` says. `per_shift` is that over its shifts, and `relative` is that over `expected`. Each is to the nearest millionth, or null if it would divide by 0.
-- `expected` is the sum of the beamline's shares of the groups in the range of years. A share is rounded down, and the spare billionths go one each to the first beamlines whose shares were rounded. `shifts_alone` is its shifts in the groups that have no other beamline.
-- The lines' `expected` adds up to exactly their output.
-- A beamline that has output, and exactly matches the output per shift of each of its groups, has a `relative` of exactly 1.
-- A line has no rank if the score that's ranked by is null, or if it has fewer than `min_shifts` mature shifts in the range of years. Every other line's rank is one more than the number of ranked lines with a higher score, so a line with no rank pushes no other down.
-- The lines are in order of rank, and those with none come last.
-- `min_shifts` changes nothing about the lines but their ranks and their order.
-
-These rules go by the rounded credits, shares and scores. So two beamlines that did exactly as well can differ in a score's last places, and then don't share a rank. REVIEWS.md has examples.
-
-**The progress table**
-- Each year that has an experiment has one row. It has steps for one year, two years and so on, up to the number of whole calendar years that have passed since that year ended.
-- A step counts the experiments that had a paper by that anniversary of their end, which for February 29 is the last day of February. Along a row, the count never falls.
-- An overall step counts the experiments of just the years that have reached it.
-
-**Changes to papers**
-- Routes can only write papers and links through two functions, and neither succeeds without calling the code that adds an entry to `/changes`. That this code stores the right entry, and none if nothing changed, is only tested. The proof covers the write access that src/access.stet gives today, and wouldn't notice a new kind.
-
-**It isn't proved that a report always gives an answer.** A total that overflows would fail that request, and so could records that refer to an experiment or a beamline that they don't list.
-
-**The database checks on every write** that a DOI is recorded once, that no paper is added or corrected to another's DOI with a different ending, that no beamline, field or proposal is added or renamed with the key that the server gave another's name, that a paper has 1 to 500 experiments and an experiment at most 1,000 papers, that no paper was published before one of its experiments ended, and that no entry in `/changes` is altered or removed.
-
-**Only tested:**
-- Reading the records and writing the replies. That includes finding each experiment's field and its allowed time, and putting beamlines and a paper's experiments in order of id. src/model.tests compares the server with plain lists, after drawn changes from each kind of caller.
-- Today's date, what a route does with its query, and a ranking's `recent_experiments`. src/options.tests finds every list and report, and sends each the options that it should refuse.
-- The order of the output report's lines, and of a ranking's lines that tie or have no rank.
-- Who may see and change what. src/privacy.tests looks for any reply that tells a scientist about another team's proposal or shifts, or where and when its unpublished experiments ran. src/model.tests has every caller edit every paper, after drawn links and moves of experiments.
-- That the spellings of a DOI are one paper (src/spellings.tests draws them), that the spellings of a name are one name, even if an early build stored it (src/names.tests draws those), and writes that race or are retried.
-- That a paper's entries tell its whole story, and that only staff read them. src/model.tests expects one entry for each drawn change that shows, and src/changes.tests races writes and retries them after faults.
-- That paging through the entries skips none. src/changes.tests pages during drawn writes, some of them slow, and test/paging.py does so on two copies of the built server.
-- Size. test/large.py, which needs `psql`, runs the built server on 100,000 experiments and 60,000 papers in 50 fields, where a report takes under a second.
+Stop any earlier build before you upgrade, since its writes to papers may fail on the new tables, and it may then refuse to start. An upgrade leaves each team the rights that it has. With 100,000 proposals and 180,000 links, it takes up to about 15 seconds.
 
 ## The code
-In src/, `credit`, `impact`, `ledger`, `maturity`, `shares`, `groups`, `output`, `ranking` and `progress` are the calculations, on the plain values in `records`. `due` defines what a report's line should hold, for the claims, and `sums` and proofs/ have lemmas. `accounts`, `catalog`, `proposals`, `experiments`, `papers`, `changes` and `reports` have the routes. `access` says who reaches which rows, `names` which names are taken, and `database` has the tables.
+`stet test --scripts` runs the tests, and `stet prove` checks the proofs. In src/:
+- `accounts`, `catalog`, `proposals`, `experiments`, `papers`, `changes` and `reports` have the routes.
+- `inputs`, `names`, `references` and `doi` check what a request sends. `access` says who reaches which rows, and `database` has the tables.
+- `credit`, `impact`, `ledger`, `maturity`, `shares`, `groups`, `output`, `ranking` and `progress` are the calculations, which work on the plain values in `records`. Each function's claims are at its top.
+- `due` and specs/ define the terms that those claims use, and specs/ also has the claims that compare two rankings. `sums` and proofs/ have the lemmas.
+- helpers.tests sets up the laboratories and old databases that the tests share.

@@ -107,7 +107,7 @@ test "a recent experiment doesn't lift a beamline over the minimum, and so lower
   }
 }
 
-// ## A plain model, in floats, written from the words in NOTES.md
+// ## A plain model, in floats, written from the words in README.md
 
 type Few = Int where 0 <= it <= 3
 type Place = Int where 0 <= it <= 11
